@@ -1,0 +1,153 @@
+// An adaptive binary range coder. It stores a yes or a no in a small fraction of a bit if that's
+// the usual answer, which is what lets a whole sample take less than a byte.
+//
+// Both ends narrow a range of 32-bit numbers, and pass on its top byte once that can't change. No
+// carry ever reaches a byte that has been written, so an Encoder can cheaply go back to a mark.
+
+must not panic
+
+// What's been learned about one question. A yes has `yes` chances in 65,536.
+pub type Odds { yes: u16 = 1 << 15, seen: Seen = 0 }
+
+// The first few answers move the odds a long way, and from this many on, each moves them by 1/64.
+const settled = 62
+
+type Seen = u8 where it <= settled
+
+inline fn Odds.learn(edit self, answer: Bool) {
+  rate = (Int(@seen) + 2).bit_width() - 1
+  @yes = if answer { @yes + ((0xffff - @yes) >> rate) } else { @yes - (@yes >> rate) }
+  if @seen < settled { @seen += 1 }
+}
+
+// A number is stored as: whether it's zero, whether it's negative, how many bits its magnitude has
+// (by asking "more?" for each), and then all of those bits but the first, at even odds.
+pub type NumberOdds {
+  is_zero: Odds = Odds {},
+  is_negative: Odds = Odds {},
+  is_wider: [Odds; learned_widths] = [Odds {}; learned_widths],
+}
+
+// Wider numbers share the odds of this width.
+const learned_widths = 16
+
+const even: u16 = 1 << 15
+
+// Between answers, the two ends differ in their top bytes, so there's room for a yes and a no.
+type Range { low: u32 = 0, high: u32 = 0xffff_ffff } where low < high
+
+// Returns the last number that means yes.
+inline fn Range.split(self, yes: u16) -> u32 {
+  claim @low <= result < @high
+
+  @low + u32((Int(@high - @low) * Int(yes)) >> 16)
+}
+
+// Keeps the part of the range that means this answer, and passes on each byte that this settles.
+inline fn Range.narrow(edit self, split: u32, answer: Bool, pass_on: fn(u8)) {
+  require @low <= split < @high
+
+  var low = if answer { @low } else { split + 1 }, high = if answer { split } else { @high }
+  while low >> 24 == high >> 24 {
+    invariant low <= high
+    decreases 0xffff_ffff - (high - low)
+
+    pass_on(u8(low >> 24))
+    low = (low & 0xff_ffff) << 8
+    high = ((high & 0xff_ffff) << 8) + 0xff
+  }
+
+  self = Range { low, high }
+}
+
+// Encoder.finish writes this many bytes.
+pub const tail_size = 4
+
+// A copy of an Encoder is a mark to go back to, since its output is the caller's.
+pub type Encoder { range: Range = Range {}, pub readonly size: Size = 0 }
+
+pub fn Encoder.new() -> Encoder { Encoder {} }
+
+// Whether all that's been encoded, and the tail, fits in an output of this size.
+pub fn Encoder.fits(self, output_size: Size) -> Bool { @size <= output_size - tail_size }
+
+pub inline fn Encoder.answer(edit self, edit output: [u8], edit odds: Odds, answer: Bool) {
+  @encode(edit output, odds.yes, answer)
+  odds.learn(answer)
+}
+
+pub fn Encoder.number(edit self, edit output: [u8], edit odds: NumberOdds, number: Int) {
+  @answer(edit output, edit odds.is_zero, number == 0)
+  if number == 0 { return }
+
+  @answer(edit output, edit odds.is_negative, number < 0)
+  magnitude = u64.wrap(if number < 0 { 0 -% number } else { number })
+  width = magnitude.bit_width()
+  for so_far in 1..min(width + 1, 64) {
+    @answer(edit output, edit odds.is_wider[min(so_far, learned_widths) - 1], so_far < width)
+  }
+
+  for bit in reverse 0..width - 1 { @encode(edit output, even, (magnitude >> bit) & 1 == 1) }
+}
+
+// Writes the tail, and returns the size of the whole output.
+pub fn Encoder.finish(self, edit output: [u8]) -> Size {
+  require @fits(output.size)
+  claim result == @size + tail_size
+
+  output.store_be32(@size, @range.low)
+  @size + tail_size
+}
+
+// Once the output is full, bytes are dropped and `fits` is false.
+inline fn Encoder.encode(edit self, edit output: [u8], yes: u16, answer: Bool) {
+  @range.narrow(@range.split(yes), answer, byte => {
+    if @size < output.size {
+      output[@size] = byte
+      @size += 1
+    }
+  })
+}
+
+// Any bytes decode to something, so the caller checks what it gets, and that `is_at_end` in time.
+pub type Decoder { input: [u8], range: Range, code: u32, position: Size }
+
+pub fn Decoder.new(input: [u8]) -> Decoder {
+  require input.size >= tail_size
+
+  Decoder { input, range: Range {}, code: input.load_be32(0), position: tail_size }
+}
+
+pub fn Decoder.is_at_end(self) -> Bool { @position == @input.size }
+
+// Whether it has needed more bytes than there are.
+pub fn Decoder.has_run_out(self) -> Bool { @position > @input.size }
+
+pub inline fn Decoder.answer(edit self, edit odds: Odds) -> Bool {
+  answer = @decode(odds.yes)
+  odds.learn(answer)
+  answer
+}
+
+pub fn Decoder.number(edit self, edit odds: NumberOdds) -> Int {
+  if @answer(edit odds.is_zero) { return 0 }
+
+  is_negative = @answer(edit odds.is_negative)
+  var width = 1
+  while width < 64 and @answer(edit odds.is_wider[min(width, learned_widths) - 1]) { width += 1 }
+  var magnitude = u64(1)
+  for _ in 1..width { magnitude = (magnitude <<% 1) | u64(@decode(even)) }
+  if is_negative { 0 -% Int.wrap(magnitude) } else { Int.wrap(magnitude) }
+}
+
+inline fn Decoder.decode(edit self, yes: u16) -> Bool {
+  split = @range.split(yes)
+  answer = @code <= split
+  @range.narrow(split, answer, _ => {
+    @code = @code <<% 8
+    if @position < @input.size { @code |= u32(@input[@position]) }
+    if @position <= @input.size { @position += 1 }
+  })
+
+  answer
+}
