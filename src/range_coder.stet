@@ -7,12 +7,12 @@
 must not panic
 
 // What's been learned about one question. A yes has `yes` chances in 65,536.
-pub type Odds { yes: u16 = 1 << 15, seen: Seen = 0 }
+pub data Odds { yes: u16 = 1 << 15, seen: Seen = 0 }
 
 // The first few answers move the odds a long way, and from this many on, each moves them by 1/64.
 const settled = 62
 
-type Seen = u8 where it <= settled
+pub type Seen = u8 where it <= settled
 
 inline fn Odds.learn(edit self, answer: Bool) {
   rate = (Int(@seen) + 2).bit_width() - 1
@@ -22,7 +22,7 @@ inline fn Odds.learn(edit self, answer: Bool) {
 
 // A number is stored as: whether it's zero, whether it's negative, how many bits its magnitude has
 // (by asking "more?" for each), and then all of those bits but the first, at even odds.
-pub type NumberOdds {
+pub data NumberOdds {
   is_zero: Odds = Odds {},
   is_negative: Odds = Odds {},
   is_wider: [Odds; learned_widths] = [Odds {}; learned_widths],

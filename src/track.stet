@@ -1,0 +1,319 @@
+// Codes each sample against the ones before it. The writer and the reader each have a Track, and
+// the two stay alike, because a Track only remembers what's in the log.
+//
+// Each `write_` method is followed by the `read_` method that undoes it.
+
+import ./model { Model, Shift }
+import ./range_coder { Decoder, Encoder, NumberOdds, Odds }
+import ./rounding { floor_of, round_voltages }
+import ./sample { Sample }
+import ./settings { CurrentStep, Settings }
+import ./steps { Step }
+
+must not panic
+
+// The bytes decoded to something that no writer writes.
+pub data Impossible {}
+
+type CellOdds {
+  connection_changed: Odds = Odds {},
+  stays_lowest: Odds = Odds {},
+  becomes_lowest: Odds = Odds {},
+  misses: Odds = Odds {},
+}
+
+type StepOdds { is_coarse: Odds = Odds {}, is_fine: Odds = Odds {} }
+
+type PackOdds {
+  gap_change: NumberOdds = NumberOdds {},
+  // These two are chosen by a Motion.
+  current_change: [NumberOdds; 3] = [NumberOdds {}; 3],
+  shift: [NumberOdds; 3] = [NumberOdds {}; 3],
+  any_connection_changed: Odds = Odds {},
+  lowest_misses: Odds = Odds {},
+  any_other_misses: Odds = Odds {},
+  // This is chosen by a Standing.
+  step: [StepOdds; 3] = [StepOdds {}; 3],
+  // This is chosen by a Step.
+  step_count: [NumberOdds; 3] = [NumberOdds {}; 3],
+}
+
+// How much the current last changed.
+type Motion = steady | drifting | jumping
+
+// Where a cell is expected to be, which hints at the size of step that it needs.
+type Standing = lowest | watched | clear
+
+pub type Track {
+  pub readonly settings: Settings,
+  pub readonly model: Model,
+  // The latest sample, as the log has it.
+  pub readonly last: Sample,
+  gap: Int = 0,
+  current_steps: i32 = 0,
+  motion: Motion = :steady,
+  lowest: Size = 0,
+  predicted: List<u16>,
+  cell_odds: List<CellOdds>,
+  odds: PackOdds = PackOdds {},
+}
+  where model.cells.size == settings.cell_count
+    and last.voltages_mv.size == settings.cell_count
+    and predicted.size == settings.cell_count
+    and cell_odds.size == settings.cell_count
+
+pub fn Track.new(settings: Settings) -> Track {
+  claim result.settings == settings
+
+  count = settings.cell_count
+  Track {
+    settings,
+    model: Model.new(count),
+    last: Sample { time: 0, current_ma: 0, voltages_mv: List<u16?>.filled(count, none) },
+    predicted: List.filled(count, u16(0)),
+    cell_odds: List.filled(count, CellOdds {}),
+  }
+}
+
+// Forgets everything, and starts again from what a page's header has.
+pub inline fn Track.restart(
+  edit self,
+  time: Int,
+  current_steps: i32,
+  voltage: fn(Size) -> u16?,
+  stored_sag: fn(Size) -> i16,
+) {
+  (@gap, @motion, @lowest, @current_steps) = (0, :steady, 0, current_steps)
+  @odds = PackOdds {}
+  @cell_odds.fill(CellOdds {})
+  @last.time = time
+  @last.current_ma = from_steps(current_steps, @settings.current_step_ma)
+  for cell in 0..@settings.cell_count { @last.voltages_mv[cell] = voltage(cell) }
+  @model.restart(@last, stored_sag)
+}
+
+pub fn Track.write(edit self, edit to: Encoder, edit output: [u8], measured: Sample) {
+  require measured.voltages_mv.size == @settings.cell_count
+
+  @write_time(edit to, edit output, measured.time)
+  @write_current(edit to, edit output, measured.current_ma)
+  @write_connections(edit to, edit output, measured.voltages_mv)
+
+  current_ma = @last.current_ma
+  var shift = @model.shared_shift(current_ma, measured.voltages_mv)
+  if shift.abs() <= @settings.fine_limit_mv() / 2 { shift = 0 }  // It's not worth its bits.
+  to.number(edit output, edit @odds.shift[Int(@motion)], shift)
+  @model.predict(current_ma, shift, edit @predicted)
+
+  lowest = round_voltages(@settings, measured.voltages_mv, @predicted, edit @last.voltages_mv)
+  if lowest is some(cell) {
+    @write_lowest(edit to, edit output, cell)
+    @write_voltages(edit to, edit output, cell)
+  }
+
+  @model.learn(current_ma, shift, @predicted, @last.voltages_mv)
+}
+
+pub fn Track.read(edit self, edit from: Decoder) fails Impossible {
+  @read_time(edit from)
+  @read_current(edit from)
+  @read_connections(edit from)
+
+  current_ma = @last.current_ma
+  shift = Shift.of(from.number(edit @odds.shift[Int(@motion)])) else fail Impossible {}
+  @model.predict(current_ma, shift, edit @predicted)
+
+  if @last.voltages_mv.any(voltage => voltage is not none) {
+    @read_voltages(edit from, @read_lowest(edit from))
+  }
+
+  @model.learn(current_ma, shift, @predicted, @last.voltages_mv)
+}
+
+// Samples usually come evenly, so this stores how the gap between them changed. The arithmetic
+// wraps, so that any time can follow any other.
+fn Track.write_time(edit self, edit to: Encoder, edit output: [u8], time: Int) {
+  gap = time -% @last.time
+  to.number(edit output, edit @odds.gap_change, gap -% @gap)
+  (@gap, @last.time) = (gap, time)
+}
+
+fn Track.read_time(edit self, edit from: Decoder) {
+  @gap = @gap +% from.number(edit @odds.gap_change)
+  @last.time = @last.time +% @gap
+}
+
+fn Track.write_current(edit self, edit to: Encoder, edit output: [u8], current_ma: i32) {
+  steps = to_steps(current_ma, @settings.current_step_ma)
+  to.number(edit output, edit @odds.current_change[Int(@motion)], Int(steps) - @current_steps)
+  @set_current(steps)
+}
+
+fn Track.read_current(edit self, edit from: Decoder) fails Impossible {
+  change = from.number(edit @odds.current_change[Int(@motion)])
+  @set_current(i32.of(i128(change) + @current_steps) else fail Impossible {})
+}
+
+fn Track.set_current(edit self, steps: i32) {
+  current_ma = from_steps(steps, @settings.current_step_ma)
+  change_ma = (Int(current_ma) - @last.current_ma).abs()
+  @motion = if change_ma == 0 { :steady } else if change_ma < 128 { :drifting } else { :jumping }
+  (@current_steps, @last.current_ma) = (steps, current_ma)
+}
+
+// Rounds to the nearest step, and away from zero in a tie.
+pub fn to_steps(current_ma: i32, step: CurrentStep) -> i32 {
+  claim 2 * (Int(from_steps(result, step)) - current_ma).abs() <= step
+
+  half = Int(step / 2)
+  i32((if current_ma < 0 { current_ma - half } else { current_ma + half }) / Int(step))
+}
+
+// The nearest step to a current at the very end of its range may be past that end.
+fn from_steps(steps: i32, step: CurrentStep) -> i32 {
+  i32((Int(steps) * Int(step)).clamp(i32.min_value(), i32.max_value()))
+}
+
+fn Track.write_connections(edit self, edit to: Encoder, edit output: [u8], measured: [u16?]) {
+  require measured.size == @settings.cell_count
+
+  var any_changed = false
+  for cell, voltage in measured {
+    any_changed |= (voltage is none) != (@last.voltages_mv[cell] is none)
+  }
+
+  to.answer(edit output, edit @odds.any_connection_changed, any_changed)
+  if not any_changed { return }
+  for cell, voltage in measured {
+    changed = (voltage is none) != (@last.voltages_mv[cell] is none)
+    to.answer(edit output, edit @cell_odds[cell].connection_changed, changed)
+  }
+}
+
+// A cell that has come back has a voltage of 0 until read_voltages fills it in.
+fn Track.read_connections(edit self, edit from: Decoder) {
+  if not from.answer(edit @odds.any_connection_changed) { return }
+  for cell in 0..@settings.cell_count {
+    if from.answer(edit @cell_odds[cell].connection_changed) {
+      @last.voltages_mv[cell] = if @last.voltages_mv[cell] is none { 0 } else { none }
+    }
+  }
+}
+
+fn Track.write_lowest(edit self, edit to: Encoder, edit output: [u8], lowest: Size) {
+  before = replace(edit @lowest, lowest)
+  if @is_connected(before) {
+    to.answer(edit output, edit @cell_odds[before].stays_lowest, lowest == before)
+    if lowest == before { return }
+  }
+
+  for cell in 0..=lowest {
+    if cell != before and @is_connected(cell) {
+      to.answer(edit output, edit @cell_odds[cell].becomes_lowest, cell == lowest)
+    }
+  }
+}
+
+fn Track.read_lowest(edit self, edit from: Decoder) -> Size fails Impossible {
+  claim if succeeds { result < @settings.cell_count }
+
+  before = @lowest
+  if @is_connected(before) and from.answer(edit @cell_odds[before].stays_lowest) { return before }
+  for cell in 0..@settings.cell_count {
+    if cell != before
+        and @is_connected(cell)
+        and from.answer(edit @cell_odds[cell].becomes_lowest) {
+      @lowest = cell
+      return cell
+    }
+  }
+
+  fail Impossible {}
+}
+
+fn Track.is_connected(self, cell: Size) -> Bool {
+  cell < @settings.cell_count and @last.voltages_mv[cell] is not none
+}
+
+// The lowest cell goes first, since no other is then expected to be below it.
+fn Track.write_voltages(edit self, edit to: Encoder, edit output: [u8], lowest: Size) {
+  require @is_connected(lowest)
+
+  lowest_mv = @last.voltages_mv[lowest] else never
+  lowest_miss = Int(lowest_mv) - @predicted[lowest]
+  to.answer(edit output, edit @odds.lowest_misses, lowest_miss != 0)
+  if lowest_miss != 0 { @write_miss(edit to, edit output, :lowest, lowest_miss) }
+
+  var any_misses = false
+  for cell, voltage in @last.voltages_mv {
+    mv = voltage else continue
+    any_misses |= (cell != lowest) & (mv != @expected(cell, lowest, lowest_mv))
+  }
+
+  to.answer(edit output, edit @odds.any_other_misses, any_misses)
+  if not any_misses { return }
+  for cell in 0..@settings.cell_count {
+    if cell == lowest { continue }
+    mv = @last.voltages_mv[cell] else continue
+    expected = @expected(cell, lowest, lowest_mv)
+    to.answer(edit output, edit @cell_odds[cell].misses, mv != expected)
+    if mv != expected {
+      @write_miss(edit to, edit output, @standing(expected, lowest_mv), mv - expected)
+    }
+  }
+}
+
+fn Track.read_voltages(edit self, edit from: Decoder, lowest: Size) fails Impossible {
+  require lowest < @settings.cell_count
+
+  var lowest_miss = 0
+  if from.answer(edit @odds.lowest_misses) { lowest_miss = @read_miss(edit from, :lowest) }
+  lowest_mv = u16.of(@predicted[lowest] + lowest_miss) else fail Impossible {}
+  @last.voltages_mv[lowest] = lowest_mv
+
+  any_misses = from.answer(edit @odds.any_other_misses)
+  for cell in 0..@settings.cell_count {
+    if cell == lowest or @last.voltages_mv[cell] is none { continue }
+    var mv = @expected(cell, lowest, lowest_mv)
+    if any_misses and from.answer(edit @cell_odds[cell].misses) {
+      mv += @read_miss(edit from, @standing(mv, lowest_mv))
+    }
+
+    @last.voltages_mv[cell] = u16.of(mv) else fail Impossible {}
+  }
+}
+
+inline fn Track.expected(self, cell: Size, lowest: Size, lowest_mv: u16) -> Int {
+  require cell < @settings.cell_count
+
+  max(Int(@predicted[cell]), floor_of(cell, lowest, lowest_mv))
+}
+
+fn Track.standing(self, expected_mv: Int, lowest_mv: u16) -> Standing {
+  is_watched = expected_mv <= Int(lowest_mv) + @settings.contest_mv
+    or expected_mv <= Int(@settings.cutoff_mv) + @settings.near_cutoff_mv
+
+  if is_watched { :watched } else { :clear }
+}
+
+// Stores a miss as a count of the largest step that divides it.
+fn Track.write_miss(edit self, edit to: Encoder, edit output: [u8], standing: Standing, miss: Int) {
+  edit odds = @odds.step[Int(standing)]
+  var step = Step.coarse
+  if miss % step.size_mv(@settings) != 0 { step = :fine }
+  if miss % step.size_mv(@settings) != 0 { step = :exact }
+  to.answer(edit output, edit odds.is_coarse, step == :coarse)
+  if step != :coarse { to.answer(edit output, edit odds.is_fine, step == :fine) }
+  to.number(edit output, edit @odds.step_count[Int(step)], miss / step.size_mv(@settings))
+}
+
+fn Track.read_miss(edit self, edit from: Decoder, standing: Standing) -> i32 fails Impossible {
+  edit odds = @odds.step[Int(standing)]
+  var step = Step.coarse
+  if not from.answer(edit odds.is_coarse) {
+    step = if from.answer(edit odds.is_fine) { :fine } else { :exact }
+  }
+
+  count = from.number(edit @odds.step_count[Int(step)])
+  i32.of(i128(count) * step.size_mv(@settings)) else fail Impossible {}
+}
