@@ -4,12 +4,15 @@ pub module
 
 import ./src/sample
 import ./src/settings
+import ./src/writer
 
 must not panic
 
-pub type CurrentStep = settings.CurrentStep
-
-pub type CellCount = settings.CellCount
-
 pub type Sample = sample.Sample
 pub type Settings = settings.Settings
+pub type CellCount = settings.CellCount
+pub type CurrentStep = settings.CurrentStep
+
+pub type Writer = writer.Writer
+pub type BadPageSize = writer.BadPageSize
+pub type WrongCellCount = writer.WrongCellCount

@@ -1,0 +1,134 @@
+// A log is a series of pages, and each can be read without any other. A page has a header with its
+// settings and its first sample, then the other samples from the range coder, and then a checksum.
+
+import crc
+import ./range_coder { tail_size }
+import ./sample { Sample }
+import ./settings { CellCount, CurrentStep, Settings }
+import ./track { Track, to_steps }
+
+must not panic
+
+// The last byte is the format's version.
+const magic: [u8; 3] = ['C', 'L', 1]
+
+// Where each field of the header is. Numbers are little-endian.
+const cell_count_at = 3
+const body_size_at = 4
+const sample_count_at = 6
+const cutoff_at = 8
+const max_error_at = 10
+const fine_error_at = 12
+const near_cutoff_at = 14
+const contest_at = 16
+const current_step_at = 18
+const time_at = 20
+const current_at = 28
+
+// Each cell has a voltage and a sag. Then each has a bit, set if it's connected.
+const cells_at = 32
+
+pub const checksum_size = 4
+pub const max_samples = 0xffff
+pub const max_size = 1 << 16
+
+fn connections_at(cell_count: CellCount) -> Size { cells_at + 4 * cell_count }
+
+pub fn header_size(cell_count: CellCount) -> Size {
+  connections_at(cell_count) + (cell_count + 7) / 8
+}
+
+// Returns the size of a page that has just one sample.
+pub fn min_size(cell_count: CellCount) -> Size {
+  header_size(cell_count) + tail_size + checksum_size
+}
+
+// Begins a page with this sample, and with the sags that the track has learned so far.
+pub fn write_header(edit page: [u8], from: Track, first: Sample) {
+  require page.size >= header_size(from.settings.cell_count)
+  require first.voltages_mv.size == from.settings.cell_count
+
+  chosen = from.settings
+  page[..header_size(chosen.cell_count)].fill(0)
+  page[..magic.size].copy_from(magic)
+  page[cell_count_at] = u8(chosen.cell_count)
+  page.store_le16(cutoff_at, chosen.cutoff_mv)
+  page.store_le16(max_error_at, chosen.max_error_mv)
+  page.store_le16(fine_error_at, chosen.fine_error_mv)
+  page.store_le16(near_cutoff_at, chosen.near_cutoff_mv)
+  page.store_le16(contest_at, chosen.contest_mv)
+  page.store_le16(current_step_at, chosen.current_step_ma)
+  page.store_le64(time_at, u64.wrap(first.time))
+  page.store_le32(current_at, u32.wrap(to_steps(first.current_ma, chosen.current_step_ma)))
+  for cell, voltage in first.voltages_mv {
+    page.store_le16(cells_at + 4 * cell + 2, u16.wrap(from.model.stored_sag(cell)))
+    mv = voltage else continue
+    page.store_le16(cells_at + 4 * cell, mv)
+    page[connections_at(chosen.cell_count) + cell / 8] |= u8(1) << (cell % 8)
+  }
+}
+
+// Restarts a track at a page's first sample. The writer does this too, from the bytes that it has
+// just written, so that it can't know more than the reader will.
+pub fn load_header(page: [u8], edit into: Track) {
+  require page.size >= header_size(into.settings.cell_count)
+  claim into.settings == old into.settings
+
+  connections = page[connections_at(into.settings.cell_count)..]
+  into.restart(
+    Int.wrap(page.load_le64(time_at)),
+    i32.wrap(page.load_le32(current_at)),
+    cell => if (connections[cell / 8] >> (cell % 8)) & 1 == 1 {
+      page.load_le16(cells_at + 4 * cell)
+    } else {
+      none
+    },
+    cell => i16.wrap(page.load_le16(cells_at + 4 * cell + 2)),
+  )
+}
+
+// Fills in what's only known at the end. The page has to end just where its checksum goes.
+pub fn seal(edit page: [u8], cell_count: CellCount, sample_count: u16) {
+  require min_size(cell_count) <= page.size <= max_size
+
+  end = page.size - checksum_size
+  page.store_le16(body_size_at, u16(end - header_size(cell_count)))
+  page.store_le16(sample_count_at, sample_count)
+  page.store_le32(end, crc.crc32(0, page[..end]))
+}
+
+// A page whose checksum is right.
+pub type Page {
+  pub readonly bytes: [u8],
+  pub readonly settings: Settings,
+  pub readonly sample_count: u16,
+} where bytes.size >= min_size(settings.cell_count) and sample_count >= 1
+
+// Returns the page that these bytes begin with, if they begin with an undamaged one.
+pub fn Page.at_start_of(log: [u8]) -> Page? {
+  claim if result is some(page) { page.bytes.size <= log.size }
+
+  if log.size < cells_at or not log.starts_with(magic) { return none }
+  found = Settings {
+    cell_count: try CellCount.of(log[cell_count_at]),
+    cutoff_mv: log.load_le16(cutoff_at),
+    max_error_mv: log.load_le16(max_error_at),
+    fine_error_mv: log.load_le16(fine_error_at),
+    near_cutoff_mv: log.load_le16(near_cutoff_at),
+    contest_mv: log.load_le16(contest_at),
+    current_step_ma: try CurrentStep.of(log.load_le16(current_step_at)),
+  }
+
+  body_size = log.load_le16(body_size_at)
+  sample_count = log.load_le16(sample_count_at)
+  end = header_size(found.cell_count) + body_size
+  if body_size < tail_size or sample_count == 0 or end > log.size - checksum_size { return none }
+  if log.load_le32(end) != crc.crc32(0, log[..end]) { return none }
+  Page { bytes: log[..end + checksum_size], settings: found, sample_count }
+}
+
+pub fn Page.body(self) -> [u8] {
+  claim result.size >= tail_size
+
+  @bytes[header_size(@settings.cell_count)..@bytes.size - checksum_size]
+}

@@ -1,0 +1,48 @@
+import ./page { Page }
+
+const two_cells = Settings { cell_count: 2, cutoff_mv: 3000 }
+const resting = Sample { time: 5, current_ma: -2, voltages_mv: [none, 3700] }
+
+test "a page of one sample, worked by hand" {
+  var writer = Writer.new(two_cells), saved = List<u8>()
+  writer.add(resting, bytes => saved.extend(bytes))
+  expect saved.is_empty() and writer.unsaved == 1
+  writer.flush(bytes => saved.extend(bytes))
+
+  expect saved[..8] == ['C', 'L', 1, 2, 4, 0, 1, 0]
+  expect saved[8..20] == [0xb8, 0x0b, 8, 0, 2, 0, 100, 0, 5, 0, 1, 0]
+  expect saved[20..32] == [5, 0, 0, 0, 0, 0, 0, 0, 0xfe, 0xff, 0xff, 0xff]
+  expect saved[32..45] == [0, 0, 0, 0, 0x74, 0x0e, 0, 0, 0b10, 0, 0, 0, 0]
+  expect saved.size == 49 and Page.at_start_of(saved)?.settings == two_cells
+}
+
+test "an empty page is never saved" {
+  var writer = Writer.new(two_cells), pages = 0
+  writer.flush(_ => { pages += 1 })
+  writer.add(resting, _ => { pages += 1 })
+  writer.flush(_ => { pages += 1 })
+  writer.flush(_ => { pages += 1 })
+  expect pages == 1
+}
+
+test "a page ends when its count of samples is full, even if it has room" {
+  var writer = Writer.new(two_cells), counts = List<u16?>()
+  for _ in 0..65_536 {
+    writer.add(resting, bytes => counts.push(Page.at_start_of(bytes)?.sample_count))
+  }
+
+  expect counts == [65_535] and writer.unsaved == 1
+}
+
+test "a page size has to suit the pack" {
+  expect Writer.new(two_cells, each(-1, 48, 65_537)) fails BadPageSize { smallest: 49, .. }
+  expect Writer.new(two_cells, 49) succeeds
+  expect Writer.new(two_cells, 65_536) succeeds
+}
+
+test "a sample for another pack is refused" {
+  var writer = Writer.new(two_cells)
+  other = Sample { ..resting, voltages_mv: [3700] }
+  expect writer.add(other, _ => {}) fails WrongCellCount { expected: 2, given: 1 }
+  expect writer.unsaved == 0
+}
