@@ -2,6 +2,8 @@
 
 pub module
 
+import ./src/model
+import ./src/reader
 import ./src/sample
 import ./src/settings
 import ./src/writer
@@ -16,3 +18,7 @@ pub type CurrentStep = settings.CurrentStep
 pub type Writer = writer.Writer
 pub type BadPageSize = writer.BadPageSize
 pub type WrongCellCount = writer.WrongCellCount
+
+pub type Reader = reader.Reader
+pub type Damaged = reader.Damaged
+pub type Fit = model.Fit

@@ -1,0 +1,95 @@
+// The repairer's side. It replays a log one sample at a time.
+
+import ./model { Fit }
+import ./page { Page }
+import ./range_coder { Decoder }
+import ./sample { Sample }
+import ./settings { Settings }
+import ./track { Impossible, Track }
+
+must not panic
+
+// What flash memory reads as before it's written. Any number of these may be between pages.
+const erased: u8 = 0xff
+
+// The bytes from start up to end couldn't be read.
+pub data Damaged { start: Size, end: Size }
+
+Damaged is Shown {
+  fn text(self) -> Text { "the log is damaged from byte {@start} up to byte {@end}" }
+}
+
+type OpenPage { start: Size, track: Track, decoder: Decoder, samples_left: u16 }
+
+pub type Reader { log: [u8], next_page_at: Size = 0, open: OpenPage? = none }
+  where next_page_at <= log.size
+
+pub fn Reader.new(log: [u8]) -> Reader { Reader { log } }
+
+// Returns the next sample, or none at the end of the log. After a failure, the next call carries on
+// from the first good page past the damage.
+pub fn Reader.next(edit self) -> Sample? fails Damaged {
+  claim terminates
+
+  if edit @open is some(current) and current.samples_left > 0 {
+    start = current.start
+    current.advance() catch _ {
+      @open = none
+      fail Damaged { start, end: @next_page_at }
+    }
+  } else {
+    @open_next_page()
+  }
+
+  if @open is some(current) { current.track.last } else { none }
+}
+
+// Returns the settings that the latest sample was logged with, or none if `next` didn't give one.
+pub fn Reader.settings(self) -> Settings? { @open?.track.settings }
+
+// Returns what had been learned about a cell by the latest sample, or none if it's missing there.
+pub fn Reader.fit(self, cell: Int) -> Fit? {
+  current = try @open
+  current.track.model.fit(cell, current.track.last.voltages_mv)
+}
+
+fn OpenPage.advance(edit self) fails Impossible {
+  require @samples_left > 0
+
+  @track.read(edit @decoder)
+  @samples_left -= 1
+  if @decoder.has_run_out() or (@samples_left == 0 and not @decoder.is_at_end()) {
+    fail Impossible {}
+  }
+}
+
+fn Reader.open_next_page(edit self) fails Damaged {
+  @open = none
+  while @next_page_at < @log.size and @log[@next_page_at] == erased { @next_page_at += 1 }
+  start = @next_page_at
+  if start == @log.size { return }
+
+  found = Page.at_start_of(@log[start..]) else {
+    @next_page_at = first_page_after(@log, start)
+    fail Damaged { start, end: @next_page_at }
+  }
+
+  var replay = Track.new(found.settings)
+  page.load_header(found.bytes, edit replay)
+  decoder = Decoder.new(found.body())
+  @open = OpenPage { start, track: replay, decoder, samples_left: found.sample_count - 1 }
+  @next_page_at = start + found.bytes.size
+}
+
+// Returns where the next good page starts, or the log's size if none does. A damaged page's own
+// size can't be trusted, so every byte is tried.
+fn first_page_after(log: [u8], damage_at: Size) -> Size {
+  require damage_at < log.size
+  claim damage_at < result <= log.size
+
+  for at in damage_at + 1..log.size {
+    if Page.at_start_of(log[at..]) is not none { return at }
+  }
+
+  log.size
+}

@@ -1,0 +1,66 @@
+import celllog { Reader, Sample, Settings, Writer }
+import random
+
+pub fn pages_of(settings: Settings, samples: [Sample], page_size: Int = 1024) -> List<List<u8>> {
+  var writer = Writer.new(settings, page_size), pages = List<List<u8>>()
+  for sample in samples { writer.add(sample, page => pages.push(copy page)) }
+  writer.flush(page => pages.push(copy page))
+  expect pages.all(page => page.size <= page_size)
+  pages
+}
+
+pub fn log_of(settings: Settings, samples: [Sample], page_size: Int = 1024) -> List<u8> {
+  pages_of(settings, samples, page_size).join([])
+}
+
+pub fn replay(log: [u8]) -> List<Sample> {
+  var reader = Reader.new(log), samples = List<Sample>()
+  while reader.next() is some(sample) { samples.push(sample) }
+  samples
+}
+
+// Cells that jostle around a cutoff of 3000 mV, on sensors that come and go.
+pub fn jostling(cell_count: Size, sample_count: Size, seed: Int = 1) -> List<Sample> {
+  var rng = random.new(seed)
+  List.filled_by(sample_count, time => Sample {
+    time,
+    current_ma: i32(rng.between(-500, 500)),
+    voltages_mv: List<u16?>.filled_by(cell_count, _ => {
+      if rng.below(10) == 0 { none } else { u16(rng.between(2994, 3012)) }
+    }),
+  })
+}
+
+// Checks the rules of NOTES.md in the plainest way, with none of the package's own code.
+pub fn expect_faithful(settings: Settings, measured: [Sample], logged: [Sample]) {
+  expect logged.size == measured.size
+  for at, real in measured {
+    got = logged[at]
+    expect got.time == real.time
+    expect 2 * (Int(got.current_ma) - real.current_ma).abs() <= settings.current_step_ma
+    expect got.voltages_mv.map(mv => mv is none) == real.voltages_mv.map(mv => mv is none)
+
+    ranked = ranking(real)
+    expect ranking(got).first()?.1 == ranked.first()?.1
+    contenders = ranked.count(((mv, _)) => mv <= ranked[0].0 + settings.contest_mv)
+    for place, (real_mv, cell) in ranked {
+      got_mv = Int(got.voltages_mv[cell] else panic("it was just found to be connected"))
+      expect (got_mv - settings.cutoff_mv).sign() == (real_mv - settings.cutoff_mv).sign()
+      expect (got_mv - real_mv).abs() <= settings.max_error_mv
+      is_near_cutoff = real_mv - settings.cutoff_mv <= settings.near_cutoff_mv
+      if is_near_cutoff or (contenders > 1 and place < contenders) {
+        expect (got_mv - real_mv).abs() <= settings.fine_error_mv
+      }
+    }
+  }
+}
+
+// Returns the voltage and index of each connected cell, lowest first.
+fn ranking(sample: Sample) -> List<(Int, Int)> {
+  var ranked = List<(Int, Int)>()
+  for cell, voltage in sample.voltages_mv {
+    if voltage is some(mv) { ranked.push((Int(mv), cell)) }
+  }
+
+  ranked.sorted()
+}
