@@ -4,11 +4,10 @@ pub module
 
 import ./src/model
 import ./src/reader
+import ./src/ride
 import ./src/sample
 import ./src/settings
 import ./src/writer
-
-must not panic
 
 pub type Sample = sample.Sample
 pub type Settings = settings.Settings
@@ -22,3 +21,6 @@ pub type WrongCellCount = writer.WrongCellCount
 pub type Reader = reader.Reader
 pub type Damaged = reader.Damaged
 pub type Fit = model.Fit
+
+pub type Ride = ride.Ride
+pub type Cutoff = ride.Cutoff

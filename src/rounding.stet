@@ -5,6 +5,8 @@ import ./sample { above_any_voltage, find_lowest, names_lowest, or_above_any }
 import ./settings { Settings }
 import ./steps { Window }
 
+must not panic
+
 // Fills in `rounded`, and returns the lowest cell.
 pub fn round_voltages(
   settings: Settings,

@@ -1,4 +1,4 @@
-import celllog { Reader, Sample, Settings, Writer }
+import celllog { Reader, Ride, Sample, Settings, Writer }
 import random
 import ./helpers { expect_faithful, jostling, log_of, pages_of, replay }
 
@@ -104,4 +104,14 @@ test "a failed save loses nothing that was accepted" (seed: Int) {
   expect replay(log).size + writer.unsaved == accepted.size
   writer.flush(page => log.extend(page))
   expect_faithful(five_cells, accepted, replay(log))
+}
+
+test "a replayed ride blames the same cell as the sensors did" (seed: Int) {
+  settings = Settings { ..five_cells, cutoff_mv: each(u16(2900), 2995) }
+  samples = jostling(5, 60, seed)
+  var measured = Ride.new(settings.cutoff_mv), replayed = Ride.new(settings.cutoff_mv)
+  for sample in samples { measured.add(sample) }
+  for sample in replay(log_of(settings, samples)) { replayed.add(sample) }
+  expect replayed.limiting_cell() == measured.limiting_cell()
+  expect replayed.first_cutoff == measured.first_cutoff
 }

@@ -1,0 +1,91 @@
+import celllog { Damaged, Reader, Sample, Settings }
+import crc
+import random
+import ./helpers { jostling, pages_of, replay }
+
+data Salvage { samples: List<Sample>, damage: List<Damaged> }
+
+fn salvage(log: [u8]) -> Salvage {
+  var reader = Reader.new(log), found = Salvage { samples: [], damage: [] }
+  loop {
+    next = reader.next() catch damage {
+      found.damage.push(damage)
+      continue
+    }
+
+    found.samples.push(next else return found)
+  }
+}
+
+fn three_pages() -> [List<u8>; 3] {
+  pages = pages_of(Settings { cell_count: 3, cutoff_mv: 3000 }, jostling(3, 100), 100)
+  [pages[0], pages[1], pages[2]]
+}
+
+// Makes a page's checksum right again, as only a forger would.
+fn reseal(edit page: [u8]) {
+  end = page.size - 4
+  page.store_le32(end, crc.crc32(0, page[..end]))
+}
+
+test "any flipped bit is reported, and costs only its own page" {
+  [first, middle, last] = three_pages()
+  samples = replay(first + last)
+  for bit in 0..middle.size * 8 {
+    var flipped = middle
+    flipped[bit / 8] ^= u8(1) << (bit % 8)
+    damage = Damaged { start: first.size, end: first.size + middle.size }
+    expect salvage(first + flipped + last) == Salvage { samples, damage: [damage] }
+  }
+}
+
+test "a page that a power cut tore is reported, wherever it stopped" {
+  [first, middle, last] = three_pages()
+  for size in 1..middle.size {
+    torn = first + middle[..size]
+    at_end = Damaged { start: first.size, end: torn.size }
+    expect salvage(torn) == Salvage { samples: replay(first), damage: [at_end] }
+
+    padded = torn + List.filled(100 - size, u8(0xff))
+    before_last = Damaged { start: first.size, end: padded.size }
+    expect salvage(padded + last)
+      == Salvage { samples: replay(first + last), damage: [before_last] }
+  }
+}
+
+test "erased flash around pages isn't damage" {
+  [first, middle, _] = three_pages()
+  erased = List.filled(37, u8(0xff))
+  expect replay(erased + first + erased + middle + erased) == replay(first + middle)
+}
+
+test "something that isn't a log is reported" {
+  expect replay("time,current,cell 1") fails Damaged { start: 0, end: 19 }
+  expect replay([0, 0, 0]) fails Damaged { start: 0, end: 3 }
+}
+
+test "a page of a later version is reported, and not misread" {
+  var page = copy three_pages()[0]
+  page[2] = 2
+  reseal(edit page)
+  expect salvage(page) == Salvage { samples: [], damage: [Damaged { start: 0, end: page.size }] }
+}
+
+test "a page whose count of samples is forged is reported" {
+  var page = copy three_pages()[0]
+  page.store_le16(6, each(u16(0), 2, 65_535))
+  reseal(edit page)
+  expect salvage(page).damage == [Damaged { start: 0, end: page.size }]
+}
+
+test "a forged page can't crash the reader, or harm the next page" (seed: Int) {
+  [first, middle, _] = three_pages()
+  var forged = first, rng = random.new(seed)
+  for _ in 0..rng.between(1, 8) { forged[rng.between(6, first.size - 5)] = u8(rng.below(256)) }
+  reseal(edit forged)
+
+  intact = replay(middle)
+  found = salvage(forged + middle)
+  expect found.samples.last_items(intact.size) == intact
+  expect found.damage.all(damage => damage == Damaged { start: 0, end: first.size })
+}
