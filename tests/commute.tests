@@ -1,0 +1,29 @@
+import celllog { Reader, Settings }
+import ../demo/bike { Bike }
+import ./helpers { expect_faithful, log_of, replay }
+
+const commuter = Settings { cell_count: 13, cutoff_mv: 3000, current_step_ma: 50 }
+
+// Returns the half hour of the bike's first ride.
+fn first_ride(edit sensors: Bike) -> List<celllog.Sample> {
+  for _ in 0..8 * 3600 { _ = sensors.next() }
+  List.filled_by(1800, _ => sensors.next())
+}
+
+test "a ride keeps the rules, in under two bytes a sample" {
+  var sensors = Bike.new(1)
+  samples = first_ride(edit sensors)
+  log = log_of(commuter, samples)
+  expect_faithful(commuter, samples, replay(log))
+  expect log.size < 2 * samples.size
+}
+
+test "one ride is enough to learn each cell's sag to within 1 mV/A" {
+  var sensors = Bike.new(2)
+  log = log_of(commuter, first_ride(edit sensors))
+  var reader = Reader.new(log)
+  for _ in 0..1800 { _ = reader.next() }
+  for cell in 0..13 {
+    expect ((try reader.fit(cell)).sag_micro_ohms - sensors.sag_micro_ohms(cell)).abs() < 1000
+  }
+}
