@@ -76,10 +76,12 @@ pub inline fn Encoder.answer(edit self, edit output: [u8], edit odds: Odds, answ
   odds.learn(answer)
 }
 
-pub fn Encoder.number(edit self, edit output: [u8], edit odds: NumberOdds, number: Int) {
+pub inline fn Encoder.number(edit self, edit output: [u8], edit odds: NumberOdds, number: Int) {
   @answer(edit output, edit odds.is_zero, number == 0)
-  if number == 0 { return }
+  if number != 0 { @nonzero(edit output, edit odds, number) }
+}
 
+fn Encoder.nonzero(edit self, edit output: [u8], edit odds: NumberOdds, number: Int) {
   @answer(edit output, edit odds.is_negative, number < 0)
   magnitude = u64.wrap(if number < 0 { 0 -% number } else { number })
   width = magnitude.bit_width()
@@ -129,9 +131,11 @@ pub inline fn Decoder.answer(edit self, edit odds: Odds) -> Bool {
   answer
 }
 
-pub fn Decoder.number(edit self, edit odds: NumberOdds) -> Int {
-  if @answer(edit odds.is_zero) { return 0 }
+pub inline fn Decoder.number(edit self, edit odds: NumberOdds) -> Int {
+  if @answer(edit odds.is_zero) { 0 } else { @nonzero(edit odds) }
+}
 
+fn Decoder.nonzero(edit self, edit odds: NumberOdds) -> Int {
   is_negative = @answer(edit odds.is_negative)
   var width = 1
   while width < 64 and @answer(edit odds.is_wider[min(width, learned_widths) - 1]) { width += 1 }

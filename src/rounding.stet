@@ -36,6 +36,13 @@ pub fn round_voltages(
 
   rounded_lowest = window.cheapest(predicted[lowest], settings)
 
+  // Most cells are so far above both the cutoff and the lowest cell that only one limit matters.
+  max_error = Int(settings.max_error_mv)
+  clear_above = max(
+    max(contest_top, Int(settings.cutoff_mv) + settings.near_cutoff_mv),
+    Int(max(rounded_lowest, settings.cutoff_mv)) + max_error,
+  )
+
   for cell, voltage in measured {
     invariant every done in 0..cell {
       is_faithful(settings, measured, done, rounded[done])
@@ -49,7 +56,9 @@ pub fn round_voltages(
     }
 
     rounded[cell] = if voltage is some(mv) {
-      if cell == lowest {
+      if mv > clear_above and (Int(mv) - predicted[cell]).abs() <= max_error {
+        predicted[cell]
+      } else if cell == lowest {
         rounded_lowest
       } else {
         floor = u16(floor_of(cell, lowest, rounded_lowest))
