@@ -19,3 +19,19 @@ The spec is a brief, so these were decided here.
 5. Every sample that the logger accepted comes back once, in order, with its time and its current.
 6. Damage to a log is reported, costs only the pages that it touched, and never crashes the reader.
 7. The logger's memory doesn't grow, however long it runs.
+
+## Other rules
+- Times are kept exactly, in any unit, and may repeat or go backward.
+- A current halfway between two steps is rounded away from zero.
+- A page's first sample has its exact voltages. A page ends after 65,535 samples, even if it has room.
+- A sample with the wrong number of voltages is refused, and changes nothing.
+- Pages are replayed in the order that they're given, so a logger that overwrites its oldest has to
+  give the oldest first. A page that's wholly erased or left out isn't reported, and shows only as a
+  gap in the times.
+- A page of another version of the format is reported as damage.
+- A page that has the right checksum but impossible contents may give some samples before it's
+  reported. The checksum guards against accidents, and not forgery.
+- Offsets and sags are estimates. A sag starts at zero with each new writer, is learned as the
+  current changes, and stops at 1 ohm.
+- For a Ride, a cell that's exactly at the cutoff hasn't fallen below it. If two cells were lowest
+  equally often, the smaller index is blamed.
