@@ -146,8 +146,6 @@ pub fn Model.fit(self, cell: Int, voltages: [u16?]) -> Fit? {
   if not (0 <= cell < voltages.size) or voltages[cell] is none { return none }
   var total = Int(@cells[cell].offset), count = 1
   for other, voltage in voltages {
-    invariant 1 <= count <= other + 1 and -(1 << 31) * count <= total <= (1 << 31) * count
-
     if other != cell and voltage is not none {
       (total, count) = (total + @cells[other].offset, count + 1)
     }

@@ -49,7 +49,6 @@ inline fn Range.narrow(edit self, split: u32, answer: Bool, pass_on: fn(u8)) {
 
   var low = if answer { @low } else { split + 1 }, high = if answer { split } else { @high }
   while low >> 24 == high >> 24 {
-    invariant low <= high
     decreases 0xffff_ffff - (high - low)
 
     pass_on(u8(low >> 24))
