@@ -1,7 +1,7 @@
 // Rounds a sample's voltages toward what was predicted. This is the only place where a log loses
 // anything of a voltage, and it keeps the rules however bad the predictions are.
 
-import ./sample { above_any_voltage, find_lowest, names_lowest, or_above_any }
+import ./sample { Sample, above_any_voltage, find_lowest, names_lowest, or_above_any }
 import ./settings { Settings }
 import ./steps { Window }
 
@@ -106,6 +106,27 @@ inline fn allowed(settings: Settings, mv: u16, is_competing: Bool) -> Window {
   } else {
     Window { low: mv, high: mv }
   }
+}
+
+// Whether a log may give `logged` for this sample, going by all of the rules.
+pub spec fn keeps_rules(settings: Settings, measured: Sample, logged: Sample) -> Bool {
+  opaque
+
+  logged.time == measured.time
+    and 2 * (logged.current_ma - measured.current_ma).abs() <= settings.current_step_ma
+    and logged.voltages_mv.size == measured.voltages_mv.size
+    and (any lowest: Size? {
+      names_lowest(measured.voltages_mv, lowest) and names_lowest(logged.voltages_mv, lowest)
+    })
+    and every cell, voltage in logged.voltages_mv {
+      is_faithful(settings, measured.voltages_mv, cell, voltage)
+    }
+}
+
+// Whether `logged` has each of these samples once, in order, and keeps the rules for each.
+pub spec fn all_keep_rules(settings: Settings, measured: [Sample], logged: [Sample]) -> Bool {
+  logged.size == measured.size
+    and every at in 0..measured.size { keeps_rules(settings, measured[at], logged[at]) }
 }
 
 // Whether a log may give this voltage for a cell, going by every rule but that of the lowest cell.
