@@ -4,6 +4,8 @@
 // Both ends narrow a range of 32-bit numbers, and pass on its top byte once that can't change. No
 // carry ever reaches a byte that has been written, so an Encoder can cheaply go back to a mark.
 
+part proofs/range_coder
+
 must not panic
 
 // What's been learned about one question. A yes has `yes` chances in 65,536.
@@ -43,20 +45,31 @@ inline fn Range.split(self, yes: u16) -> u32 {
   @low + u32((Int(@high - @low) * Int(yes)) >> 16)
 }
 
-// Keeps the part of the range that means this answer, and passes on each byte that this settles.
-inline fn Range.narrow(edit self, split: u32, answer: Bool, pass_on: fn(u8)) {
+// The part of a range that means one answer. It's widened until it's a Range again.
+type Part { low: u32, high: u32 } where low <= high
+
+inline fn Range.part(self, split: u32, answer: Bool) -> Part {
   require @low <= split < @high
 
-  var low = if answer { @low } else { split + 1 }, high = if answer { split } else { @high }
-  while low >> 24 == high >> 24 {
-    decreases 0xffff_ffff - (high - low)
+  Part { low: if answer { @low } else { split + 1 }, high: if answer { split } else { @high } }
+}
 
-    pass_on(u8(low >> 24))
-    low = (low & 0xff_ffff) << 8
-    high = ((high & 0xff_ffff) << 8) + 0xff
-  }
+inline fn Part.has_settled_byte(self) -> Bool { @low >> 24 == @high >> 24 }
 
-  self = Range { low, high }
+// Drops the settled byte.
+inline fn Part.widened(self) -> Part {
+  require @has_settled_byte()
+  claim result.room_to_grow() < @room_to_grow()
+
+  Part { low: (@low & 0xff_ffff) << 8, high: ((@high & 0xff_ffff) << 8) + 0xff }
+}
+
+spec fn Part.room_to_grow(self) -> Int { 0xffff_ffff - (@high - @low) }
+
+inline fn Part.range(self) -> Range {
+  require not @has_settled_byte()
+
+  Range { low: @low, high: @high }
 }
 
 // Encoder.finish writes this many bytes.
@@ -71,6 +84,13 @@ pub fn Encoder.new() -> Encoder { Encoder {} }
 pub fn Encoder.fits(self, output_size: Size) -> Bool { @size <= output_size - tail_size }
 
 pub inline fn Encoder.answer(edit self, edit output: [u8], edit odds: Odds, answer: Bool) {
+  claim @follows(output, old self, old output)
+  claim every input: [u8] {
+    if @leads_to(output, input) {
+      (old self).decoder(input).parse_answer(old odds) == (answer, odds, @decoder(input))
+    }
+  }
+
   @encode(edit output, odds.yes, answer)
   odds.learn(answer)
 }
@@ -95,6 +115,7 @@ fn Encoder.nonzero(edit self, edit output: [u8], edit odds: NumberOdds, number: 
 pub fn Encoder.finish(self, edit output: [u8]) -> Size {
   require @fits(output.size)
   claim result == @size + tail_size
+  claim @follows(output, self, old output) and @leads_to(output, output[..result])
 
   output.store_be32(@size, @range.low)
   @size + tail_size
@@ -102,12 +123,41 @@ pub fn Encoder.finish(self, edit output: [u8]) -> Size {
 
 // Once the output is full, bytes are dropped and `fits` is false.
 inline fn Encoder.encode(edit self, edit output: [u8], yes: u16, answer: Bool) {
-  @range.narrow(@range.split(yes), answer, byte => {
+  claim @follows(output, old self, old output)
+  claim every input: [u8] {
+    if @leads_to(output, input) {
+      (old self).decoder(input).parse_at_odds(yes) == (answer, @decoder(input))
+    }
+  }
+
+  var kept = @range.part(@range.split(yes), answer)
+  spec first_kept = kept
+  while kept.has_settled_byte() {
+    invariant @range == old @range and @size >= old @size
+    invariant every at in 0..min(old @size, output.size) { output[at] == (old output)[at] }
+    invariant every input: [u8] {
+      if fits_part(@size, kept, output, input) {
+        fits_part(old @size, first_kept, old output, input)
+          and (old self).decoder(input).past_settled_bytes(first_kept)
+            == @decoder(input).past_settled_bytes(kept)
+      }
+    }
+
+    decreases kept.room_to_grow()
+
+    prove every input: [u8] { @keeps_step(kept, input) } by {
+      decoder_keeps_step(self, kept, input)
+    }
+
     if @size < output.size {
-      output[@size] = byte
+      output[@size] = u8(kept.low >> 24)
       @size += 1
     }
-  })
+
+    kept = kept.widened()
+  }
+
+  @range = kept.range()
 }
 
 // Any bytes decode to something, so the caller checks what it gets, and that `is_at_end` in time.
@@ -115,6 +165,7 @@ pub type Decoder { input: [u8], range: Range, code: u32, position: Size }
 
 pub fn Decoder.new(input: [u8]) -> Decoder {
   require input.size >= tail_size
+  claim result == Encoder.new().decoder(input)
 
   Decoder { input, range: Range {}, code: input.load_be32(0), position: tail_size }
 }
@@ -125,6 +176,8 @@ pub fn Decoder.is_at_end(self) -> Bool { @position == @input.size }
 pub fn Decoder.has_run_out(self) -> Bool { @position > @input.size }
 
 pub inline fn Decoder.answer(edit self, edit odds: Odds) -> Bool {
+  claim (old self).parse_answer(old odds) == (result, odds, self)
+
   answer = @decode(odds.yes)
   odds.learn(answer)
   answer
@@ -144,13 +197,25 @@ fn Decoder.nonzero(edit self, edit odds: NumberOdds) -> Int {
 }
 
 inline fn Decoder.decode(edit self, yes: u16) -> Bool {
+  claim (old self).parse_at_odds(yes) == (result, self)
+
   split = @range.split(yes)
   answer = @code <= split
-  @range.narrow(split, answer, _ => {
-    @code = @code <<% 8
-    if @position < @input.size { @code |= u32(@input[@position]) }
-    if @position <= @input.size { @position += 1 }
-  })
+  var kept = @range.part(split, answer)
+  while kept.has_settled_byte() {
+    invariant @past_settled_bytes(kept) == (old self).parse_at_odds(yes).1
+    decreases kept.room_to_grow()
 
+    @take_byte()
+    kept = kept.widened()
+  }
+
+  @range = kept.range()
   answer
+}
+
+inline fn Decoder.take_byte(edit self) {
+  @code = @code <<% 8
+  if @position < @input.size { @code |= u32(@input[@position]) }
+  if @position <= @input.size { @position += 1 }
 }

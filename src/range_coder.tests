@@ -35,10 +35,11 @@ test "a usual answer takes a fraction of a bit" {
 
 test "a range with only two numbers left still takes either answer" {
   answer = each(true, false)
-  var range = Range { low: 0x00ff_ffff, high: 0x0100_0000 }, bytes = List<u8>()
-  range.narrow(range.split(each(u16(0), 0xffff)), answer, byte => bytes.push(byte))
+  var encoder = Encoder { range: Range { low: 0x00ff_ffff, high: 0x0100_0000 } }
+  var bytes = [u8(9); 4]
+  encoder.encode(edit bytes, each(u16(0), 0xffff), answer)
   expect bytes == if answer { [0, 0xff, 0xff, 0xff] } else { [1, 0, 0, 0] }
-  expect range == Range {}
+  expect encoder == Encoder { size: 4 }
 }
 
 test "an encoder that overflows can go back to a mark" {
