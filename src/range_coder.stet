@@ -96,19 +96,84 @@ pub inline fn Encoder.answer(edit self, edit output: [u8], edit odds: Odds, answ
 }
 
 pub inline fn Encoder.number(edit self, edit output: [u8], edit odds: NumberOdds, number: Int) {
+  claim @follows(output, old self, old output)
+  claim every input: [u8] {
+    if @leads_to(output, input) {
+      (old self).decoder(input).parse_number(old odds) == (number, odds, @decoder(input))
+    }
+  }
+
   @answer(edit output, edit odds.is_zero, number == 0)
   if number != 0 { @nonzero(edit output, edit odds, number) }
 }
 
 fn Encoder.nonzero(edit self, edit output: [u8], edit odds: NumberOdds, number: Int) {
+  proved require number != 0
+  claim @follows(output, old self, old output)
+  claim every input: [u8] {
+    if @leads_to(output, input) {
+      (old self).decoder(input).parse_nonzero(old odds) == (number, odds, @decoder(input))
+    }
+  }
+
   @answer(edit output, edit odds.is_negative, number < 0)
   magnitude = u64.wrap(if number < 0 { 0 -% number } else { number })
   width = magnitude.bit_width()
-  for so_far in 1..min(width + 1, 64) {
-    @answer(edit output, edit odds.is_wider[min(so_far, learned_widths) - 1], so_far < width)
+  @width(edit output, edit odds, width)
+  @bits(edit output, magnitude, width - 1)
+}
+
+inline fn Encoder.width(edit self, edit output: [u8], edit odds: NumberOdds, width: Int) {
+  require 0 <= width <= 64
+  proved require width >= 1
+  claim @follows(output, old self, old output)
+  claim every input: [u8] {
+    if @leads_to(output, input) {
+      (old self).decoder(input).parse_width(old odds, 1) == (width, odds, @decoder(input))
+    }
   }
 
-  for bit in reverse 0..width - 1 { @encode(edit output, even, (magnitude >> bit) & 1 == 1) }
+  for so_far in 1..min(width + 1, 64) {
+    invariant @follows(output, old self, old output)
+    invariant every input: [u8] {
+      if @leads_to(output, input) {
+        (old self).decoder(input).parse_width(old odds, 1)
+          == if so_far <= width {
+            @decoder(input).parse_width(odds, so_far)
+          } else {
+            (width, odds, @decoder(input))
+          }
+      }
+    }
+
+    @answer(edit output, edit odds.is_wider[min(so_far, learned_widths) - 1], so_far < width)
+  }
+}
+
+// Stores the bits below a magnitude's first.
+inline fn Encoder.bits(edit self, edit output: [u8], magnitude: u64, count: Int) {
+  require count < 64
+  proved require count >= 0 and magnitude >> count == 1
+  claim @follows(output, old self, old output)
+  claim every input: [u8] {
+    if @leads_to(output, input) {
+      (old self).decoder(input).parse_bits(1, count) == (magnitude, @decoder(input))
+    }
+  }
+
+  for bit in reverse 0..count {
+    invariant @follows(output, old self, old output)
+    invariant every input: [u8] {
+      if @leads_to(output, input) {
+        (old self).decoder(input).parse_bits(1, count)
+          == @decoder(input).parse_bits(magnitude >> bit, bit)
+      }
+    }
+
+    prove ((magnitude >> (bit + 1)) <<% 1) | u64((magnitude >> bit) & 1 == 1)
+      == magnitude >> bit by bits
+    @encode(edit output, even, (magnitude >> bit) & 1 == 1)
+  }
 }
 
 // Writes the tail, and returns the size of the whole output.
@@ -184,15 +249,31 @@ pub inline fn Decoder.answer(edit self, edit odds: Odds) -> Bool {
 }
 
 pub inline fn Decoder.number(edit self, edit odds: NumberOdds) -> Int {
+  claim (old self).parse_number(old odds) == (result, odds, self)
+
   if @answer(edit odds.is_zero) { 0 } else { @nonzero(edit odds) }
 }
 
 fn Decoder.nonzero(edit self, edit odds: NumberOdds) -> Int {
+  claim (old self).parse_nonzero(old odds) == (result, odds, self)
+
   is_negative = @answer(edit odds.is_negative)
   var width = 1
-  while width < 64 and @answer(edit odds.is_wider[min(width, learned_widths) - 1]) { width += 1 }
+  spec parsed_width = @parse_width(odds, 1)
+  while width < 64 and @answer(edit odds.is_wider[min(width, learned_widths) - 1]) {
+    invariant width >= 1 and @parse_width(odds, width) == parsed_width
+
+    width += 1
+  }
+
   var magnitude = u64(1)
-  for _ in 1..width { magnitude = (magnitude <<% 1) | u64(@decode(even)) }
+  spec parsed_bits = @parse_bits(1, width - 1)
+  for so_far in 1..width {
+    invariant @parse_bits(magnitude, width - so_far) == parsed_bits
+
+    magnitude = (magnitude <<% 1) | u64(@decode(even))
+  }
+
   if is_negative { 0 -% Int.wrap(magnitude) } else { Int.wrap(magnitude) }
 }
 

@@ -35,6 +35,44 @@ pub spec fn Encoder.decoder(self, input: [u8]) -> Decoder {
   Decoder { input, range: @range, code: input.load_be32(@size), position: @size + tail_size }
 }
 
+pub spec fn Decoder.parse_number(self, odds: NumberOdds) -> (Int, NumberOdds, Decoder) {
+  opaque
+
+  (answer, is_zero, rest) = @parse_answer(odds.is_zero)
+  learned = NumberOdds { ..odds, is_zero }
+  if answer { (0, learned, rest) } else { rest.parse_nonzero(learned) }
+}
+
+spec fn Decoder.parse_nonzero(self, odds: NumberOdds) -> (Int, NumberOdds, Decoder) {
+  opaque
+
+  (answer, is_negative, after_sign) = @parse_answer(odds.is_negative)
+  (width, learned, after_width) = after_sign.parse_width(NumberOdds { ..odds, is_negative }, 1)
+  (magnitude, rest) = after_width.parse_bits(1, width - 1)
+  (if answer { 0 -% Int.wrap(magnitude) } else { Int.wrap(magnitude) }, learned, rest)
+}
+
+// Goes on from a width of at least `so_far`.
+spec fn Decoder.parse_width(self, odds: NumberOdds, so_far: Int) -> (Int, NumberOdds, Decoder) {
+  require so_far >= 1
+  decreases 64 - so_far
+
+  if so_far >= 64 { return (so_far, odds, self) }
+  at = min(so_far, learned_widths) - 1
+  (is_wider, learned, rest) = @parse_answer(odds.is_wider[at])
+  var next = odds
+  next.is_wider[at] = learned
+  if is_wider { rest.parse_width(next, so_far + 1) } else { (so_far, next, rest) }
+}
+
+spec fn Decoder.parse_bits(self, so_far: u64, bits_left: Int) -> (u64, Decoder) {
+  decreases bits_left
+
+  if bits_left <= 0 { return (so_far, self) }
+  (bit, rest) = @parse_at_odds(even)
+  rest.parse_bits((so_far <<% 1) | u64(bit), bits_left - 1)
+}
+
 pub spec fn Decoder.parse_answer(self, odds: Odds) -> (Bool, Odds, Decoder) {
   opaque
 
