@@ -97,15 +97,26 @@ pub fn Model.shared_shift(self, current_ma: i32, measured: [u16?]) -> Shift {
 
 pub fn Model.predict(self, current_ma: i32, shift: Shift, edit predicted: [u16]) {
   require predicted.size == @cells.size
+  claim predicted == @predictions(current_ma, shift)
 
   level = saturate(@level + shift * per_mv)
   for cell, edit mv in predicted { mv = @cells[cell].voltage(level, current_ma) }
+}
+
+pub spec fn Model.predictions(self, current_ma: i32, shift: Shift) -> [u16] {
+  opaque
+
+  claim result.size == @cells.size
+
+  @cells.map(cell => cell.voltage(saturate(@level + shift * per_mv), current_ma))
 }
 
 // Moves on past a sample. Its voltages are the rounded ones, which the reader has too.
 pub fn Model.learn(edit self, current_ma: i32, shift: Shift, predicted: [u16], logged: [u16?]) {
   require predicted.size == @cells.size, logged.size == @cells.size
   claim @cells.size == old @cells.size
+  claim never panics
+  claim terminates
 
   // A cell that misses its prediction corrects its offset, and its sag too if the current is
   // unusual. The sag turns about the usual current, where the prediction was already good.
@@ -137,6 +148,24 @@ pub fn Model.learn(edit self, current_ma: i32, shift: Shift, predicted: [u16], l
 
   @usual_ma = i32((Int(@usual_ma) * 15 + current_ma) / 16)
   @last_ma = current_ma
+}
+
+// The model after `learn`. A proof only needs both ends of a log to learn the same.
+pub spec fn Model.learned(
+  self,
+  current_ma: i32,
+  shift: Shift,
+  predicted: [u16],
+  logged: [u16?],
+) -> Model {
+  opaque
+
+  require predicted.size == @cells.size, logged.size == @cells.size
+  claim result.cells.size == @cells.size
+
+  var next = self
+  next.learn(current_ma, shift, predicted, logged)
+  next
 }
 
 // Returns none for a cell that's missing from these voltages, or that the pack doesn't have.

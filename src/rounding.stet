@@ -113,7 +113,7 @@ pub spec fn keeps_rules(settings: Settings, measured: Sample, logged: Sample) ->
   opaque
 
   logged.time == measured.time
-    and 2 * (logged.current_ma - measured.current_ma).abs() <= settings.current_step_ma
+    and 2 * (Int(logged.current_ma) - measured.current_ma).abs() <= settings.current_step_ma
     and logged.voltages_mv.size == measured.voltages_mv.size
     and (any lowest: Size? {
       names_lowest(measured.voltages_mv, lowest) and names_lowest(logged.voltages_mv, lowest)

@@ -10,6 +10,8 @@ import ./sample { Sample }
 import ./settings { CurrentStep, Settings }
 import ./steps { Step }
 
+part proofs/track
+
 must not panic
 
 // The bytes decoded to something that no writer writes.
@@ -115,6 +117,9 @@ pub fn Track.write(edit self, edit to: Encoder, edit output: [u8], measured: Sam
 }
 
 pub fn Track.read(edit self, edit from: Decoder) fails Impossible {
+  claim (old self).parser(old from).parse_sample()
+    == if succeeds { some((@last, @parser(from))) } else { none }
+
   @read_time(edit from)
   @read_current(edit from)
   @read_connections(edit from)
@@ -139,6 +144,8 @@ fn Track.write_time(edit self, edit to: Encoder, edit output: [u8], time: Int) {
 }
 
 fn Track.read_time(edit self, edit from: Decoder) {
+  claim (old self).parser(old from).parse_time() == @parser(from)
+
   @gap = @gap +% from.number(edit @odds.gap_change)
   @last.time = @last.time +% @gap
 }
@@ -150,6 +157,9 @@ fn Track.write_current(edit self, edit to: Encoder, edit output: [u8], current_m
 }
 
 fn Track.read_current(edit self, edit from: Decoder) fails Impossible {
+  claim (old self).parser(old from).parse_current()
+    == if succeeds { some(@parser(from)) } else { none }
+
   change = from.number(edit @odds.current_change[Int(@motion)])
   @set_current(i32.of(i128(change) + @current_steps) else fail Impossible {})
 }
@@ -192,8 +202,12 @@ fn Track.write_connections(edit self, edit to: Encoder, edit output: [u8], measu
 
 // A cell that has come back has a voltage of 0 until read_voltages fills it in.
 fn Track.read_connections(edit self, edit from: Decoder) {
+  claim (old self).parser(old from).parse_connections() == @parser(from)
+
   if not from.answer(edit @odds.any_connection_changed) { return }
   for cell in 0..@settings.cell_count {
+    invariant @parser(from).parse_changes(cell) == (old self).parser(old from).parse_connections()
+
     if from.answer(edit @cell_odds[cell].connection_changed) {
       @last.voltages_mv[cell] = if @last.voltages_mv[cell] is none { 0 } else { none }
     }
@@ -216,10 +230,16 @@ fn Track.write_lowest(edit self, edit to: Encoder, edit output: [u8], lowest: Si
 
 fn Track.read_lowest(edit self, edit from: Decoder) -> Size fails Impossible {
   claim if succeeds { result < @settings.cell_count }
+  claim if succeeds { result == @lowest and @is_connected(result) }
+  claim (old self).parser(old from).parse_lowest()
+    == if succeeds { some(@parser(from)) } else { none }
 
   before = @lowest
   if @is_connected(before) and from.answer(edit @cell_odds[before].stays_lowest) { return before }
   for cell in 0..@settings.cell_count {
+    invariant @lowest == before
+    invariant @parser(from).parse_new_lowest(cell) == (old self).parser(old from).parse_lowest()
+
     if cell != before
         and @is_connected(cell)
         and from.answer(edit @cell_odds[cell].becomes_lowest) {
@@ -265,6 +285,9 @@ fn Track.write_voltages(edit self, edit to: Encoder, edit output: [u8], lowest: 
 
 fn Track.read_voltages(edit self, edit from: Decoder, lowest: Size) fails Impossible {
   require lowest < @settings.cell_count
+  proved require lowest == @lowest and @is_connected(lowest)
+  claim (old self).parser(old from).parse_voltages(@predicted)
+    == if succeeds { some((@last.voltages_mv, @parser(from))) } else { none }
 
   var lowest_miss = 0
   if from.answer(edit @odds.lowest_misses) { lowest_miss = @read_miss(edit from, :lowest) }
@@ -273,6 +296,11 @@ fn Track.read_voltages(edit self, edit from: Decoder, lowest: Size) fails Imposs
 
   any_misses = from.answer(edit @odds.any_other_misses)
   for cell in 0..@settings.cell_count {
+    invariant @last.voltages_mv[lowest] == lowest_mv
+    invariant @parser(from)
+        .parse_cells(@predicted, lowest_mv, any_misses, @last.voltages_mv[..cell])
+      == (old self).parser(old from).parse_voltages(@predicted)
+
     if cell == lowest or @last.voltages_mv[cell] is none { continue }
     var mv = @expected(cell, lowest, lowest_mv)
     if any_misses and from.answer(edit @cell_odds[cell].misses) {
@@ -308,6 +336,9 @@ fn Track.write_miss(edit self, edit to: Encoder, edit output: [u8], standing: St
 }
 
 fn Track.read_miss(edit self, edit from: Decoder, standing: Standing) -> i32 fails Impossible {
+  claim (old self).parser(old from).parse_miss(standing)
+    == if succeeds { some((result, @parser(from))) } else { none }
+
   edit odds = @odds.step[Int(standing)]
   var step = Step.coarse
   if not from.answer(edit odds.is_coarse) {

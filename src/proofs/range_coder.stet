@@ -38,6 +38,8 @@ pub spec fn Encoder.decoder(self, input: [u8]) -> Decoder {
 pub spec fn Decoder.parse_number(self, odds: NumberOdds) -> (Int, NumberOdds, Decoder) {
   opaque
 
+  claim Int.min_value() <= result.0 <= Int.max_value()
+
   (answer, is_zero, rest) = @parse_answer(odds.is_zero)
   learned = NumberOdds { ..odds, is_zero }
   if answer { (0, learned, rest) } else { rest.parse_nonzero(learned) }
