@@ -5,7 +5,7 @@
 
 import ./model { Model, Shift }
 import ./range_coder { Decoder, Encoder, NumberOdds, Odds }
-import ./rounding { floor_of, round_voltages }
+import ./rounding { floor_of, keeps_rules, round_voltages }
 import ./sample { Sample }
 import ./settings { CurrentStep, Settings }
 import ./steps { Step }
@@ -96,6 +96,14 @@ pub inline fn Track.restart(
 
 pub fn Track.write(edit self, edit to: Encoder, edit output: [u8], measured: Sample) {
   require measured.voltages_mv.size == @settings.cell_count
+  claim @settings == old @settings and keeps_rules(@settings, measured, @last)
+  claim to.follows(output, old to, old output)
+  claim every input: [u8] {
+    if to.leads_to(output, input) {
+      (old self).parser((old to).decoder(input)).parse_sample()
+        == some((@last, @parser(to.decoder(input))))
+    }
+  }
 
   @write_time(edit to, edit output, measured.time)
   @write_current(edit to, edit output, measured.current_ma)
@@ -107,13 +115,48 @@ pub fn Track.write(edit self, edit to: Encoder, edit output: [u8], measured: Sam
   to.number(edit output, edit @odds.shift[Int(@motion)], shift)
   @model.predict(current_ma, shift, edit @predicted)
 
+  prove every input: [u8] {
+    if to.leads_to(output, input) {
+      (old self).parser((old to).decoder(input)).parse_time().parse_current() is some(rest)
+        and rest.parse_connections().parse_shift() == some(
+          (
+            shift,
+            Parser { ..@parser(to.decoder(input)), connected: connections(measured.voltages_mv) },
+          )
+        )
+    }
+  }
+
   lowest = round_voltages(@settings, measured.voltages_mv, @predicted, edit @last.voltages_mv)
+  prove connections(@last.voltages_mv) == connections(measured.voltages_mv)
+  spec (rounded, rounded_to, rounded_output) = (self, to, output)
   if lowest is some(cell) {
     @write_lowest(edit to, edit output, cell)
     @write_voltages(edit to, edit output, cell)
   }
 
+  prove to.follows(output, rounded_to, rounded_output)
+  prove every input: [u8] {
+    if to.leads_to(output, input) {
+      rounded.parser(rounded_to.decoder(input)).parse_any_voltages(@predicted)
+        == some((@last.voltages_mv, @parser(to.decoder(input))))
+    }
+  }
+
   @model.learn(current_ma, shift, @predicted, @last.voltages_mv)
+  prove @predicted == (old @model).predictions(current_ma, shift)
+  prove @model == (old @model).learned(current_ma, shift, @predicted, @last.voltages_mv)
+  prove every input: [u8] {
+    if to.leads_to(output, input) { rounded_to.leads_to(rounded_output, input) }
+  }
+
+  prove every input: [u8] {
+    if to.leads_to(output, input) {
+      (old self).parser((old to).decoder(input)).parse_time().parse_current() is some(rest)
+        and rest.parse_connections().parse_shift()
+          == some((shift, rounded.parser(rounded_to.decoder(input))))
+    }
+  }
 }
 
 pub fn Track.read(edit self, edit from: Decoder) fails Impossible {
@@ -138,6 +181,14 @@ pub fn Track.read(edit self, edit from: Decoder) fails Impossible {
 // Samples usually come evenly, so this stores how the gap between them changed. The arithmetic
 // wraps, so that any time can follow any other.
 fn Track.write_time(edit self, edit to: Encoder, edit output: [u8], time: Int) {
+  claim @last.time == time
+  claim to.follows(output, old to, old output)
+  claim every input: [u8] {
+    if to.leads_to(output, input) {
+      (old self).parser((old to).decoder(input)).parse_time() == @parser(to.decoder(input))
+    }
+  }
+
   gap = time -% @last.time
   to.number(edit output, edit @odds.gap_change, gap -% @gap)
   (@gap, @last.time) = (gap, time)
@@ -151,6 +202,14 @@ fn Track.read_time(edit self, edit from: Decoder) {
 }
 
 fn Track.write_current(edit self, edit to: Encoder, edit output: [u8], current_ma: i32) {
+  claim 2 * (Int(@last.current_ma) - current_ma).abs() <= @settings.current_step_ma
+  claim to.follows(output, old to, old output)
+  claim every input: [u8] {
+    if to.leads_to(output, input) {
+      (old self).parser((old to).decoder(input)).parse_current() == some(@parser(to.decoder(input)))
+    }
+  }
+
   steps = to_steps(current_ma, @settings.current_step_ma)
   to.number(edit output, edit @odds.current_change[Int(@motion)], Int(steps) - @current_steps)
   @set_current(steps)
@@ -186,6 +245,13 @@ fn from_steps(steps: i32, step: CurrentStep) -> i32 {
 
 fn Track.write_connections(edit self, edit to: Encoder, edit output: [u8], measured: [u16?]) {
   require measured.size == @settings.cell_count
+  claim to.follows(output, old to, old output)
+  claim every input: [u8] {
+    if to.leads_to(output, input) {
+      (old self).parser((old to).decoder(input)).parse_connections()
+        == Parser { ..@parser(to.decoder(input)), connected: connections(measured) }
+    }
+  }
 
   var any_changed = false
   for cell, voltage in measured {
@@ -195,6 +261,17 @@ fn Track.write_connections(edit self, edit to: Encoder, edit output: [u8], measu
   to.answer(edit output, edit @odds.any_connection_changed, any_changed)
   if not any_changed { return }
   for cell, voltage in measured {
+    invariant to.follows(output, old to, old output)
+    invariant every input: [u8] {
+      if to.leads_to(output, input) {
+        (old self).parser((old to).decoder(input)).parse_connections()
+          == Parser {
+            ..@parser(to.decoder(input)),
+            connected: connections(measured[..cell] + @last.voltages_mv[cell..]),
+          }.parse_changes(cell)
+      }
+    }
+
     changed = (voltage is none) != (@last.voltages_mv[cell] is none)
     to.answer(edit output, edit @cell_odds[cell].connection_changed, changed)
   }
@@ -215,13 +292,34 @@ fn Track.read_connections(edit self, edit from: Decoder) {
 }
 
 fn Track.write_lowest(edit self, edit to: Encoder, edit output: [u8], lowest: Size) {
+  proved require @is_connected(lowest)
+  claim @lowest == lowest
+  claim to.follows(output, old to, old output)
+  claim every input: [u8] {
+    if to.leads_to(output, input) {
+      (old self).parser((old to).decoder(input)).parse_lowest() == some(@parser(to.decoder(input)))
+    }
+  }
+
   before = replace(edit @lowest, lowest)
   if @is_connected(before) {
     to.answer(edit output, edit @cell_odds[before].stays_lowest, lowest == before)
     if lowest == before { return }
   }
 
-  for cell in 0..=lowest {
+  for cell in 0..lowest + 1 {
+    invariant to.follows(output, old to, old output)
+    invariant every input: [u8] {
+      if to.leads_to(output, input) {
+        (old self).parser((old to).decoder(input)).parse_lowest()
+          == if cell <= lowest {
+            Parser { ..@parser(to.decoder(input)), lowest: before }.parse_new_lowest(cell)
+          } else {
+            some(@parser(to.decoder(input)))
+          }
+      }
+    }
+
     if cell != before and @is_connected(cell) {
       to.answer(edit output, edit @cell_odds[cell].becomes_lowest, cell == lowest)
     }
@@ -258,6 +356,14 @@ fn Track.is_connected(self, cell: Size) -> Bool {
 // The lowest cell goes first, since no other is then expected to be below it.
 fn Track.write_voltages(edit self, edit to: Encoder, edit output: [u8], lowest: Size) {
   require @is_connected(lowest)
+  proved require lowest == @lowest
+  claim to.follows(output, old to, old output)
+  claim every input: [u8] {
+    if to.leads_to(output, input) {
+      (old self).parser((old to).decoder(input)).parse_voltages(@predicted)
+        == some((@last.voltages_mv, @parser(to.decoder(input))))
+    }
+  }
 
   lowest_mv = @last.voltages_mv[lowest] else never
   lowest_miss = Int(lowest_mv) - @predicted[lowest]
@@ -271,15 +377,55 @@ fn Track.write_voltages(edit self, edit to: Encoder, edit output: [u8], lowest: 
   }
 
   to.answer(edit output, edit @odds.any_other_misses, any_misses)
-  if not any_misses { return }
-  for cell in 0..@settings.cell_count {
-    if cell == lowest { continue }
-    mv = @last.voltages_mv[cell] else continue
-    expected = @expected(cell, lowest, lowest_mv)
-    to.answer(edit output, edit @cell_odds[cell].misses, mv != expected)
-    if mv != expected {
-      @write_miss(edit to, edit output, @standing(expected, lowest_mv), mv - expected)
+  if not any_misses {
+    prove every input: [u8] {
+      @parser(to.decoder(input)).parse_cells(@predicted, lowest_mv, false, [])
+        == some((@last.voltages_mv, @parser(to.decoder(input))))
+    } by {
+      none_misses(self, to.decoder(input), lowest_mv, 0)
     }
+
+    return
+  }
+
+  for cell in 0..@settings.cell_count {
+    invariant to.follows(output, old to, old output)
+    invariant every input: [u8] {
+      if to.leads_to(output, input) {
+        (old self).parser((old to).decoder(input)).parse_voltages(@predicted)
+          == @parser(to.decoder(input))
+            .parse_cells(@predicted, lowest_mv, true, @last.voltages_mv[..cell])
+      }
+    }
+
+    @write_cell(edit to, edit output, cell, lowest, lowest_mv)
+  }
+}
+
+inline fn Track.write_cell(
+  edit self,
+  edit to: Encoder,
+  edit output: [u8],
+  cell: Size,
+  lowest: Size,
+  lowest_mv: u16,
+) {
+  require cell < @settings.cell_count
+  proved require lowest == @lowest and @last.voltages_mv.get(lowest) == some(some(lowest_mv))
+  claim to.follows(output, old to, old output)
+  claim every input: [u8] {
+    if to.leads_to(output, input) {
+      (old self).parser((old to).decoder(input)).parse_cell(cell, @predicted[cell], lowest_mv, true)
+        == some((@last.voltages_mv[cell], @parser(to.decoder(input))))
+    }
+  }
+
+  if cell == lowest { return }
+  mv = @last.voltages_mv[cell] else return
+  expected = @expected(cell, lowest, lowest_mv)
+  to.answer(edit output, edit @cell_odds[cell].misses, mv != expected)
+  if mv != expected {
+    @write_miss(edit to, edit output, @standing(expected, lowest_mv), mv - expected)
   }
 }
 
@@ -326,12 +472,29 @@ fn Track.standing(self, expected_mv: Int, lowest_mv: u16) -> Standing {
 
 // Stores a miss as a count of the largest step that divides it.
 fn Track.write_miss(edit self, edit to: Encoder, edit output: [u8], standing: Standing, miss: Int) {
+  proved require -0x1_0000 <= miss <= 0x1_0000
+  claim to.follows(output, old to, old output)
+  claim every input: [u8] {
+    if to.leads_to(output, input) {
+      (old self).parser((old to).decoder(input)).parse_miss(standing)
+        == some((i32(miss), @parser(to.decoder(input))))
+    }
+  }
+
   edit odds = @odds.step[Int(standing)]
   var step = Step.coarse
   if miss % step.size_mv(@settings) != 0 { step = :fine }
   if miss % step.size_mv(@settings) != 0 { step = :exact }
+  prove miss / step.size_mv(@settings) * step.size_mv(@settings) == miss
   to.answer(edit output, edit odds.is_coarse, step == :coarse)
   if step != :coarse { to.answer(edit output, edit odds.is_fine, step == :fine) }
+  prove every input: [u8] {
+    if to.leads_to(output, input) {
+      parse_step((old to).decoder(input), old @odds.step[Int(standing)])
+        == (step, @odds.step[Int(standing)], to.decoder(input))
+    }
+  }
+
   to.number(edit output, edit @odds.step_count[Int(step)], miss / step.size_mv(@settings))
 }
 

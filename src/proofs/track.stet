@@ -231,3 +231,22 @@ spec fn parse_step(from: Decoder, odds: StepOdds) -> (Step, StepOdds, Decoder) {
   (fine, is_fine, rest) = next.parse_answer(odds.is_fine)
   (if fine { :fine } else { :exact }, StepOdds { is_coarse, is_fine }, rest)
 }
+
+// If every other cell is where it was expected, their voltages take no answers.
+proof fn none_misses(logged: Track, from: Decoder, lowest_mv: u16, cell: Size) {
+  spec voltages = logged.last.voltages_mv
+
+  require cell <= voltages.size, logged.lowest < voltages.size, voltages[logged.lowest] == lowest_mv
+  require every other, voltage in voltages {
+    if other != logged.lowest and voltage is some(mv) {
+      mv == logged.expected(Size(other), logged.lowest, lowest_mv)
+    }
+  }
+
+  decreases voltages.size - cell
+
+  claim logged.parser(from).parse_cells(logged.predicted, lowest_mv, false, voltages[..cell])
+    == some((voltages, logged.parser(from)))
+
+  if cell < voltages.size { none_misses(logged, from, lowest_mv, cell + 1) }
+}
