@@ -123,6 +123,7 @@ pub fn Page.at_start_of(log: [u8]) -> Page? {
   sample_count = log.load_le16(sample_count_at)
   end = header_size(found.cell_count) + body_size
   if body_size < tail_size or sample_count == 0 or end > log.size - checksum_size { return none }
+  if sample_count == 1 and body_size != tail_size { return none }  // The header has that sample.
   if log.load_le32(end) != crc.crc32(0, log[..end]) { return none }
   Page { bytes: log[..end + checksum_size], settings: found, sample_count }
 }

@@ -73,7 +73,7 @@ test "a page of a later version is reported, and not misread" {
 
 test "a page whose count of samples is forged is reported" {
   var page = copy three_pages()[0]
-  page.store_le16(6, each(u16(0), 2, 65_535))
+  page.store_le16(6, each(u16(0), 1, 2, 65_535))
   reseal(edit page)
   expect salvage(page).damage == [Damaged { start: 0, end: page.size }]
 }
