@@ -55,11 +55,27 @@ pub fn Model.stored_sag(self, cell: Size) -> i16 {
 
 // Starts again from just what a page's header has, which is one sample and each cell's sag.
 pub inline fn Model.restart(edit self, first: Sample, stored_sag: fn(Size) -> i16) {
-  require first.voltages_mv.size == @cells.size
+  require first.voltages_mv.size == @cells.size, @cells.size <= 255
+  claim self == Model.starting(first.current_ma, first.voltages_mv, @stored_sags())
+  claim @cells.size == old @cells.size
+  claim every cell in 0..@cells.size { @stored_sag(cell) == stored_sag(cell) }
 
   (@level, @usual_ma, @last_ma) = (0, first.current_ma, first.current_ma)
   var has_level = false
   for cell, voltage in first.voltages_mv {
+    invariant has_level == first.voltages_mv[..cell].any(each => each is not none)
+    invariant if first.voltages_mv[..cell].find_where(each => each is not none) is some(at) {
+      @level == starting_level(first.current_ma, first.voltages_mv[at], @stored_sag(at))
+    } else {
+      @level == 0
+    }
+
+    invariant every done in 0..cell {
+      @stored_sag(done) == stored_sag(done)
+        and @cells[done]
+          == starting_cell(first.current_ma, first.voltages_mv[done], @stored_sag(done), @level)
+    }
+
     sag = i32(Int(stored_sag(cell)) * 256)
     @cells[cell] = Cell { sag }
     mv = voltage else continue
@@ -67,6 +83,36 @@ pub inline fn Model.restart(edit self, first: Sample, stored_sag: fn(Size) -> i1
     if not has_level { (@level, has_level) = (saturate(at_rest), true) }
     @cells[cell].offset = saturate(at_rest - @level)
   }
+}
+
+pub spec fn Model.stored_sags(self) -> [i16] { @cells.map(cell => i16(cell.sag >> 8)) }
+
+// The model that a page starts with, which owes nothing to the one before it.
+pub spec fn Model.starting(current_ma: i32, voltages: [u16?], sags: [i16]) -> Model {
+  opaque
+
+  require sags.size == voltages.size, voltages.size <= 255
+  claim result.cells.size == voltages.size
+
+  level = if voltages.find_where(voltage => voltage is not none) is some(at) {
+    starting_level(current_ma, voltages[at], sags[at])
+  } else {
+    i32(0)
+  }
+
+  cells =
+    range_list(0, sags.size).map(at => starting_cell(current_ma, voltages[at], sags[at], level))
+  Model { level, cells, usual_ma: current_ma, last_ma: current_ma }
+}
+
+spec fn starting_level(current_ma: i32, voltage: u16?, stored_sag: i16) -> i32 {
+  starting_cell(current_ma, voltage, stored_sag, 0).offset
+}
+
+spec fn starting_cell(current_ma: i32, voltage: u16?, stored_sag: i16, level: i32) -> Cell {
+  sag = i32(Int(stored_sag) * 256)
+  mv = voltage else return Cell { sag }
+  Cell { offset: saturate(Int(mv) * per_mv + drop(sag, current_ma) - level), sag }
 }
 
 // Returns how far the cells have moved together from what the model expects. The two most extreme

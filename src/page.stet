@@ -3,9 +3,12 @@
 
 import crc
 import ./range_coder { tail_size }
+import ./rounding { exact_keeps_rules, keeps_rules }
 import ./sample { Sample }
 import ./settings { CellCount, CurrentStep, Settings }
-import ./track { Track, to_steps }
+import ./track { Start, Track, to_steps }
+
+part proofs/page
 
 must not panic
 
@@ -47,6 +50,9 @@ pub fn min_size(cell_count: CellCount) -> Size {
 pub fn write_header(edit page: [u8], from: Track, first: Sample) {
   require page.size >= header_size(from.settings.cell_count)
   require first.voltages_mv.size == from.settings.cell_count
+  claim settings_in(page) == from.settings
+  claim start_in(page, from.settings).sample().voltages_mv == first.voltages_mv
+  claim keeps_rules(from.settings, first, start_in(page, from.settings).sample())
 
   chosen = from.settings
   page[..header_size(chosen.cell_count)].fill(0)
@@ -60,12 +66,26 @@ pub fn write_header(edit page: [u8], from: Track, first: Sample) {
   page.store_le16(current_step_at, chosen.current_step_ma)
   page.store_le64(time_at, u64.wrap(first.time))
   page.store_le32(current_at, u32.wrap(to_steps(first.current_ma, chosen.current_step_ma)))
+  spec fields = page[..cells_at]
   for cell, voltage in first.voltages_mv {
+    invariant every at in 0..cells_at { page[at] == fields[at] }
+    invariant every other in 0..chosen.cell_count {
+      is_marked(page, chosen.cell_count, other)
+        == (other < cell and first.voltages_mv[other] is not none)
+    }
+
+    invariant every done in 0..cell {
+      if first.voltages_mv[done] is some(mv) { page.load_le16(cells_at + 4 * done) == mv }
+    }
+
     page.store_le16(cells_at + 4 * cell + 2, u16.wrap(from.model.stored_sag(cell)))
     mv = voltage else continue
     page.store_le16(cells_at + 4 * cell, mv)
+    proof setting_a_bit(page[connections_at(chosen.cell_count) + cell / 8], cell % 8)
     page[connections_at(chosen.cell_count) + cell / 8] |= u8(1) << (cell % 8)
   }
+
+  proof exact_keeps_rules(chosen, first, start_in(page, chosen).sample())
 }
 
 // Restarts a track at a page's first sample. The writer does this too, from the bytes that it has
@@ -73,6 +93,7 @@ pub fn write_header(edit page: [u8], from: Track, first: Sample) {
 pub fn load_header(page: [u8], edit into: Track) {
   require page.size >= header_size(into.settings.cell_count)
   claim into.settings == old into.settings
+  claim into.is_at(start_in(page, into.settings))
 
   connections = page[connections_at(into.settings.cell_count)..]
   into.restart(
@@ -85,6 +106,10 @@ pub fn load_header(page: [u8], edit into: Track) {
     },
     cell => i16.wrap(page.load_le16(cells_at + 4 * cell + 2)),
   )
+
+  prove into.as_start().voltages_mv == start_in(page, into.settings).voltages_mv
+  prove into.as_start().sags == start_in(page, into.settings).sags
+  prove into.as_start() == start_in(page, into.settings)
 }
 
 // Fills in what's only known at the end. The page has to end just where its checksum goes.

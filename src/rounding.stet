@@ -123,6 +123,15 @@ pub spec fn keeps_rules(settings: Settings, measured: Sample, logged: Sample) ->
     }
 }
 
+// Voltages that aren't rounded keep the rules too.
+pub proof fn exact_keeps_rules(settings: Settings, measured: Sample, logged: Sample) {
+  require logged.time == measured.time, logged.voltages_mv == measured.voltages_mv
+  require 2 * (Int(logged.current_ma) - measured.current_ma).abs() <= settings.current_step_ma
+  claim keeps_rules(settings, measured, logged)
+
+  prove names_lowest(measured.voltages_mv, find_lowest(measured.voltages_mv))
+}
+
 // Whether `logged` has each of these samples once, in order, and keeps the rules for each.
 pub spec fn all_keep_rules(settings: Settings, measured: [Sample], logged: [Sample]) -> Bool {
   logged.size == measured.size

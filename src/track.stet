@@ -85,6 +85,12 @@ pub inline fn Track.restart(
   voltage: fn(Size) -> u16?,
   stored_sag: fn(Size) -> i16,
 ) {
+  claim @is_at(@as_start()) and @settings == old @settings
+  claim @as_start().time == time and @as_start().current_steps == current_steps
+  claim every cell in 0..@settings.cell_count {
+    @last.voltages_mv[cell] == voltage(cell) and @model.stored_sag(cell) == stored_sag(cell)
+  }
+
   (@gap, @motion, @lowest, @current_steps) = (0, :steady, 0, current_steps)
   @odds = PackOdds {}
   @cell_odds.fill(CellOdds {})

@@ -25,6 +25,56 @@ pub spec data Parser {
     and Int.min_value() <= time <= Int.max_value()
     and Int.min_value() <= gap <= Int.max_value()
 
+// What a page's header has.
+pub spec data Start {
+  settings: Settings,
+  time: Int,
+  current_steps: i32,
+  voltages_mv: [u16?],
+  sags: [i16],
+}
+  where voltages_mv.size == settings.cell_count
+    and sags.size == settings.cell_count
+    and Int.min_value() <= time <= Int.max_value()
+
+pub spec fn Start.sample(self) -> Sample {
+  current_ma = from_steps(@current_steps, @settings.current_step_ma)
+  Sample { time: @time, current_ma, voltages_mv: @voltages_mv }
+}
+
+pub spec fn Start.parser(self, from: Decoder) -> Parser {
+  current_ma = @sample().current_ma
+  Parser {
+    from,
+    settings: @settings,
+    model: Model.starting(current_ma, @voltages_mv, @sags),
+    time: @time,
+    gap: 0,
+    current_ma,
+    current_steps: @current_steps,
+    motion: :steady,
+    lowest: 0,
+    connected: connections(@voltages_mv),
+    cell_odds: @sags.map(_ => CellOdds {}),
+    odds: PackOdds {},
+  }
+}
+
+// Whether a track is just as this start leaves it.
+pub spec fn Track.is_at(self, start: Start) -> Bool {
+  @last == start.sample() and every from: Decoder { @parser(from) == start.parser(from) }
+}
+
+pub spec fn Track.as_start(self) -> Start {
+  Start {
+    settings: @settings,
+    time: @last.time,
+    current_steps: @current_steps,
+    voltages_mv: @last.voltages_mv,
+    sags: @model.stored_sags(),
+  }
+}
+
 pub spec fn Track.parser(self, from: Decoder) -> Parser {
   Parser {
     from,
