@@ -2,11 +2,11 @@
 // settings and its first sample, then the other samples from the range coder, and then a checksum.
 
 import crc
-import ./range_coder { tail_size }
+import ./range_coder { Encoder, tail_size }
 import ./rounding { exact_keeps_rules, keeps_rules }
 import ./sample { Sample }
 import ./settings { CellCount, CurrentStep, Settings }
-import ./track { Start, Track, to_steps }
+import ./track { Parser, Start, Track, parses_what_it_passes, to_steps }
 
 part proofs/page
 
@@ -115,6 +115,10 @@ pub fn load_header(page: [u8], edit into: Track) {
 // Fills in what's only known at the end. The page has to end just where its checksum goes.
 pub fn seal(edit page: [u8], cell_count: CellCount, sample_count: u16) {
   require min_size(cell_count) <= page.size <= max_size
+  claim is_sealed(page, cell_count, sample_count) and begin_alike(page, old page, cell_count)
+  claim every at in header_size(cell_count)..page.size - checksum_size {
+    page[at] == (old page)[at]
+  }
 
   end = page.size - checksum_size
   page.store_le16(body_size_at, u16(end - header_size(cell_count)))

@@ -1,7 +1,11 @@
 // The logger's side. It fills one page at a time, and allocates nothing once it's been made.
 
-import ./page { checksum_size, header_size, max_samples, max_size, min_size }
+import ./page {
+  checksum_size, header_size, holds, max_samples, max_size, min_size, reads_as, settings_in,
+  start_in,
+}
 import ./range_coder { Encoder }
+import ./rounding { keeps_rules }
 import ./sample { Sample }
 import ./settings { Settings }
 import ./track { Track }
@@ -32,14 +36,35 @@ pub unique type Writer {
   pub readonly unsaved: u16 = 0,
   // A sample that didn't fit has moved the track on, so not even a smaller one may join this page.
   is_page_full: Bool = false,
+  // The unsaved samples, as a reader will get them.
+  pub readonly logged: ProofOnly<List<Sample>> = proof_only([]),
 }
   where buffer.size <= max_size
     and encoder.size + min_size(track.settings.cell_count) <= buffer.size
+  claim @logged.size == @unsaved
+  claim if @unsaved > 0 { settings_in(@buffer) == @track.settings }
+  // However the page is finished, it reads as those samples, and its reader is then where we are.
+  claim every input: [u8] {
+    if @unsaved > 0 and @encoder.leads_to(body_of(@buffer, @track.settings), input) {
+      reads_as(start_in(@buffer, @track.settings), input, @logged) is some(rest)
+        and rest.from == @encoder.decoder(input)
+        and (@is_page_full or rest == @track.parser(rest.from))
+    }
+  }
+
+spec fn body_of(buffer: [u8], chosen: Settings) -> [u8] {
+  require buffer.size >= min_size(chosen.cell_count)
+
+  buffer[header_size(chosen.cell_count)..buffer.size - checksum_size]
+}
+
+pub spec fn Writer.chosen(self) -> Settings { @track.settings }
 
 // The writer holds one page in memory. Larger pages make a smaller log, and put more samples at
 // risk if the power fails.
 pub fn Writer.new(settings: Settings, page_size: Int = 1024) -> Writer fails BadPageSize {
   claim succeeds == (min_size(settings.cell_count) <= page_size <= max_size)
+  claim if succeeds { result.chosen() == settings and result.unsaved == 0 }
 
   smallest = min_size(settings.cell_count)
   if not (smallest <= page_size <= max_size) { fail BadPageSize { smallest, largest: max_size } }
@@ -65,18 +90,25 @@ pub fn Writer.flush<E>(edit self, save: fn([u8]) fails E) fails E {
   if @unsaved == 0 { return }
   size = @seal()
   save(@buffer[..size])
-  @unsaved = 0
+  (@unsaved, @logged) = (0, proof_only([]))
 }
 
 // Returns false if there's no open page with room for the sample.
 fn Writer.append(edit self, sample: Sample) -> Bool {
   require sample.voltages_mv.size == @track.settings.cell_count
   claim never allocates
+  claim @chosen() == (old self).chosen()
+  claim if result {
+    @logged == old @logged + [@track.last] and keeps_rules(@chosen(), sample, @track.last)
+  } else {
+    @logged == old @logged
+  }
 
   if @unsaved == 0 or @unsaved == max_samples or @is_page_full { return false }
   edit body = @buffer[header_size(@track.settings.cell_count)..@buffer.size - checksum_size]
   var encoder = @encoder
   @track.write(edit encoder, edit body, sample)
+  proof page.start_alike(@buffer, old @buffer, @track.settings)
   if not encoder.fits(body.size) {
     @is_page_full = true
     return false
@@ -84,26 +116,48 @@ fn Writer.append(edit self, sample: Sample) -> Bool {
 
   @encoder = encoder
   @unsaved += 1
+  @logged = proof_only(@logged + [@track.last])
   true
 }
 
 fn Writer.begin_page(edit self, first: Sample) {
   require first.voltages_mv.size == @track.settings.cell_count
   claim never allocates
+  claim @chosen() == (old self).chosen()
+  claim @logged == [@track.last] and keeps_rules(@chosen(), first, @track.last)
 
   page.write_header(edit @buffer, @track, first)
   page.load_header(@buffer, edit @track)
   (@encoder, @unsaved, @is_page_full) = (Encoder.new(), 1, false)
+  @logged = proof_only([@track.last])
 }
 
 // Completes the page in the buffer, and returns its size. More samples can still be appended.
 fn Writer.seal(edit self) -> Size {
   claim result <= @buffer.size
   claim never allocates
+  proved require @unsaved > 0
+  claim @chosen() == (old self).chosen() and @logged == old @logged
+  claim holds(@buffer[..result], @logged)
 
   cell_count = @track.settings.cell_count
-  body_size = @encoder.finish(edit @buffer[header_size(cell_count)..])
+  body_size = @encoder.finish(edit @buffer[header_size(cell_count)..@buffer.size - checksum_size])
+  spec input = body_of(@buffer, @track.settings)[..body_size]
+  prove @encoder.leads_to(body_of(old @buffer, @track.settings), input)
   size = header_size(cell_count) + body_size + checksum_size
   page.seal(edit @buffer[..size], cell_count, @unsaved)
+  prove every body: [u8] {
+    if @encoder.leads_to(body_of(@buffer, @track.settings), body) {
+      @encoder.leads_to(body_of(old @buffer, @track.settings), body)
+    }
+  }
+
+  prove @buffer[..size][header_size(cell_count)..size - checksum_size] == input
+  proof {
+    page.start_alike(@buffer, old @buffer, @track.settings)
+    page.start_alike(@buffer[..size], old @buffer, @track.settings)
+    page.sealed_page_holds(@buffer[..size], @track.settings, @logged)
+  }
+
   size
 }

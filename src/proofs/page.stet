@@ -2,6 +2,39 @@
 
 part of page
 
+// Whether these bytes are exactly one undamaged page, which has these samples.
+pub spec fn holds(bytes: [u8], samples: [Sample]) -> Bool {
+  size_of_page(bytes) == bytes.size and samples_of_page(bytes) == some(samples)
+}
+
+// The size of the page that these bytes begin with, if they begin with an undamaged one.
+pub spec fn size_of_page(log: [u8]) -> Int? {
+  opaque
+
+  claim if result is some(size) {
+    0 < size <= log.size and size <= 2 * max_size and log[0] == magic[0]
+  }
+
+  found = try settings_in(log)
+  body_size = log.load_le16(body_size_at)
+  sample_count = log.load_le16(sample_count_at)
+  end = header_size(found.cell_count) + body_size
+  if body_size < tail_size or sample_count == 0 or end + checksum_size > log.size { return none }
+  if sample_count == 1 and body_size != tail_size { return none }
+  if log.load_le32(end) == crc.crc32_of(0, log[..end]) { end + checksum_size } else { none }
+}
+
+// The samples in exactly one page's bytes, or none if it has impossible contents.
+pub spec fn samples_of_page(bytes: [u8]) -> [Sample]? {
+  opaque
+
+  found = try settings_in(bytes)
+  if not (min_size(found.cell_count) <= bytes.size <= 2 * max_size) { return none }
+  start = start_in(bytes, found)
+  from = Encoder.new().decoder(bytes[header_size(found.cell_count)..bytes.size - checksum_size])
+  [start.sample()] + try start.parser(from).parse_samples(bytes.load_le16(sample_count_at) - 1)
+}
+
 // The settings of the page that these bytes begin with.
 pub spec fn settings_in(log: [u8]) -> Settings? {
   if log.size < cells_at or log[0] != magic[0] or log[1] != magic[1] or log[2] != magic[2] {
@@ -46,6 +79,58 @@ spec fn is_marked(bytes: [u8], cell_count: CellCount, cell: Int) -> Bool {
   require bytes.size >= header_size(cell_count), 0 <= cell < cell_count
 
   (bytes[connections_at(cell_count) + cell / 8] >> (cell % 8)) & 1 == 1
+}
+
+// Whether two pages' headers agree in all that `write_header` fills in.
+pub spec fn begin_alike(a: [u8], b: [u8], cell_count: CellCount) -> Bool {
+  a.size >= header_size(cell_count)
+    and b.size >= header_size(cell_count)
+    and every at in 0..header_size(cell_count) { body_size_at <= at < cutoff_at or a[at] == b[at] }
+}
+
+pub proof fn start_alike(a: [u8], b: [u8], chosen: Settings) {
+  require begin_alike(a, b, chosen.cell_count)
+  claim settings_in(a) == settings_in(b)
+  claim start_in(a, chosen) == start_in(b, chosen)
+
+  prove every cell in 0..chosen.cell_count {
+    voltage_in(a, chosen.cell_count, cell) == voltage_in(b, chosen.cell_count, cell)
+      and a.load_le16(cells_at + 4 * cell + 2) == b.load_le16(cells_at + 4 * cell + 2)
+  }
+
+  prove start_in(a, chosen).voltages_mv == start_in(b, chosen).voltages_mv
+  prove start_in(a, chosen).sags == start_in(b, chosen).sags
+}
+
+// Whether `seal` has filled in this page.
+pub spec fn is_sealed(bytes: [u8], cell_count: CellCount, sample_count: u16) -> Bool {
+  end = bytes.size - checksum_size
+  min_size(cell_count) <= bytes.size <= max_size
+    and bytes.load_le16(body_size_at) == end - header_size(cell_count)
+    and bytes.load_le16(sample_count_at) == sample_count
+    and bytes.load_le32(end) == crc.crc32_of(0, bytes[..end])
+}
+
+// Whether a page with this header and this body has these samples first, and is then at `rest`.
+pub spec fn reads_as(start: Start, body: [u8], samples: [Sample]) -> Parser? {
+  if body.size > max_size or samples.size == 0 or samples[0] != start.sample() { return none }
+  start.parser(Encoder.new().decoder(body)).past(samples[1..])
+}
+
+pub proof fn sealed_page_holds(bytes: [u8], chosen: Settings, samples: [Sample]) {
+  spec body = bytes[header_size(chosen.cell_count)..bytes.size - checksum_size]
+
+  require samples.size <= max_samples, is_sealed(bytes, chosen.cell_count, u16(samples.size))
+  require settings_in(bytes) == chosen
+  require reads_as(start_in(bytes, chosen), body, samples) is some(rest) and rest.from.is_at_end()
+
+  claim holds(bytes, samples)
+
+  parses_what_it_passes(
+    start_in(bytes, chosen).parser(Encoder.new().decoder(body)),
+    samples[1..],
+    [],
+  )
 }
 
 proof fn setting_a_bit(byte: u8, bit: Int) {

@@ -94,6 +94,38 @@ pub spec fn Track.parser(self, from: Decoder) -> Parser {
 
 spec fn connections(voltages: [u16?]) -> [Bool] { voltages.map(voltage => voltage is not none) }
 
+// The rest of a body, which has to have just this many samples.
+pub spec fn Parser.parse_samples(self, count: Int) -> [Sample]? {
+  decreases count
+
+  if count <= 0 {
+    return if @from.is_at_end() { [] } else { none }
+  }
+
+  (next, rest) = try @parse_sample()
+  if rest.from.has_run_out() { return none }
+  [next] + try rest.parse_samples(count - 1)
+}
+
+// The parser after these samples, or none if they aren't what comes next.
+pub spec fn Parser.past(self, samples: [Sample]) -> Parser? {
+  decreases samples.size
+
+  latest = samples.last() else return self
+  (parsed, rest) = try (try @past(samples[..samples.size - 1])).parse_sample()
+  if parsed == latest and not rest.from.has_run_out() { rest } else { none }
+}
+
+pub proof fn parses_what_it_passes(start: Parser, samples: [Sample], later: [Sample]) {
+  require start.past(samples) is some(rest) and rest.parse_samples(later.size) == some(later)
+  decreases samples.size
+  claim start.parse_samples(samples.size + later.size) == some(samples + later)
+
+  if samples.last() is some(latest) {
+    parses_what_it_passes(start, samples[..samples.size - 1], [latest] + later)
+  }
+}
+
 pub spec fn Parser.parse_sample(self) -> (Sample, Parser)? {
   opaque
 
