@@ -132,10 +132,18 @@ pub type Page {
   pub readonly settings: Settings,
   pub readonly sample_count: u16,
 } where bytes.size >= min_size(settings.cell_count) and sample_count >= 1
+  claim settings_in(@bytes) == @settings and @bytes.load_le16(sample_count_at) == @sample_count
+  claim @bytes.size <= 2 * max_size
+  claim if @sample_count == 1 { @bytes.size == min_size(@settings.cell_count) }
 
 // Returns the page that these bytes begin with, if they begin with an undamaged one.
 pub fn Page.at_start_of(log: [u8]) -> Page? {
   claim if result is some(page) { page.bytes.size <= log.size }
+  claim if result is some(page) {
+    size_of_page(log) == page.bytes.size and page.bytes == log[..page.bytes.size]
+  } else {
+    size_of_page(log) is none
+  }
 
   if log.size < cells_at or not log.starts_with(magic) { return none }
   found = Settings {

@@ -1,11 +1,13 @@
 // The repairer's side. It replays a log one sample at a time.
 
 import ./model { Fit }
-import ./page { Page }
+import ./page { Page, samples_of_page, size_of_page }
 import ./range_coder { Decoder }
 import ./sample { Sample }
 import ./settings { Settings }
 import ./track { Impossible, Track }
+
+part proofs/reader
 
 must not panic
 
@@ -23,13 +25,36 @@ type OpenPage { start: Size, track: Track, decoder: Decoder, samples_left: u16 }
 
 pub type Reader { log: [u8], next_page_at: Size = 0, open: OpenPage? = none }
   where next_page_at <= log.size
+  claim if @open is some(current) {
+    current.start < @next_page_at
+      and size_of_page(@log[current.start..]) == @next_page_at - current.start
+      and (current.remaining() is none)
+        == (samples_of_page(@log[current.start..@next_page_at]) is none)
+  }
 
-pub fn Reader.new(log: [u8]) -> Reader { Reader { log } }
+pub fn Reader.new(log: [u8]) -> Reader {
+  claim result.remaining() == samples_in(log)
+
+  Reader { log }
+}
 
 // Returns the next sample, or none at the end of the log. After a failure, the next call carries on
 // from the first good page past the damage.
 pub fn Reader.next(edit self) -> Sample? fails Damaged {
   claim terminates
+  claim if fails damage {
+    (old self).remaining() is none
+      and spares_good_pages(@log, damage)
+      and @remaining() == samples_in(@log[damage.end..])
+  }
+
+  claim if succeeds {
+    if result is some(given) {
+      (old self).remaining() == followed_by(given, @remaining())
+    } else {
+      (old self).remaining() == some([]) and @remaining() == some([])
+    }
+  }
 
   if edit @open is some(current) and current.samples_left > 0 {
     start = current.start
@@ -55,6 +80,9 @@ pub fn Reader.fit(self, cell: Int) -> Fit? {
 
 fn OpenPage.advance(edit self) fails Impossible {
   require @samples_left > 0
+  claim @start == old @start
+  claim (old self).remaining()
+    == if succeeds { followed_by(@track.last, @remaining()) } else { none }
 
   @track.read(edit @decoder)
   @samples_left -= 1
@@ -64,8 +92,26 @@ fn OpenPage.advance(edit self) fails Impossible {
 }
 
 fn Reader.open_next_page(edit self) fails Damaged {
+  spec ahead = samples_in((old @log)[old @next_page_at..])
+
+  claim @log == old @log
+  claim if fails damage {
+    ahead is none
+      and spares_good_pages(@log, damage)
+      and @remaining() == samples_in(@log[damage.end..])
+  } else if @open is some(current) {
+    ahead == followed_by(current.track.last, @remaining())
+  } else {
+    ahead == some([]) and @remaining() == some([])
+  }
+
   @open = none
-  while @next_page_at < @log.size and @log[@next_page_at] == erased { @next_page_at += 1 }
+  while @next_page_at < @log.size and @log[@next_page_at] == erased {
+    invariant samples_in(@log[@next_page_at..]) == ahead
+
+    @next_page_at += 1
+  }
+
   start = @next_page_at
   if start == @log.size { return }
 
@@ -79,6 +125,9 @@ fn Reader.open_next_page(edit self) fails Damaged {
   decoder = Decoder.new(found.body())
   @open = OpenPage { start, track: replay, decoder, samples_left: found.sample_count - 1 }
   @next_page_at = start + found.bytes.size
+  prove @log[start..@next_page_at] == found.bytes
+  prove @open is some(current)
+    and samples_of_page(found.bytes) == followed_by(current.track.last, current.remaining())
 }
 
 // Returns where the next good page starts, or the log's size if none does. A damaged page's own
@@ -86,8 +135,12 @@ fn Reader.open_next_page(edit self) fails Damaged {
 fn first_page_after(log: [u8], damage_at: Size) -> Size {
   require damage_at < log.size
   claim damage_at < result <= log.size
+  claim every at in damage_at + 1..result { size_of_page(log[at..]) is none }
+  claim result == log.size or size_of_page(log[result..]) is not none
 
   for at in damage_at + 1..log.size {
+    invariant every tried in damage_at + 1..at { size_of_page(log[tried..]) is none }
+
     if Page.at_start_of(log[at..]) is not none { return at }
   }
 
