@@ -1,12 +1,15 @@
 // Laws about the calls that a logger and a repairer make. This file is only here for its proofs.
 
-import ./celllog { Ride, Sample, Settings, Writer }
+import ./celllog { Reader, Ride, Sample, Settings, Writer }
+import ./src/page { holds, min_size }
+import ./src/reader { erased_is_empty, logs_join, one_page_is_a_log, samples_in }
 import ./src/ride { describes, has_cell_below }
 import ./src/rounding { all_keep_rules, keeps_rules }
 import ./src/sample { names_lowest }
 
-// What a logger does with a writer. Its save may fail, as it does when the flash is busy.
-pub data Call { action: Action, is_flash_busy: Bool }
+// What a logger does with a writer. Its save may fail, as it does when the flash is busy, and may
+// leave erased bytes after a page.
+pub data Call { action: Action, is_flash_busy: Bool, padding: u16 }
 pub type Action = add(Sample) | flush
 
 data FlashBusy {}
@@ -26,6 +29,131 @@ pub fn log_in_fixed_memory(edit writer: Writer, calls: [Call]) {
       :flush => writer.flush(_ => call.reach_flash()) catch _ {}
     }
   }
+}
+
+pub data Outcome { accepted: List<Sample>, unsaved: u16, replayed: List<Sample> }
+
+// Whatever a logger does, and wherever it stops, its flash replays with no damage. That gives each
+// sample that it accepted once, in order and within the rules, but for the last `unsaved` of them.
+pub fn log_and_replay(settings: Settings, page_size: Int, calls: [Call]) -> Outcome {
+  claim succeeds == (min_size(settings.cell_count) <= page_size <= 65_536)
+  claim if succeeds {
+    result.replayed.size + result.unsaved == result.accepted.size
+      and all_keep_rules(settings, result.accepted[..result.replayed.size], result.replayed)
+  }
+
+  // If no save fails, every sample for this pack is accepted, and a last flush leaves none unsaved.
+  claim if succeeds and calls.all(call => not call.is_flash_busy) {
+    result.accepted == calls.flat_map(call => offered(call, settings))
+  }
+
+  claim if succeeds
+      and calls.last() is some(call)
+      and call.action is :flush
+      and not call.is_flash_busy {
+    result.unsaved == 0
+  }
+
+  var logger = Logger { settings, writer: Writer.new(settings, page_size) }
+  for at, call in calls {
+    invariant logger.settings == settings
+    invariant if calls[..at].all(each => not each.is_flash_busy) {
+      logger.accepted == calls[..at].flat_map(each => offered(each, settings))
+    }
+
+    invariant if at > 0 and calls[at - 1].action is :flush and not calls[at - 1].is_flash_busy {
+      logger.writer.unsaved == 0
+    }
+
+    match call.action {
+      :add(reading) => logger.add(reading, call)
+      :flush => logger.flush(call)
+    }
+  }
+
+  Outcome {
+    accepted: logger.accepted,
+    unsaved: logger.writer.unsaved,
+    replayed: replay(logger.flash),
+  }
+}
+
+spec fn offered(call: Call, settings: Settings) -> [Sample] {
+  if call.action is :add(reading) and reading.voltages_mv.size == settings.cell_count {
+    [reading]
+  } else {
+    []
+  }
+}
+
+// Reading a log to its end gives all of its samples, or else reports damage.
+pub fn replay(log: [u8]) -> List<Sample> {
+  claim samples_in(log) == if succeeds { some(result) } else { none }
+
+  var from = Reader.new(log), samples = List<Sample>()
+  loop {
+    invariant if from.remaining() is some(rest) {
+      samples_in(log) == some(samples + rest)
+    } else {
+      samples_in(log) is none
+    }
+
+    samples.push(from.next() else return samples)
+  }
+}
+
+// A writer, the flash that it saves to, and every sample that it has accepted.
+type Logger {
+  settings: Settings,
+  writer: Writer,
+  flash: List<u8> = [],
+  accepted: List<Sample> = [],
+}
+  claim @writer.chosen_settings() == @settings
+  claim samples_in(@flash) is some(saved)
+    and all_keep_rules(@settings, @accepted, saved + @writer.logged)
+
+fn Logger.add(edit self, reading: Sample, call: Call) {
+  claim @settings == old @settings
+  claim @accepted == old @accepted + [reading] or @accepted == old @accepted
+  claim if not call.is_flash_busy and reading.voltages_mv.size == @settings.cell_count {
+    @accepted == old @accepted + [reading]
+  }
+
+  unsaved = @writer.logged
+  @writer.add(reading, bytes => save(edit @flash, bytes, call, unsaved)) catch _ { return }
+  @accepted.push(reading)
+}
+
+fn Logger.flush(edit self, call: Call) {
+  claim @settings == old @settings and @accepted == old @accepted
+  claim call.is_flash_busy or @writer.unsaved == 0
+
+  unsaved = @writer.logged
+  @writer.flush(bytes => save(edit @flash, bytes, call, unsaved)) catch _ {}
+}
+
+fn save(edit flash: List<u8>, bytes: [u8], call: Call, samples: ProofOnly<List<Sample>>) {
+  claim fails == call.is_flash_busy
+  claim if fails { flash == old flash }
+  claim if succeeds and holds(bytes, samples) and samples_in(old flash) is some(saved) {
+    samples_in(flash) == some(saved + samples)
+  }
+
+  call.reach_flash()
+  proof if holds(bytes, samples) and samples_in(flash) is not none {
+    one_page_is_a_log(bytes, samples)
+    logs_join(flash, bytes)
+  }
+
+  flash.extend(bytes)
+  padding = List.filled(call.padding, u8(0xff))
+  proof if samples_in(flash) is not none {
+    erased_is_empty(padding)
+    logs_join(flash, padding)
+  }
+
+  flash.extend(padding)
 }
 
 // What a Ride says of the samples that it was given.

@@ -94,6 +94,8 @@ pub fn load_header(page: [u8], edit into: Track) {
   require page.size >= header_size(into.settings.cell_count)
   claim into.settings == old into.settings
   claim into.is_at(start_in(page, into.settings))
+  claim never panics
+  claim terminates
 
   connections = page[connections_at(into.settings.cell_count)..]
   into.restart(

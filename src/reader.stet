@@ -42,6 +42,7 @@ pub fn Reader.new(log: [u8]) -> Reader {
 // from the first good page past the damage.
 pub fn Reader.next(edit self) -> Sample? fails Damaged {
   claim terminates
+  claim @log == old @log
   claim if fails damage {
     (old self).remaining() is none
       and spares_good_pages(@log, damage)

@@ -58,13 +58,13 @@ spec fn body_of(buffer: [u8], chosen: Settings) -> [u8] {
   buffer[header_size(chosen.cell_count)..buffer.size - checksum_size]
 }
 
-pub spec fn Writer.chosen(self) -> Settings { @track.settings }
+pub spec fn Writer.chosen_settings(self) -> Settings { @track.settings }
 
 // The writer holds one page in memory. Larger pages make a smaller log, and put more samples at
 // risk if the power fails.
 pub fn Writer.new(settings: Settings, page_size: Int = 1024) -> Writer fails BadPageSize {
   claim succeeds == (min_size(settings.cell_count) <= page_size <= max_size)
-  claim if succeeds { result.chosen() == settings and result.unsaved == 0 }
+  claim if succeeds { result.chosen_settings() == settings and result.unsaved == 0 }
 
   smallest = min_size(settings.cell_count)
   if not (smallest <= page_size <= max_size) { fail BadPageSize { smallest, largest: max_size } }
@@ -74,6 +74,23 @@ pub fn Writer.new(settings: Settings, page_size: Int = 1024) -> Writer fails Bad
 // Adds a sample. If the page has no room for it, that page is first passed to `save`. If `save`
 // fails, the page is kept and the sample isn't added, so the call can be repeated.
 pub fn Writer.add<E>(edit self, sample: Sample, save: fn([u8]) fails E) fails E | WrongCellCount {
+  claim if sample.voltages_mv.size != @chosen_settings().cell_count {
+    fails WrongCellCount { .. } and identical(self, old self)
+  }
+
+  claim if fails { @logged == old @logged }
+
+  // The sample joins the open page, rounded within the rules, or else begins one with no rounding.
+  claim if succeeds {
+    @logged.last() is some(latest)
+      and keeps_rules(@chosen_settings(), sample, latest)
+      and if @unsaved == 1 {
+        latest.voltages_mv == sample.voltages_mv
+      } else {
+        @logged == old @logged + [latest]
+      }
+  }
+
   expected = @track.settings.cell_count
   given = sample.voltages_mv.size
   if given != expected { fail WrongCellCount { expected, given } }
@@ -97,9 +114,10 @@ pub fn Writer.flush<E>(edit self, save: fn([u8]) fails E) fails E {
 fn Writer.append(edit self, sample: Sample) -> Bool {
   require sample.voltages_mv.size == @track.settings.cell_count
   claim never allocates
-  claim @chosen() == (old self).chosen()
+  claim @chosen_settings() == (old self).chosen_settings()
+  claim if result { @unsaved > 1 }
   claim if result {
-    @logged == old @logged + [@track.last] and keeps_rules(@chosen(), sample, @track.last)
+    @logged == old @logged + [@track.last] and keeps_rules(@chosen_settings(), sample, @track.last)
   } else {
     @logged == old @logged
   }
@@ -123,8 +141,9 @@ fn Writer.append(edit self, sample: Sample) -> Bool {
 fn Writer.begin_page(edit self, first: Sample) {
   require first.voltages_mv.size == @track.settings.cell_count
   claim never allocates
-  claim @chosen() == (old self).chosen()
-  claim @logged == [@track.last] and keeps_rules(@chosen(), first, @track.last)
+  claim @chosen_settings() == (old self).chosen_settings()
+  claim @logged == [@track.last] and keeps_rules(@chosen_settings(), first, @track.last)
+  claim @track.last.voltages_mv == first.voltages_mv
 
   page.write_header(edit @buffer, @track, first)
   page.load_header(@buffer, edit @track)
@@ -137,7 +156,7 @@ fn Writer.seal(edit self) -> Size {
   claim result <= @buffer.size
   claim never allocates
   proved require @unsaved > 0
-  claim @chosen() == (old self).chosen() and @logged == old @logged
+  claim @chosen_settings() == (old self).chosen_settings() and @logged == old @logged
   claim holds(@buffer[..result], @logged)
 
   cell_count = @track.settings.cell_count

@@ -133,6 +133,17 @@ pub proof fn sealed_page_holds(bytes: [u8], chosen: Settings, samples: [Sample])
   )
 }
 
+pub proof fn ignores_what_follows(log: [u8], more: [u8]) {
+  require size_of_page(log) is not none
+  claim size_of_page(log + more) == size_of_page(log)
+
+  prove settings_in(log + more) == settings_in(log)
+
+  if size_of_page(log) is some(size) {
+    prove (log + more)[..size - checksum_size] == log[..size - checksum_size]
+  }
+}
+
 proof fn setting_a_bit(byte: u8, bit: Int) {
   require 0 <= bit < 8
   claim every other in 0..8 {

@@ -36,3 +36,34 @@ spec fn spares_good_pages(log: [u8], damage: Damaged) -> Bool {
       every at in start..end { size_of_page(log[at..]) is none }
     }
 }
+
+// A log that's added to an undamaged one reads just as it does alone.
+pub proof fn logs_join(first: [u8], second: [u8]) {
+  require samples_in(first) is not none, samples_in(second) is not none
+  decreases first.size
+  claim samples_in(first + second)
+    == some((samples_in(first) else never) + (samples_in(second) else never))
+
+  if first.size == 0 { return }
+  if first[0] == erased {
+    logs_join(first[1..], second)
+    prove (first + second)[1..] == first[1..] + second
+  } else if size_of_page(first) is some(size) {
+    page.ignores_what_follows(first, second)
+    logs_join(first[size..], second)
+    prove (first + second)[..size] == first[..size]
+      and (first + second)[size..] == first[size..] + second
+  }
+}
+
+pub proof fn one_page_is_a_log(bytes: [u8], samples: [Sample]) {
+  require page.holds(bytes, samples)
+  claim samples_in(bytes) == some(samples)
+}
+
+pub proof fn erased_is_empty(bytes: [u8]) {
+  require every byte in bytes { byte == 0xff }
+  claim samples_in(bytes) == some([])
+
+  if bytes.size > 0 { erased_is_empty(bytes[1..]) }
+}
