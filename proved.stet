@@ -2,7 +2,7 @@
 
 import ./celllog { Reader, Ride, Sample, Settings, Writer }
 import ./src/page { holds, min_size }
-import ./src/reader { erased_is_empty, logs_join, one_page_is_a_log, samples_in }
+import ./src/reader { erased_is_empty, logs_join, samples_in }
 import ./src/ride { describes, has_cell_below }
 import ./src/rounding { all_keep_rules, keeps_rules }
 import ./src/sample { names_lowest }
@@ -141,17 +141,11 @@ fn save(edit flash: List<u8>, bytes: [u8], call: Call, samples: ProofOnly<List<S
   }
 
   call.reach_flash()
-  proof if holds(bytes, samples) and samples_in(flash) is not none {
-    one_page_is_a_log(bytes, samples)
-    logs_join(flash, bytes)
-  }
+  proof if holds(bytes, samples) and samples_in(flash) is not none { logs_join(flash, bytes) }
 
   flash.extend(bytes)
   padding = List.filled(call.padding, u8(0xff))
-  proof if samples_in(flash) is not none {
-    erased_is_empty(padding)
-    logs_join(flash, padding)
-  }
+  proof if samples_in(flash) is not none { erased_is_empty(padding) }
 
   flash.extend(padding)
 }
@@ -161,11 +155,7 @@ pub fn ride_of(cutoff_mv: u16, samples: [Sample]) -> Ride {
   claim sums_up(result, cutoff_mv, samples)
 
   var summary = Ride.new(cutoff_mv)
-  for at, reading in samples {
-    invariant summary.cutoff_mv == cutoff_mv and sums_up(summary, cutoff_mv, samples[..at])
-
-    summary.add(reading)
-  }
+  for reading in samples { summary.add(reading) }
 
   summary
 }
@@ -188,8 +178,6 @@ pub fn compare_rides(settings: Settings, measured: [Sample], logged: [Sample]) -
 
   var real = Ride.new(settings.cutoff_mv), replayed = Ride.new(settings.cutoff_mv)
   for at, reading in measured {
-    invariant real.cutoff_mv == settings.cutoff_mv and replayed.cutoff_mv == settings.cutoff_mv
-    invariant real.first_cutoff == replayed.first_cutoff
     invariant every cell: Size { real.times_lowest(cell) == replayed.times_lowest(cell) }
 
     proof looks_the_same(settings, reading, logged[at])

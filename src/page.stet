@@ -81,7 +81,6 @@ pub fn write_header(edit page: [u8], from: Track, first: Sample) {
     page.store_le16(cells_at + 4 * cell + 2, u16.wrap(from.model.stored_sag(cell)))
     mv = voltage else continue
     page.store_le16(cells_at + 4 * cell, mv)
-    proof setting_a_bit(page[connections_at(chosen.cell_count) + cell / 8], cell % 8)
     page[connections_at(chosen.cell_count) + cell / 8] |= u8(1) << (cell % 8)
   }
 
@@ -108,10 +107,6 @@ pub fn load_header(page: [u8], edit into: Track) {
     },
     cell => i16.wrap(page.load_le16(cells_at + 4 * cell + 2)),
   )
-
-  prove into.as_start().voltages_mv == start_in(page, into.settings).voltages_mv
-  prove into.as_start().sags == start_in(page, into.settings).sags
-  prove into.as_start() == start_in(page, into.settings)
 }
 
 // Fills in what's only known at the end. The page has to end just where its checksum goes.

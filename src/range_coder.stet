@@ -134,7 +134,6 @@ inline fn Encoder.width(edit self, edit output: [u8], edit odds: NumberOdds, wid
   }
 
   for so_far in 1..min(width + 1, 64) {
-    invariant @follows(output, old self, old output)
     invariant every input: [u8] {
       if @leads_to(output, input) {
         (old self).decoder(input).parse_width(old odds, 1)
@@ -162,7 +161,6 @@ inline fn Encoder.bits(edit self, edit output: [u8], magnitude: u64, count: Int)
   }
 
   for bit in reverse 0..count {
-    invariant @follows(output, old self, old output)
     invariant every input: [u8] {
       if @leads_to(output, input) {
         (old self).decoder(input).parse_bits(1, count)
@@ -198,8 +196,6 @@ inline fn Encoder.encode(edit self, edit output: [u8], yes: u16, answer: Bool) {
   var kept = @range.part(@range.split(yes), answer)
   spec first_kept = kept
   while kept.has_settled_byte() {
-    invariant @range == old @range and @size >= old @size
-    invariant every at in 0..min(old @size, output.size) { output[at] == (old output)[at] }
     invariant every input: [u8] {
       if fits_part(@size, kept, output, input) {
         fits_part(old @size, first_kept, old output, input)

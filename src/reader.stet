@@ -140,8 +140,6 @@ fn first_page_after(log: [u8], damage_at: Size) -> Size {
   claim result == log.size or size_of_page(log[result..]) is not none
 
   for at in damage_at + 1..log.size {
-    invariant every tried in damage_at + 1..at { size_of_page(log[tried..]) is none }
-
     if Page.at_start_of(log[at..]) is not none { return at }
   }
 

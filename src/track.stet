@@ -121,48 +121,34 @@ pub fn Track.write(edit self, edit to: Encoder, edit output: [u8], measured: Sam
   to.number(edit output, edit @odds.shift[Int(@motion)], shift)
   @model.predict(current_ma, shift, edit @predicted)
 
+  lowest = round_voltages(@settings, measured.voltages_mv, @predicted, edit @last.voltages_mv)
+  prove connections(@last.voltages_mv) == connections(measured.voltages_mv)
+
+  // A reader gets this far with the same shift, and then the rest gives it the rounded voltages.
+  spec (rounded, rounded_to, rounded_output) = (self, to, output)
   prove every input: [u8] {
     if to.leads_to(output, input) {
       (old self).parser((old to).decoder(input)).parse_time().parse_current() is some(rest)
-        and rest.parse_connections().parse_shift() == some(
-          (
-            shift,
-            Parser { ..@parser(to.decoder(input)), connected: connections(measured.voltages_mv) },
-          )
-        )
+        and rest.parse_connections().parse_shift() == some((shift, @parser(to.decoder(input))))
     }
   }
 
-  lowest = round_voltages(@settings, measured.voltages_mv, @predicted, edit @last.voltages_mv)
-  prove connections(@last.voltages_mv) == connections(measured.voltages_mv)
-  spec (rounded, rounded_to, rounded_output) = (self, to, output)
   if lowest is some(cell) {
     @write_lowest(edit to, edit output, cell)
     @write_voltages(edit to, edit output, cell)
   }
 
-  prove to.follows(output, rounded_to, rounded_output)
   prove every input: [u8] {
     if to.leads_to(output, input) {
-      rounded.parser(rounded_to.decoder(input)).parse_any_voltages(@predicted)
-        == some((@last.voltages_mv, @parser(to.decoder(input))))
+      rounded_to.leads_to(rounded_output, input)
+        and rounded.parser(rounded_to.decoder(input)).parse_any_voltages(@predicted)
+          == some((@last.voltages_mv, @parser(to.decoder(input))))
     }
   }
 
   @model.learn(current_ma, shift, @predicted, @last.voltages_mv)
   prove @predicted == (old @model).predictions(current_ma, shift)
   prove @model == (old @model).learned(current_ma, shift, @predicted, @last.voltages_mv)
-  prove every input: [u8] {
-    if to.leads_to(output, input) { rounded_to.leads_to(rounded_output, input) }
-  }
-
-  prove every input: [u8] {
-    if to.leads_to(output, input) {
-      (old self).parser((old to).decoder(input)).parse_time().parse_current() is some(rest)
-        and rest.parse_connections().parse_shift()
-          == some((shift, rounded.parser(rounded_to.decoder(input))))
-    }
-  }
 }
 
 pub fn Track.read(edit self, edit from: Decoder) fails Impossible {
@@ -491,7 +477,6 @@ fn Track.write_miss(edit self, edit to: Encoder, edit output: [u8], standing: St
   var step = Step.coarse
   if miss % step.size_mv(@settings) != 0 { step = :fine }
   if miss % step.size_mv(@settings) != 0 { step = :exact }
-  prove miss / step.size_mv(@settings) * step.size_mv(@settings) == miss
   to.answer(edit output, edit odds.is_coarse, step == :coarse)
   if step != :coarse { to.answer(edit output, edit odds.is_fine, step == :fine) }
   prove every input: [u8] {

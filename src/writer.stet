@@ -171,7 +171,6 @@ fn Writer.seal(edit self) -> Size {
     }
   }
 
-  prove @buffer[..size][header_size(cell_count)..size - checksum_size] == input
   proof {
     page.start_alike(@buffer, old @buffer, @track.settings)
     page.start_alike(@buffer[..size], old @buffer, @track.settings)

@@ -92,14 +92,6 @@ pub proof fn start_alike(a: [u8], b: [u8], chosen: Settings) {
   require begin_alike(a, b, chosen.cell_count)
   claim settings_in(a) == settings_in(b)
   claim start_in(a, chosen) == start_in(b, chosen)
-
-  prove every cell in 0..chosen.cell_count {
-    voltage_in(a, chosen.cell_count, cell) == voltage_in(b, chosen.cell_count, cell)
-      and a.load_le16(cells_at + 4 * cell + 2) == b.load_le16(cells_at + 4 * cell + 2)
-  }
-
-  prove start_in(a, chosen).voltages_mv == start_in(b, chosen).voltages_mv
-  prove start_in(a, chosen).sags == start_in(b, chosen).sags
 }
 
 // Whether `seal` has filled in this page.
@@ -136,17 +128,4 @@ pub proof fn sealed_page_holds(bytes: [u8], chosen: Settings, samples: [Sample])
 pub proof fn ignores_what_follows(log: [u8], more: [u8]) {
   require size_of_page(log) is not none
   claim size_of_page(log + more) == size_of_page(log)
-
-  prove settings_in(log + more) == settings_in(log)
-
-  if size_of_page(log) is some(size) {
-    prove (log + more)[..size - checksum_size] == log[..size - checksum_size]
-  }
-}
-
-proof fn setting_a_bit(byte: u8, bit: Int) {
-  require 0 <= bit < 8
-  claim every other in 0..8 {
-    (((byte | (u8(1) << bit)) >> other) & 1 == 1) == (other == bit or (byte >> other) & 1 == 1)
-  }
 }

@@ -47,18 +47,10 @@ pub proof fn logs_join(first: [u8], second: [u8]) {
   if first.size == 0 { return }
   if first[0] == erased {
     logs_join(first[1..], second)
-    prove (first + second)[1..] == first[1..] + second
   } else if size_of_page(first) is some(size) {
     page.ignores_what_follows(first, second)
     logs_join(first[size..], second)
-    prove (first + second)[..size] == first[..size]
-      and (first + second)[size..] == first[size..] + second
   }
-}
-
-pub proof fn one_page_is_a_log(bytes: [u8], samples: [Sample]) {
-  require page.holds(bytes, samples)
-  claim samples_in(bytes) == some(samples)
 }
 
 pub proof fn erased_is_empty(bytes: [u8]) {
