@@ -2,7 +2,7 @@
 
 import ./celllog { Reader, Ride, Sample, Settings, Writer }
 import ./src/page { holds, min_size }
-import ./src/reader { erased_is_empty, logs_join, samples_in }
+import ./src/reader { erased_is_empty, logs_join, salvage_of, samples_in }
 import ./src/ride { describes, has_cell_below }
 import ./src/rounding { all_keep_rules, keeps_rules }
 import ./src/sample { names_lowest }
@@ -99,6 +99,24 @@ pub fn replay(log: [u8]) -> List<Sample> {
     }
 
     samples.push(from.next() else return samples)
+  }
+}
+
+// A reader that carries on past damage gives the samples of every good page, and no others.
+pub fn salvage(log: [u8]) -> List<Sample> {
+  claim if salvage_of(log) is some(samples) { result == samples }
+  claim terminates
+
+  var from = Reader.new(log), samples = List<Sample>()
+  loop {
+    invariant if salvage_of(log) is some(all) {
+      from.salvageable() is some(rest) and all == samples + rest
+    }
+
+    decreases from.work_left()
+
+    next = from.next() catch _ { continue }
+    samples.push(next else return samples)
   }
 }
 

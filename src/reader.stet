@@ -33,7 +33,7 @@ pub type Reader { log: [u8], next_page_at: Size = 0, open: OpenPage? = none }
   }
 
 pub fn Reader.new(log: [u8]) -> Reader {
-  claim result.remaining() == samples_in(log)
+  claim result.remaining() == samples_in(log) and result.salvageable() == salvage_of(log)
 
   Reader { log }
 }
@@ -43,6 +43,8 @@ pub fn Reader.new(log: [u8]) -> Reader {
 pub fn Reader.next(edit self) -> Sample? fails Damaged {
   claim terminates
   claim @log == old @log
+  claim if succeeds and result is not none { @work_left() < (old self).work_left() }
+  claim if fails { @work_left() < (old self).work_left() }
   claim if fails damage {
     (old self).remaining() is none
       and spares_good_pages(@log, damage)
@@ -55,6 +57,13 @@ pub fn Reader.next(edit self) -> Sample? fails Damaged {
     } else {
       (old self).remaining() == some([]) and @remaining() == some([])
     }
+  }
+
+  // Damage takes nothing from the good pages around it, and adds nothing.
+  claim if fails and (old self).salvageable() is some(samples) { @salvageable() == some(samples) }
+  claim if succeeds {
+    (old self).salvageable()
+      == if result is some(given) { followed_by(given, @salvageable()) } else { some([]) }
   }
 
   if edit @open is some(current) and current.samples_left > 0 {
@@ -94,6 +103,18 @@ fn OpenPage.advance(edit self) fails Impossible {
 
 fn Reader.open_next_page(edit self) fails Damaged {
   spec ahead = samples_in((old @log)[old @next_page_at..])
+  spec salvage_ahead = salvage_of((old @log)[old @next_page_at..])
+
+  claim if fails or @open is not none { @next_page_at > old @next_page_at }
+  claim if fails { @salvageable() == salvage_ahead }
+  claim if succeeds {
+    salvage_ahead
+      == if @open is some(current) {
+        followed_by(current.track.last, @salvageable())
+      } else {
+        some([])
+      }
+  }
 
   claim @log == old @log
   claim if fails damage {
@@ -109,6 +130,7 @@ fn Reader.open_next_page(edit self) fails Damaged {
   @open = none
   while @next_page_at < @log.size and @log[@next_page_at] == erased {
     invariant samples_in(@log[@next_page_at..]) == ahead
+    invariant salvage_of(@log[@next_page_at..]) == salvage_ahead
 
     @next_page_at += 1
   }
@@ -118,6 +140,7 @@ fn Reader.open_next_page(edit self) fails Damaged {
 
   found = Page.at_start_of(@log[start..]) else {
     @next_page_at = first_page_after(@log, start)
+    proof skips_to(@log, start, @next_page_at)
     fail Damaged { start, end: @next_page_at }
   }
 

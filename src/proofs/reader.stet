@@ -19,6 +19,29 @@ pub spec fn Reader.remaining(self) -> [Sample]? {
   (try current.remaining()) + later
 }
 
+// The samples of every page whose checksum is right, whatever is between them. It's none only if
+// such a page has impossible contents.
+pub spec fn salvage_of(log: [u8]) -> [Sample]? {
+  decreases log.size
+
+  if log.size == 0 { return [] }
+  size = size_of_page(log) else return salvage_of(log[1..])
+  (try samples_of_page(log[..size])) + try salvage_of(log[size..])
+}
+
+// The samples that a reader has yet to give, if it carries on past damage.
+pub spec fn Reader.salvageable(self) -> [Sample]? {
+  later = try salvage_of(@log[@next_page_at..])
+  current = @open else return later
+  (try current.remaining()) + later
+}
+
+// This falls with each sample and each report of damage, so a reader always comes to the end.
+pub spec fn Reader.work_left(self) -> Int {
+  (@log.size - @next_page_at) * 0x2_0000
+    + if @open is some(current) { current.samples_left + 1 } else { 0 }
+}
+
 spec fn OpenPage.remaining(self) -> [Sample]? {
   if @samples_left == 0 { [] } else { @track.parser(@decoder).parse_samples(@samples_left) }
 }
@@ -58,4 +81,42 @@ pub proof fn erased_is_empty(bytes: [u8]) {
   claim samples_in(bytes) == some([])
 
   if bytes.size > 0 { erased_is_empty(bytes[1..]) }
+}
+
+proof fn skips_to(log: [u8], start: Int, end: Int) {
+  require 0 <= start <= end <= log.size, every at in start..end { size_of_page(log[at..]) is none }
+  decreases end - start
+  claim salvage_of(log[start..]) == salvage_of(log[end..])
+
+  if start < end { skips_to(log, start + 1, end) }
+}
+
+// Damage costs none of the samples before it or after it, unless it happens to have a right
+// checksum.
+pub proof fn damage_is_contained(before: [u8], damage: [u8], after: [u8]) {
+  require samples_in(before) is not none, samples_in(after) is not none
+  require every at in 0..damage.size { size_of_page((damage + after)[at..]) is none }
+  claim salvage_of(before + damage + after)
+    == some((samples_in(before) else never) + (samples_in(after) else never))
+
+  undamaged_is_salvaged(after, [])
+  skips_to(damage + after, 0, damage.size)
+  undamaged_is_salvaged(before, damage + after)
+  prove after + [] == after and (damage + after)[damage.size..] == after
+  prove before + damage + after == before + (damage + after)
+}
+
+proof fn undamaged_is_salvaged(first: [u8], second: [u8]) {
+  require samples_in(first) is not none, salvage_of(second) is not none
+  decreases first.size
+  claim salvage_of(first + second)
+    == some((samples_in(first) else never) + (salvage_of(second) else never))
+
+  if first.size == 0 { return }
+  if first[0] == erased {
+    undamaged_is_salvaged(first[1..], second)
+  } else if size_of_page(first) is some(size) {
+    page.ignores_what_follows(first, second)
+    undamaged_is_salvaged(first[size..], second)
+  }
 }
