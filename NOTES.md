@@ -19,12 +19,16 @@ The spec is a brief, so these were decided here.
 5. Every sample that the logger accepted comes back once, in order, with its time and its current.
 6. Damage to a log is reported, costs only the pages that it touched, and never crashes the reader.
 7. The logger's memory doesn't grow, however long it runs.
+8. A log that an earlier release wrote still reads as the same samples.
+9. Given the log's own cutoff, a replayed ride blames the same cell as the sensors' readings would.
 
 ## Other rules
 - Times are kept exactly, in any unit, and may repeat or go backward.
 - A current halfway between two steps is rounded away from zero.
 - A page's first sample has its exact voltages. A page ends after 65,535 samples, even if it has room.
 - A sample with the wrong number of voltages is refused, and changes nothing.
+- A page whose `save` fails is offered again, so if that `save` had stored all of it, its samples are
+  replayed twice.
 - Pages are replayed in the order that they're given, so a logger that overwrites its oldest has to
   give the oldest first. A page that's wholly erased or left out isn't reported, and shows only as a
   gap in the times.
