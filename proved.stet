@@ -198,6 +198,7 @@ pub fn compare_rides(settings: Settings, measured: [Sample], logged: [Sample]) -
   for at, reading in measured {
     invariant every cell: Size { real.times_lowest(cell) == replayed.times_lowest(cell) }
 
+    // A Ride sees nothing that rounding may change.
     proof looks_the_same(settings, reading, logged[at])
     real.add(reading)
     replayed.add(logged[at])

@@ -102,8 +102,6 @@ pub proof fn damage_is_contained(before: [u8], damage: [u8], after: [u8]) {
   undamaged_is_salvaged(after, [])
   skips_to(damage + after, 0, damage.size)
   undamaged_is_salvaged(before, damage + after)
-  prove after + [] == after and (damage + after)[damage.size..] == after
-  prove before + damage + after == before + (damage + after)
 }
 
 proof fn undamaged_is_salvaged(first: [u8], second: [u8]) {
