@@ -1,4 +1,5 @@
 import celllog { Reader, Settings }
+import random
 import ../demo/bike { Bike }
 import ./helpers { expect_faithful, log_of, replay }
 
@@ -26,4 +27,32 @@ test "one ride is enough to learn each cell's sag to within 1 mV/A" {
   for cell in 0..13 {
     expect ((try reader.fit(cell)).sag_micro_ohms - sensors.sag_micro_ohms(cell)).abs() < 1000
   }
+}
+
+test "a day in the shed doesn't change the sag that a ride taught" {
+  var sensors = Bike.new(2), rng = random.new(1)
+  var samples = first_ride(edit sensors)
+  for _ in 0..600 { samples.push(sensors.next()) }
+  resting = sensors.next()
+  for second in 0..86_400 {
+    samples.push(celllog.Sample {
+      time: resting.time + second,
+      current_ma: i32(rng.between(-10, 10)),
+      voltages_mv: resting.voltages_mv.map(cell => cell.map(mv => u16(mv + rng.between(-1, 1)))),
+    })
+  }
+
+  log = log_of(Settings { cell_count: 13, cutoff_mv: 3000, max_error_mv: 1 }, samples)
+  var reader = Reader.new(log)
+  for _ in 0..2400 { _ = reader.next() }
+  taught = sags_of(reader)
+  for _ in 0..86_400 { _ = reader.next() }
+  for cell, sag in sags_of(reader) { expect (sag - taught[cell]).abs() < 100 }
+}
+
+fn sags_of(reader: Reader) -> List<Int> {
+  List.filled_by(
+    13,
+    cell => reader.fit(cell)?.sag_micro_ohms else panic("every sensor is connected"),
+  )
 }
