@@ -50,6 +50,11 @@ pub fn Model.new(cell_count: Size) -> Model {
 pub fn Model.stored_sag(self, cell: Size) -> i16 {
   require cell < @cells.size
 
+  // Each page starts from this, so an error that leaned one way would add up from page to page.
+  claim every other: i16 {
+    (result * 256 - @cells[cell].sag).abs() <= (other * 256 - @cells[cell].sag).abs()
+  }
+
   i16(@cells[cell].sag >> 8)
 }
 
