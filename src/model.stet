@@ -14,7 +14,7 @@ must not panic
 // A level or an offset is in 1/256 mV.
 const per_mv = 256
 
-// A sag is in 2^-23 ohms, and a page's header keeps its top 16 bits.
+// A sag is in 2^-23 ohms, and a page's header rounds it to 16 bits.
 const sag_bits = 23
 
 type Sag = i32 where -(1 << sag_bits) <= it < 1 << sag_bits
@@ -55,7 +55,7 @@ pub fn Model.stored_sag(self, cell: Size) -> i16 {
     (result * 256 - @cells[cell].sag).abs() <= (other * 256 - @cells[cell].sag).abs()
   }
 
-  i16(@cells[cell].sag >> 8)
+  @cells[cell].stored_sag()
 }
 
 // Starts again from just what a page's header has, which is one sample and each cell's sag.
@@ -90,7 +90,7 @@ pub inline fn Model.restart(edit self, first: Sample, stored_sag: fn(Size) -> i1
   }
 }
 
-pub spec fn Model.stored_sags(self) -> [i16] { @cells.map(cell => i16(cell.sag >> 8)) }
+pub spec fn Model.stored_sags(self) -> [i16] { @cells.map(cell => cell.stored_sag()) }
 
 // The model that a page starts with, which owes nothing to the one before it.
 pub spec fn Model.starting(current_ma: i32, voltages: [u16?], sags: [i16]) -> Model {
@@ -240,6 +240,8 @@ pub fn Model.fit(self, cell: Int, voltages: [u16?]) -> Fit? {
 inline fn Cell.voltage(self, level: i32, current_ma: i32) -> u16 {
   u16(((Int(level) + @offset - drop(@sag, current_ma) + per_mv / 2) >> 8).clamp(0, 0xffff))
 }
+
+inline fn Cell.stored_sag(self) -> i16 { i16(min((@sag + 128) >> 8, i16.max_value())) }
 
 // Returns how much of the change there was room for.
 inline fn Cell.add_sag(edit self, change: Int) -> i32 {
