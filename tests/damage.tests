@@ -53,6 +53,17 @@ test "a page that a power cut tore is reported, wherever it stopped" {
   }
 }
 
+test "a page that's torn one byte short doesn't take the next page's first byte" {
+  pages = pages_of(Settings { cell_count: 3, cutoff_mv: 3000 }, jostling(3, 5000), 70)
+  at = try pages.find_where(page => page.last() == 'C')
+  (torn, next) = (pages[at][..pages[at].size - 1], pages[at + 1])
+
+  intact = replay(next)
+  found = salvage(torn + next)
+  expect found.samples.last_items(intact.size) == intact
+  expect found.damage == [Damaged { start: 0, end: torn.size }]
+}
+
 test "erased flash around pages isn't damage" {
   [first, middle, _] = three_pages()
   erased = List.filled(37, u8(0xff))
