@@ -1,7 +1,7 @@
 import celllog { Damaged, Reader, Sample, Settings }
 import crc
 import random
-import ./helpers { jostling, pages_of, replay }
+import ./helpers { jostling, log_of, pages_of, replay }
 
 data Salvage { samples: List<Sample>, damage: List<Damaged> }
 
@@ -26,6 +26,31 @@ fn three_pages() -> [List<u8>; 3] {
 fn reseal(edit page: [u8]) {
   end = page.size - 4
   page.store_le32(end, crc.crc32(0, page[..end]))
+}
+
+// Returns the page that a logger whose clock was set differently would write, with this checksum.
+fn with_checksum(page: [u8], checksum: u32) -> List<u8> {
+  (time_at, end) = (20, page.size - 4)
+  var moved = copy page, register = ~checksum
+  moved.store_le32(time_at, 0)
+
+  // This runs the checksum backward as far as the time, which then makes up the difference.
+  for byte in reverse moved[time_at..end] {
+    for _ in 0..8 {
+      register = if register >> 31 == 1 {
+        ((register ^ 0xedb8_8320) << 1) | 1
+      } else {
+        register << 1
+      }
+    }
+
+    register ^= u32(byte)
+  }
+
+  moved.store_le32(time_at, register ^ ~crc.crc32(0, moved[..time_at]))
+  reseal(edit moved)
+  expect moved.load_le32(end) == checksum
+  moved
 }
 
 test "any flipped bit is reported, and costs only its own page" {
@@ -62,6 +87,36 @@ test "a page that's torn one byte short doesn't take the next page's first byte"
   found = salvage(torn + next)
   expect found.samples.last_items(intact.size) == intact
   expect found.damage == [Damaged { start: 0, end: torn.size }]
+}
+
+test "losing the bytes on either side of a join is reported, and costs no other page" (seed: Int) {
+  settings = Settings { cell_count: each(3, 67, 255), cutoff_mv: 3000 }
+  pages =
+    List.filled_by(3, at => log_of(settings, jostling(settings.cell_count, 2, seed +% at), 4096))
+  (first, last) = (pages[0], pages[2])
+
+  // The worst checksums are those that end as the next page begins.
+  var checksum = copy pages[1].last_items(4)
+  shared = each(0..=3)
+  checksum[4 - shared..].copy_from(last[..shared])
+  middle = with_checksum(pages[1], checksum.load_le32(0))
+  (before, between, after) = (replay(first), replay(middle), replay(last))
+  expect replay(first + middle + last) == before + between + after
+
+  // A page is given just if all of its bytes can still be found, even if some are its neighbor's.
+  for lost in 1..=5 {
+    torn = middle[..middle.size - lost] + last
+    expect salvage(first + torn) == Salvage {
+      samples: if torn.starts_with(middle) { before + between + after } else { before + after },
+      damage: [Damaged { start: first.size, end: first.size + middle.size - lost }],
+    }
+
+    headless = middle + last[lost..]
+    found = salvage(first + headless)
+    expect found.damage.size == 1
+    expect found.samples
+      == if headless.ends_with(last) { before + between + after } else { before + between }
+  }
 }
 
 test "erased flash around pages isn't damage" {
