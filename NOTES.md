@@ -32,6 +32,8 @@ The spec is a brief, so these were decided here.
 - Pages are replayed in the order that they're given, so a logger that overwrites its oldest has to
   give the oldest first. A page that's wholly erased or left out isn't reported, and shows only as a
   gap in the times.
+- A torn page is whole again if the bytes after it happen to be just those that it lost. Its samples
+  are then given. If those bytes begin the next page, the tear is reported and that page is given too.
 - A page of another version of the format is reported as damage.
 - A page that has the right checksum but impossible contents may give some samples before it's
   reported. The checksum guards against accidents, and not forgery.

@@ -1,7 +1,7 @@
 // The repairer's side. It replays a log one sample at a time.
 
 import ./model { Fit }
-import ./page { Page, samples_of_page, size_of_page }
+import ./page { Page, checksum_size, samples_of_page, size_of_page }
 import ./range_coder { Decoder }
 import ./sample { Sample }
 import ./settings { Settings }
@@ -14,7 +14,7 @@ must not panic
 // What flash memory reads as before it's written. Any number of these may be between pages.
 const erased: u8 = 0xff
 
-// The bytes from start up to end couldn't be read.
+// The bytes from start up to end aren't as a writer left them.
 pub data Damaged { start: Size, end: Size }
 
 Damaged is Shown {
@@ -26,7 +26,7 @@ type OpenPage { start: Size, track: Track, decoder: Decoder, samples_left: u16 }
 pub type Reader { log: [u8], next_page_at: Size = 0, open: OpenPage? = none }
   where next_page_at <= log.size
   claim if @open is some(current) {
-    current.start < @next_page_at
+    current.start + checksum_size < @next_page_at
       and size_of_page(@log[current.start..]) == @next_page_at - current.start
       and (current.remaining() is none)
         == (samples_of_page(@log[current.start..@next_page_at]) is none)
@@ -73,6 +73,12 @@ pub fn Reader.next(edit self) -> Sample? fails Damaged {
       fail Damaged { start, end: @next_page_at }
     }
   } else {
+    if @open is some(finished) and overlapping_page(@log, @next_page_at) is some(end) {
+      start = finished.start
+      (@open, @next_page_at) = (none, end)
+      fail Damaged { start, end }
+    }
+
     @open_next_page()
   }
 
@@ -128,18 +134,13 @@ fn Reader.open_next_page(edit self) fails Damaged {
   }
 
   @open = none
-  while @next_page_at < @log.size and @log[@next_page_at] == erased {
-    invariant samples_in(@log[@next_page_at..]) == ahead
-    invariant salvage_of(@log[@next_page_at..]) == salvage_ahead
-
-    @next_page_at += 1
-  }
-
+  @next_page_at = past_erased(@log, @next_page_at)
   start = @next_page_at
   if start == @log.size { return }
 
   found = Page.at_start_of(@log[start..]) else {
-    @next_page_at = first_page_after(@log, start)
+    // A damaged page's own size can't be trusted, so every byte is tried.
+    @next_page_at = first_page_in(@log, start + 1, @log.size)
     proof skips_to(@log, start, @next_page_at)
     fail Damaged { start, end: @next_page_at }
   }
@@ -154,17 +155,49 @@ fn Reader.open_next_page(edit self) fails Damaged {
     and samples_of_page(found.bytes) == followed_by(current.track.last, current.remaining())
 }
 
-// Returns where the next good page starts, or the log's size if none does. A damaged page's own
-// size can't be trusted, so every byte is tried.
-fn first_page_after(log: [u8], damage_at: Size) -> Size {
-  require damage_at < log.size
-  claim damage_at < result <= log.size
-  claim every at in damage_at + 1..result { size_of_page(log[at..]) is none }
-  claim result == log.size or size_of_page(log[result..]) is not none
+// A page that has lost its last few bytes still has a right checksum if the next page happens to
+// begin with the same ones. This returns where that next page starts, given where the first seems
+// to end. An undamaged log is never read that way, whatever its bytes happen to be.
+fn overlapping_page(log: [u8], end: Size) -> Size? {
+  require checksum_size <= end <= log.size
+  claim (result else end) == end - shared_size(log[end - checksum_size..])
+  claim if result is some(at) { at < end and samples_in(log[end..]) is none }
 
-  for at in damage_at + 1..log.size {
+  at = first_page_in(log, end - checksum_size, end)
+  if at == end { return none }
+  next = past_erased(log, end)
+  if next < log.size and Page.at_start_of(log[next..]) is none { at } else { none }
+}
+
+fn past_erased(log: [u8], start: Size) -> Size {
+  require start <= log.size
+  claim start <= result <= log.size and (result == log.size or log[result] != erased)
+  claim samples_in(log[result..]) == samples_in(log[start..])
+  claim salvage_of(log[result..]) == salvage_of(log[start..])
+  claim comes_to_damage(log[result..]) == comes_to_damage(log[start..])
+
+  var at = start
+  while at < log.size and log[at] == erased {
+    invariant samples_in(log[at..]) == samples_in(log[start..])
+    invariant salvage_of(log[at..]) == salvage_of(log[start..])
+    invariant comes_to_damage(log[at..]) == comes_to_damage(log[start..])
+
+    at += 1
+  }
+
+  at
+}
+
+// Returns the first place from start up to end where a good page starts, or else end.
+fn first_page_in(log: [u8], start: Size, end: Size) -> Size {
+  require start <= end <= log.size
+  claim start <= result <= end
+  claim every at in start..result { size_of_page(log[at..]) is none }
+  claim result == end or size_of_page(log[result..]) is not none
+
+  for at in start..end {
     if Page.at_start_of(log[at..]) is not none { return at }
   }
 
-  log.size
+  end
 }

@@ -12,7 +12,7 @@ pub spec fn size_of_page(log: [u8]) -> Int? {
   opaque
 
   claim if result is some(size) {
-    0 < size <= log.size and size <= 2 * max_size and log[0] == magic[0]
+    cells_at < size <= log.size and size <= 2 * max_size and log[0] == magic[0]
   }
 
   found = try settings_in(log)

@@ -26,20 +26,44 @@ pub spec fn salvage_of(log: [u8]) -> [Sample]? {
 
   if log.size == 0 { return [] }
   size = size_of_page(log) else return salvage_of(log[1..])
-  (try samples_of_page(log[..size])) + try salvage_of(log[size..])
+  (try samples_of_page(log[..size]))
+    + try salvage_of(log[size - shared_size(log[size - checksum_size..])..])
+}
+
+// How much of the checksum that these bytes begin with is also the start of the next page. That's
+// only looked for if there's damage after the checksum.
+spec fn shared_size(log: [u8]) -> Int {
+  opaque
+
+  require log.size >= checksum_size
+  claim 0 <= result <= checksum_size
+
+  if not comes_to_damage(log[checksum_size..]) { return 0 }
+  at = range_list(0, checksum_size).find_where(at => size_of_page(log[at..]) is not none)
+    else return 0
+  checksum_size - at
+}
+
+// Whether the first thing here, apart from erased bytes, is something other than a good page.
+spec fn comes_to_damage(log: [u8]) -> Bool {
+  decreases log.size
+  claim if result { samples_in(log) is none }
+
+  log.size > 0
+    and if log[0] == erased { comes_to_damage(log[1..]) } else { size_of_page(log) is none }
 }
 
 // The samples that a reader has yet to give, if it carries on past damage.
 pub spec fn Reader.salvageable(self) -> [Sample]? {
-  later = try salvage_of(@log[@next_page_at..])
-  current = @open else return later
-  (try current.remaining()) + later
+  current = @open else return salvage_of(@log[@next_page_at..])
+  shared = shared_size(@log[@next_page_at - checksum_size..])
+  (try current.remaining()) + try salvage_of(@log[@next_page_at - shared..])
 }
 
 // This falls with each sample and each report of damage, so a reader always comes to the end.
 pub spec fn Reader.work_left(self) -> Int {
-  (@log.size - @next_page_at) * 0x2_0000
-    + if @open is some(current) { current.samples_left + 1 } else { 0 }
+  current = @open else return (@log.size - @next_page_at) * 0x2_0000
+  (@log.size - @next_page_at + checksum_size) * 0x2_0000 + current.samples_left + 1
 }
 
 spec fn OpenPage.remaining(self) -> [Sample]? {
@@ -48,13 +72,17 @@ spec fn OpenPage.remaining(self) -> [Sample]? {
 
 spec fn followed_by(first: Sample, rest: [Sample]?) -> [Sample]? { [first] + try rest }
 
-// Whether damage is just one page with impossible contents, or else has no good page starting in
-// it.
+// Whether damage is just one page with impossible contents, or one page whose checksum the next
+// starts in, or else has no good page starting in it.
 spec fn spares_good_pages(log: [u8], damage: Damaged) -> Bool {
   Damaged { start, end } = damage
   start < end <= log.size
     and if size_of_page(log[start..]) is some(size) {
-      end == start + size and samples_of_page(log[start..end]) is none
+      if end == start + size {
+        samples_of_page(log[start..end]) is none
+      } else {
+        start + size - checksum_size <= end < start + size and size_of_page(log[end..]) is not none
+      }
     } else {
       every at in start..end { size_of_page(log[at..]) is none }
     }
@@ -91,21 +119,50 @@ proof fn skips_to(log: [u8], start: Int, end: Int) {
   if start < end { skips_to(log, start + 1, end) }
 }
 
-// Damage costs none of the samples before it or after it, unless it happens to have a right
-// checksum.
+// Damage costs none of the samples before it or after it, and adds none, unless a right checksum
+// happens to start in it, or in the checksum of a page before it.
 pub proof fn damage_is_contained(before: [u8], damage: [u8], after: [u8]) {
   require samples_in(before) is not none, samples_in(after) is not none
   require every at in 0..damage.size { size_of_page((damage + after)[at..]) is none }
+  require has_no_overlap(before, damage + after)
   claim salvage_of(before + damage + after)
     == some((samples_in(before) else never) + (samples_in(after) else never))
 
-  undamaged_is_salvaged(after, [])
+  all_is_salvaged(after)
   skips_to(damage + after, 0, damage.size)
   undamaged_is_salvaged(before, damage + after)
 }
 
+// Whether no page starts in the checksum of one of the first's, when the second follows it.
+spec fn has_no_overlap(first: [u8], second: [u8]) -> Bool {
+  decreases first.size
+
+  if first.size == 0 { return true }
+  size = size_of_page(first) else return has_no_overlap(first[1..], second)
+  (every at in size - checksum_size..size { size_of_page((first + second)[at..]) is none })
+    and has_no_overlap(first[size..], second)
+}
+
+pub proof fn all_is_salvaged(log: [u8]) {
+  require samples_in(log) is not none
+  decreases log.size
+  claim salvage_of(log) == samples_in(log)
+
+  if log.size == 0 { return }
+  if log[0] == erased {
+    all_is_salvaged(log[1..])
+  } else if size_of_page(log) is some(size) {
+    prove shared_size(log[size - checksum_size..]) == 0 by {
+      unfold shared_size(log[size - checksum_size..])
+    }
+
+    all_is_salvaged(log[size..])
+  }
+}
+
 proof fn undamaged_is_salvaged(first: [u8], second: [u8]) {
   require samples_in(first) is not none, salvage_of(second) is not none
+  require has_no_overlap(first, second)
   decreases first.size
   claim salvage_of(first + second)
     == some((samples_in(first) else never) + (salvage_of(second) else never))
@@ -115,6 +172,10 @@ proof fn undamaged_is_salvaged(first: [u8], second: [u8]) {
     undamaged_is_salvaged(first[1..], second)
   } else if size_of_page(first) is some(size) {
     page.ignores_what_follows(first, second)
+    prove shared_size((first + second)[size - checksum_size..]) == 0 by {
+      unfold shared_size((first + second)[size - checksum_size..])
+    }
+
     undamaged_is_salvaged(first[size..], second)
   }
 }
