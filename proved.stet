@@ -1,7 +1,7 @@
 // Laws about the calls that a logger and a repairer make. This file is only here for its proofs.
 
 import ./celllog { Reader, Ride, Sample, Settings, Writer }
-import ./src/page { holds, min_size }
+import ./src/page { holds, min_size, settings_in }
 import ./src/reader { erased_is_empty, logs_join, salvage_of, samples_in }
 import ./src/ride { describes, has_cell_below }
 import ./src/rounding { all_keep_rules, keeps_rules }
@@ -31,7 +31,12 @@ pub fn log_in_fixed_memory(edit writer: Writer, calls: [Call]) {
   }
 }
 
-pub data Outcome { accepted: List<Sample>, unsaved: u16, replayed: List<Sample> }
+pub data Outcome {
+  accepted: List<Sample>,
+  unsaved: u16,
+  pages: List<List<u8>>,
+  replayed: List<Sample>,
+}
 
 // Whatever a logger does, and wherever it stops, its flash replays with no damage. That gives each
 // sample that it accepted once, in order and within the rules, but for the last `unsaved` of them.
@@ -41,6 +46,9 @@ pub fn log_and_replay(settings: Settings, page_size: Int, calls: [Call]) -> Outc
     result.replayed.size + result.unsaved == result.accepted.size
       and all_keep_rules(settings, result.accepted[..result.replayed.size], result.replayed)
   }
+
+  // No page spills into the next one's flash, and each has the logger's own settings.
+  claim if succeeds { all_suit(result.pages, settings, page_size) }
 
   // If no save fails, every sample for this pack is accepted, and a last flush leaves none unsaved.
   claim if succeeds and calls.all(call => not call.is_flash_busy) {
@@ -54,9 +62,9 @@ pub fn log_and_replay(settings: Settings, page_size: Int, calls: [Call]) -> Outc
     result.unsaved == 0
   }
 
-  var logger = Logger { settings, writer: Writer.new(settings, page_size) }
+  var logger = Logger { settings, page_size, writer: Writer.new(settings, page_size) }
   for at, call in calls {
-    invariant logger.settings == settings
+    invariant logger.settings == settings and logger.page_size == page_size
     invariant if calls[..at].all(each => not each.is_flash_busy) {
       logger.accepted == calls[..at].flat_map(each => offered(each, settings))
     }
@@ -74,8 +82,13 @@ pub fn log_and_replay(settings: Settings, page_size: Int, calls: [Call]) -> Outc
   Outcome {
     accepted: logger.accepted,
     unsaved: logger.writer.unsaved,
+    pages: logger.pages,
     replayed: replay(logger.flash),
   }
+}
+
+spec fn all_suit(pages: [List<u8>], settings: Settings, page_size: Int) -> Bool {
+  every bytes in pages { bytes.size <= page_size and settings_in(bytes) == settings }
 }
 
 spec fn offered(call: Call, settings: Settings) -> [Sample] {
@@ -120,14 +133,18 @@ pub fn salvage(log: [u8]) -> List<Sample> {
   }
 }
 
-// A writer, the flash that it saves to, and every sample that it has accepted.
+// A writer, the flash that it saves to, each page that it has offered, and each sample that it has
+// accepted.
 type Logger {
   settings: Settings,
+  page_size: Int,
   writer: Writer,
+  pages: List<List<u8>> = [],
   flash: List<u8> = [],
   accepted: List<Sample> = [],
 }
-  claim @writer.chosen_settings() == @settings
+  claim @writer.chosen_settings() == @settings and @writer.page_size() == @page_size
+  claim all_suit(@pages, @settings, @page_size)
   claim samples_in(@flash) is some(saved)
     and all_keep_rules(@settings, @accepted, saved + @writer.logged)
 
@@ -139,7 +156,10 @@ fn Logger.add(edit self, reading: Sample, call: Call) {
   }
 
   unsaved = @writer.logged
-  @writer.add(reading, bytes => save(edit @flash, bytes, call, unsaved)) catch _ { return }
+  @writer.add(reading, bytes => save(edit @flash, edit @pages, bytes, call, unsaved)) catch _ {
+    return
+  }
+
   @accepted.push(reading)
 }
 
@@ -148,16 +168,24 @@ fn Logger.flush(edit self, call: Call) {
   claim call.is_flash_busy or @writer.unsaved == 0
 
   unsaved = @writer.logged
-  @writer.flush(bytes => save(edit @flash, bytes, call, unsaved)) catch _ {}
+  @writer.flush(bytes => save(edit @flash, edit @pages, bytes, call, unsaved)) catch _ {}
 }
 
-fn save(edit flash: List<u8>, bytes: [u8], call: Call, samples: ProofOnly<List<Sample>>) {
+fn save(
+  edit flash: List<u8>,
+  edit pages: List<List<u8>>,
+  bytes: [u8],
+  call: Call,
+  samples: ProofOnly<List<Sample>>,
+) {
+  claim pages == old pages + [bytes]
   claim fails == call.is_flash_busy
   claim if fails { flash == old flash }
   claim if succeeds and holds(bytes, samples) and samples_in(old flash) is some(saved) {
     samples_in(flash) == some(saved + samples)
   }
 
+  pages.push(copy bytes)
   call.reach_flash()
   proof if holds(bytes, samples) and samples_in(flash) is not none { logs_join(flash, bytes) }
 

@@ -1,7 +1,7 @@
 // The repairer's side. It replays a log one sample at a time.
 
 import ./model { Fit }
-import ./page { Page, checksum_size, samples_of_page, size_of_page }
+import ./page { Page, checksum_size, samples_of_page, settings_in, size_of_page }
 import ./range_coder { Decoder }
 import ./sample { Sample }
 import ./settings { Settings }
@@ -28,6 +28,7 @@ pub type Reader { log: [u8], next_page_at: Size = 0, open: OpenPage? = none }
   claim if @open is some(current) {
     current.start + checksum_size < @next_page_at
       and size_of_page(@log[current.start..]) == @next_page_at - current.start
+      and settings_in(@log[current.start..]) == current.track.settings
       and (current.remaining() is none)
         == (samples_of_page(@log[current.start..@next_page_at]) is none)
   }
@@ -43,6 +44,7 @@ pub fn Reader.new(log: [u8]) -> Reader {
 pub fn Reader.next(edit self) -> Sample? fails Damaged {
   claim terminates
   claim @log == old @log
+  claim (@settings() is not none) == (succeeds and result is not none)
   claim if succeeds and result is not none { @work_left() < (old self).work_left() }
   claim if fails { @work_left() < (old self).work_left() }
   claim if fails damage {
@@ -86,7 +88,11 @@ pub fn Reader.next(edit self) -> Sample? fails Damaged {
 }
 
 // Returns the settings that the latest sample was logged with, or none if `next` didn't give one.
-pub fn Reader.settings(self) -> Settings? { @open?.track.settings }
+pub fn Reader.settings(self) -> Settings? {
+  claim result == if @open is some(current) { settings_in(@log[current.start..]) } else { none }
+
+  @open?.track.settings
+}
 
 // Returns what had been learned about a cell by the latest sample, or none if it's missing there.
 pub fn Reader.fit(self, cell: Int) -> Fit? {
@@ -96,7 +102,7 @@ pub fn Reader.fit(self, cell: Int) -> Fit? {
 
 fn OpenPage.advance(edit self) fails Impossible {
   require @samples_left > 0
-  claim @start == old @start
+  claim @start == old @start and @track.settings == old @track.settings
   claim (old self).remaining()
     == if succeeds { followed_by(@track.last, @remaining()) } else { none }
 

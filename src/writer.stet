@@ -59,12 +59,14 @@ spec fn body_of(buffer: [u8], chosen: Settings) -> [u8] {
 }
 
 pub spec fn Writer.chosen_settings(self) -> Settings { @track.settings }
+pub spec fn Writer.page_size(self) -> Int { @buffer.size }
 
 // The writer holds one page in memory. Larger pages make a smaller log, and put more samples at
 // risk if the power fails.
 pub fn Writer.new(settings: Settings, page_size: Int = 1024) -> Writer fails BadPageSize {
   claim succeeds == (min_size(settings.cell_count) <= page_size <= max_size)
   claim if succeeds { result.chosen_settings() == settings and result.unsaved == 0 }
+  claim if succeeds { result.page_size() == page_size }
 
   smallest = min_size(settings.cell_count)
   if not (smallest <= page_size <= max_size) { fail BadPageSize { smallest, largest: max_size } }
@@ -157,7 +159,7 @@ fn Writer.seal(edit self) -> Size {
   claim never allocates
   proved require @unsaved > 0
   claim @chosen_settings() == (old self).chosen_settings() and @logged == old @logged
-  claim holds(@buffer[..result], @logged)
+  claim holds(@buffer[..result], @logged) and settings_in(@buffer[..result]) == @chosen_settings()
 
   cell_count = @track.settings.cell_count
   body_size = @encoder.finish(edit @buffer[header_size(cell_count)..@buffer.size - checksum_size])
