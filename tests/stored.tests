@@ -18,6 +18,9 @@ const jostling: [u8] = embed "stored/v1_jostling.bin"
 // Times, currents and voltages at the ends of their ranges.
 const extremes: [u8] = embed "stored/v1_extremes.bin"
 
+// Sags of plus and minus 1 ohm, at up to 20,000 amperes, which take the model to its limits.
+const limits: [u8] = embed "stored/v1_limits.bin"
+
 fn line_of(sample: Sample) -> Text {
   voltages = sample.voltages_mv.map(voltage => if voltage is some(mv) { "{mv}" } else { "-" })
   "{sample.time} {sample.current_ma}: {voltages.join(" ")}"
@@ -51,4 +54,8 @@ test "a stored log of cells that jostle reads as it always has" {
 
 test "a stored log of extreme readings reads as it always has" {
   expect_holds(extremes, 300, "-9223372036854775808 -8192: 3000 65528 3000", 0x98dd_fe11)
+}
+
+test "a stored log that takes the model to its limits reads as it always has" {
+  expect_holds(limits, 108, "1607 -19991973: 17960 42040 29840", 0x2640_b3ac)
 }
