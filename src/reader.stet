@@ -183,13 +183,7 @@ fn past_erased(log: [u8], start: Size) -> Size {
   claim comes_to_damage(log[result..]) == comes_to_damage(log[start..])
 
   var at = start
-  while at < log.size and log[at] == erased {
-    invariant samples_in(log[at..]) == samples_in(log[start..])
-    invariant salvage_of(log[at..]) == salvage_of(log[start..])
-    invariant comes_to_damage(log[at..]) == comes_to_damage(log[start..])
-
-    at += 1
-  }
+  while at < log.size and log[at] == erased { at += 1 }
 
   at
 }

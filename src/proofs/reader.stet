@@ -19,8 +19,8 @@ pub spec fn Reader.remaining(self) -> [Sample]? {
   (try current.remaining()) + later
 }
 
-// The samples of every page whose checksum is right, whatever is between them. It's none only if
-// such a page has impossible contents.
+// The samples of every page whose checksum is right, whatever is between them, and even if one
+// starts in another's checksum. It's none only if such a page has impossible contents.
 pub spec fn salvage_of(log: [u8]) -> [Sample]? {
   decreases log.size
 
@@ -152,10 +152,6 @@ pub proof fn all_is_salvaged(log: [u8]) {
   if log[0] == erased {
     all_is_salvaged(log[1..])
   } else if size_of_page(log) is some(size) {
-    prove shared_size(log[size - checksum_size..]) == 0 by {
-      unfold shared_size(log[size - checksum_size..])
-    }
-
     all_is_salvaged(log[size..])
   }
 }
@@ -172,10 +168,7 @@ proof fn undamaged_is_salvaged(first: [u8], second: [u8]) {
     undamaged_is_salvaged(first[1..], second)
   } else if size_of_page(first) is some(size) {
     page.ignores_what_follows(first, second)
-    prove shared_size((first + second)[size - checksum_size..]) == 0 by {
-      unfold shared_size((first + second)[size - checksum_size..])
-    }
-
+    prove shared_size((first + second)[size - checksum_size..]) == 0
     undamaged_is_salvaged(first[size..], second)
   }
 }
