@@ -1,6 +1,21 @@
 # Notes
 
 ## Open questions
+These need the owner. The first three could share one new version of the format.
+- **Can your flash store a page and still report a failure, as after a timeout?** The page is then
+  offered again, and its samples are replayed twice with no report. That breaks rule 5, and can change
+  which cell was most often lowest. A reader can't drop repeats, since times may repeat. It could if
+  pages were numbered. Until then, a `save` that isn't sure has to read the page back before it fails.
+- **Should a page that's wholly erased or left out be reported?** It isn't, despite rule 6, so a ride
+  can lose its cutoff and show only a gap in the times. Numbered pages would show that too.
+- **How noisy is your current sensor?** Its noise is learned as if it were load, so sags fade toward
+  zero while the bike is parked. With the default settings, 5 mA of noise costs nothing in two weeks,
+  30 mA costs 5%, and 100 mA costs 60% in a day. A `current_step_ma` of ten times the noise all but
+  stops it. The alternative is a model that ignores small changes of current.
+- **Does a repairer need to ask about a cutoff other than the log's?** A Ride accepts any, but
+  rounding may cross another, and the Ride can then blame the wrong cell. The alternative is for
+  `Ride.new` to take the log's settings, which would change every caller.
+
 The spec is a brief, so these were decided here.
 - **Which cell wins a tie?** The one with the smallest index. A missing cell is never the lowest.
 - **Is a voltage that equals the cutoff across it?** Controllers differ, so the log keeps all three
@@ -27,17 +42,17 @@ The spec is a brief, so these were decided here.
 - A current halfway between two steps is rounded away from zero.
 - A page's first sample has its exact voltages. A page ends after 65,535 samples, even if it has room.
 - A sample with the wrong number of voltages is refused, and changes nothing.
-- A page whose `save` fails is offered again, so if that `save` had stored all of it, its samples are
-  replayed twice.
+- A page whose `save` fails is offered again, with any samples that have joined it since.
+- The default page size suits up to 238 cells. A larger pack is refused until it's given a larger one.
 - Pages are replayed in the order that they're given, so a logger that overwrites its oldest has to
-  give the oldest first. A page that's wholly erased or left out isn't reported, and shows only as a
-  gap in the times.
+  give the oldest first.
 - A torn page is whole again if the bytes after it happen to be just those that it lost. Its samples
   are then given. If those bytes begin the next page, the tear is reported and that page is given too.
 - A page of another version of the format is reported as damage.
 - A page that has the right checksum but impossible contents may give some samples before it's
   reported. The checksum guards against accidents, and not forgery.
 - Offsets and sags are estimates. A sag starts at zero with each new writer, is learned as the
-  current changes, and stops at 1 ohm.
+  current changes, and stops at 1 ohm. A page's first sample teaches nothing, so a logger that
+  flushes after every sample learns no sags.
 - For a Ride, a cell that's exactly at the cutoff hasn't fallen below it. If two cells were lowest
   equally often, the smaller index is blamed.
