@@ -61,3 +61,49 @@ pub fn times(first: Int, last: Int) -> List<Answer> {
 pub fn report(start: Size, size: Size) -> List<Answer> {
   [:report(Damaged { start, end: start + size })]
 }
+
+pub type Call = add(Save) | flush(Save) | restart
+
+// What becomes of a page after it's stored.
+pub type Fate = kept | padded | flipped | torn
+
+// A page in flash, with the times of its first and last samples.
+pub data Stored { bytes: List<u8>, first: Int, last: Int, fate: Fate }
+
+// Makes these calls, in pages so small that they often fill. Each sample that's accepted has the
+// next time, so the times say what a page has without reading it. The fates are given out in turn.
+pub fn stored_by(calls: [Call], fates: [Fate]) -> List<Stored> {
+  var writer = Writer.new(two_cells, 64), time = 0, stored = List<Stored>()
+  for call in calls {
+    (first, last) = (time - writer.unsaved, time - 1)
+    var pages = List<List<u8>>()
+    match call {
+      :add(save) => {
+        sample = Sample { time, current_ma: 5000, voltages_mv: [3500, u16(3490 + time * 7 % 20)] }
+        writer.add(sample, page => store(edit pages, page, save)) catch TimedOut(_) { time -= 1 }
+        time += 1
+      }
+      :flush(save) => writer.flush(page => store(edit pages, page, save)) catch TimedOut(_) {}
+      :restart => writer = Writer.new(two_cells, 64)
+    }
+
+    for bytes in pages {
+      fate = if fates.is_empty() { Fate.kept } else { fates[stored.size % fates.size] }
+      stored.push(Stored { bytes, first, last, fate })
+    }
+  }
+
+  stored
+}
+
+pub fn Stored.is_good(self) -> Bool { @fate is :kept | :padded }
+
+// Returns what's left of the page.
+pub fn Stored.remains(self) -> List<u8> {
+  match @fate {
+    :kept => @bytes
+    :padded => @bytes + erased(7)
+    :flipped => flipped(@bytes)
+    :torn => copy @bytes[..@bytes.size / 2]
+  }
+}

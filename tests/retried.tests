@@ -1,7 +1,7 @@
 // A `save` may store a page and still fail, and the page is then stored again.
 
 import celllog { Ride }
-import ./flash { Logger, answers, erased, flipped, report, times, two_cells }
+import ./flash { Call, Fate, Logger, answers, erased, flipped, report, stored_by, times, two_cells }
 import ./helpers { replay }
 
 // Returns a logger whose flash has stored times 0 to 2, and said that it hadn't.
@@ -61,4 +61,19 @@ test "a sample that really repeats is kept" {
   }
 
   expect answers(logger.pages.join([])) == [:time(0), :time(0), :time(0)]
+}
+
+test "each sample that any good page has comes back once, in order, whatever save reported" (
+  calls: List<Call>,
+  fates: List<Fate>,
+) {
+  stored = stored_by(calls, fates)
+  good = stored.filter(page => page.is_good())
+  expected = times(0, calls.size).filter(answer => {
+    answer is :time(time) and good.any(page => page.first <= time <= page.last)
+  })
+
+  given = answers(stored.flat_map(page => page.remains()))
+  expect given.filter(answer => answer is :time(_)) == expected
+  expect given.any(answer => answer is :report(_)) == (good.size < stored.size)
 }
