@@ -1,11 +1,12 @@
 // Laws about the calls that a logger and a repairer make. This file is only here for its proofs.
 
 import ./celllog { Reader, Ride, Sample, Settings, Writer }
-import ./src/page { holds, min_size, settings_in }
+import ./src/page { Mark, holds, min_size, settings_in }
 import ./src/reader { erased_is_empty, logs_join, salvage_of, samples_in }
 import ./src/ride { describes, has_cell_below }
 import ./src/rounding { all_keep_rules, keeps_rules }
 import ./src/sample { names_lowest }
+import ./src/writer { next_mark }
 
 // What a logger does with a writer. Its save may fail, as it does when the flash is busy, and may
 // leave erased bytes after a page.
@@ -155,8 +156,12 @@ fn Logger.add(edit self, reading: Sample, call: Call) {
     @accepted == old @accepted + [reading]
   }
 
+  mark: ProofOnly<Mark> = proof_only(next_mark(@writer))
   unsaved = @writer.logged
-  @writer.add(reading, bytes => save(edit @flash, edit @pages, bytes, call, unsaved)) catch _ {
+  @writer.add(
+    reading,
+    bytes => save(edit @flash, edit @pages, bytes, call, mark, unsaved),
+  ) catch _ {
     return
   }
 
@@ -167,8 +172,9 @@ fn Logger.flush(edit self, call: Call) {
   claim @settings == old @settings and @accepted == old @accepted
   claim call.is_flash_busy or @writer.unsaved == 0
 
+  mark: ProofOnly<Mark> = proof_only(next_mark(@writer))
   unsaved = @writer.logged
-  @writer.flush(bytes => save(edit @flash, edit @pages, bytes, call, unsaved)) catch _ {}
+  @writer.flush(bytes => save(edit @flash, edit @pages, bytes, call, mark, unsaved)) catch _ {}
 }
 
 fn save(
@@ -176,18 +182,19 @@ fn save(
   edit pages: List<List<u8>>,
   bytes: [u8],
   call: Call,
+  mark: ProofOnly<Mark>,
   samples: ProofOnly<List<Sample>>,
 ) {
   claim pages == old pages + [bytes]
   claim fails == call.is_flash_busy
   claim if fails { flash == old flash }
-  claim if succeeds and holds(bytes, samples) and samples_in(old flash) is some(saved) {
+  claim if succeeds and holds(bytes, mark, samples) and samples_in(old flash) is some(saved) {
     samples_in(flash) == some(saved + samples)
   }
 
   pages.push(copy bytes)
   call.reach_flash()
-  proof if holds(bytes, samples) and samples_in(flash) is not none { logs_join(flash, bytes) }
+  proof if holds(bytes, mark, samples) and samples_in(flash) is not none { logs_join(flash, bytes) }
 
   flash.extend(bytes)
   padding = List.filled(call.padding, u8(0xff))

@@ -7,15 +7,16 @@ import ./rounding { exact_keeps_rules, keeps_rules }
 import ./sample { Sample }
 import ./settings { CellCount, CurrentStep, Settings }
 import ./track { Parser, Start, Track, parses_what_it_passes, to_steps }
+import ./version { Version, latest_version }
 
 part proofs/page
 
 must not panic
 
-// The last byte is the format's version.
-const magic: [u8; 3] = ['C', 'L', 1]
+const magic: [u8; 2] = ['C', 'L']
 
 // Where each field of the header is. Numbers are little-endian.
+const version_at = 2
 const cell_count_at = 3
 const body_size_at = 4
 const sample_count_at = 6
@@ -31,32 +32,52 @@ const current_at = 28
 // Each cell has a voltage and a sag. Then each has a bit, set if it's connected.
 const cells_at = 32
 
+// From version 2, the header ends with a mark: a byte for its place, and then its number.
+const mark_size = 5
+
 pub const checksum_size = 4
 pub const max_samples = 0xffff
 pub const max_size = 1 << 16
 
-fn connections_at(cell_count: CellCount) -> Size { cells_at + 4 * cell_count }
+// Where a page comes among its writer's. A first page says whether it has been offered before,
+// since a copy of it would otherwise look just like a new writer's.
+pub type Place = first | first_again | later
 
-pub fn header_size(cell_count: CellCount) -> Size {
-  connections_at(cell_count) + (cell_count + 7) / 8
+pub data Mark {
+  place: Place,
+  // The number of the page's first sample. A writer numbers its samples in turn, and wraps around.
+  number: u32,
+}
+
+// Returns the mark of the page after this one, if this one has that many samples.
+pub fn Mark.next(self, sample_count: u16) -> Mark {
+  Mark { place: :later, number: @number +% u32(sample_count) }
+}
+
+fn connections_at(cell_count: CellCount) -> Size { cells_at + 4 * cell_count }
+fn mark_at(cell_count: CellCount) -> Size { connections_at(cell_count) + (cell_count + 7) / 8 }
+
+pub fn header_size(cell_count: CellCount, version: Version = latest_version) -> Size {
+  mark_at(cell_count) + if version == 1 { 0 } else { mark_size }
 }
 
 // Returns the size of a page that has just one sample.
-pub fn min_size(cell_count: CellCount) -> Size {
-  header_size(cell_count) + tail_size + checksum_size
+pub fn min_size(cell_count: CellCount, version: Version = latest_version) -> Size {
+  header_size(cell_count, version) + tail_size + checksum_size
 }
 
 // Begins a page with this sample, and with the sags that the track has learned so far.
 pub fn write_header(edit page: [u8], from: Track, first: Sample) {
   require page.size >= header_size(from.settings.cell_count)
   require first.voltages_mv.size == from.settings.cell_count
-  claim settings_in(page) == from.settings
+  claim settings_in(page) == from.settings and version_in(page) == latest_version
   claim start_in(page, from.settings).sample().voltages_mv == first.voltages_mv
   claim keeps_rules(from.settings, first, start_in(page, from.settings).sample())
 
   chosen = from.settings
   page[..header_size(chosen.cell_count)].fill(0)
   page[..magic.size].copy_from(magic)
+  page[version_at] = latest_version
   page[cell_count_at] = u8(chosen.cell_count)
   page.store_le16(cutoff_at, chosen.cutoff_mv)
   page.store_le16(max_error_at, chosen.max_error_mv)
@@ -87,10 +108,18 @@ pub fn write_header(edit page: [u8], from: Track, first: Sample) {
   proof exact_keeps_rules(chosen, first, start_in(page, chosen).sample())
 }
 
+// Returns the number for a writer's first sample, given the header that it has just written. If all
+// writers began at zero, one's pages could often pass for the continuation of another's.
+pub fn first_number(page: [u8], cell_count: CellCount) -> u32 {
+  require page.size >= header_size(cell_count)
+
+  crc.crc32(0, page[..header_size(cell_count)])
+}
+
 // Restarts a track at a page's first sample. The writer does this too, from the bytes that it has
 // just written, so that it can't know more than the reader will.
 pub fn load_header(page: [u8], edit into: Track) {
-  require page.size >= header_size(into.settings.cell_count)
+  require page.size >= mark_at(into.settings.cell_count)
   claim into.settings == old into.settings
   claim into.is_at(start_in(page, into.settings))
   claim never panics
@@ -110,9 +139,9 @@ pub fn load_header(page: [u8], edit into: Track) {
 }
 
 // Fills in what's only known at the end. The page has to end just where its checksum goes.
-pub fn seal(edit page: [u8], cell_count: CellCount, sample_count: u16) {
+pub fn seal(edit page: [u8], cell_count: CellCount, sample_count: u16, mark: Mark) {
   require min_size(cell_count) <= page.size <= max_size
-  claim is_sealed(page, cell_count, sample_count) and begin_alike(page, old page, cell_count)
+  claim is_sealed(page, cell_count, sample_count, mark) and begin_alike(page, old page, cell_count)
   claim every at in header_size(cell_count)..page.size - checksum_size {
     page[at] == (old page)[at]
   }
@@ -120,18 +149,21 @@ pub fn seal(edit page: [u8], cell_count: CellCount, sample_count: u16) {
   end = page.size - checksum_size
   page.store_le16(body_size_at, u16(end - header_size(cell_count)))
   page.store_le16(sample_count_at, sample_count)
+  page[mark_at(cell_count)] = u8(Int(mark.place))
+  page.store_le32(mark_at(cell_count) + 1, mark.number)
   page.store_le32(end, crc.crc32(0, page[..end]))
 }
 
 // A page whose checksum is right.
 pub type Page {
   pub readonly bytes: [u8],
+  version: Version,
   pub readonly settings: Settings,
   pub readonly sample_count: u16,
-} where bytes.size >= min_size(settings.cell_count) and sample_count >= 1
+} where bytes.size >= min_size(settings.cell_count, version) and sample_count >= 1
   claim settings_in(@bytes) == @settings and @bytes.load_le16(sample_count_at) == @sample_count
-  claim @bytes.size <= 2 * max_size
-  claim if @sample_count == 1 { @bytes.size == min_size(@settings.cell_count) }
+  claim version_in(@bytes) == @version and @bytes.size <= 2 * max_size
+  claim if @sample_count == 1 { @bytes.size == min_size(@settings.cell_count, @version) }
 
 // Returns the page that these bytes begin with, if they begin with an undamaged one.
 pub fn Page.at_start_of(log: [u8]) -> Page? {
@@ -143,6 +175,7 @@ pub fn Page.at_start_of(log: [u8]) -> Page? {
   }
 
   if log.size < cells_at or not log.starts_with(magic) { return none }
+  version = try Version.of(log[version_at])
   found = Settings {
     cell_count: try CellCount.of(log[cell_count_at]),
     cutoff_mv: log.load_le16(cutoff_at),
@@ -155,15 +188,30 @@ pub fn Page.at_start_of(log: [u8]) -> Page? {
 
   body_size = log.load_le16(body_size_at)
   sample_count = log.load_le16(sample_count_at)
-  end = header_size(found.cell_count) + body_size
+  end = header_size(found.cell_count, version) + body_size
   if body_size < tail_size or sample_count == 0 or end > log.size - checksum_size { return none }
   if sample_count == 1 and body_size != tail_size { return none }  // The header has that sample.
   if log.load_le32(end) != crc.crc32(0, log[..end]) { return none }
-  Page { bytes: log[..end + checksum_size], settings: found, sample_count }
+  Page { bytes: log[..end + checksum_size], version, settings: found, sample_count }
+}
+
+// Returns none for a page of version 1.
+pub fn Page.mark(self) -> Mark? {
+  claim result == mark_in(@bytes)
+
+  if @version == 1 { return none }
+  at = mark_at(@settings.cell_count)
+  Mark { place: place_of(@bytes[at]), number: @bytes.load_le32(at + 1) }
+}
+
+table place_of(byte: u8) -> Place {
+  0    => :first
+  1    => :first_again
+  else => :later
 }
 
 pub fn Page.body(self) -> [u8] {
   claim result.size >= tail_size
 
-  @bytes[header_size(@settings.cell_count)..@bytes.size - checksum_size]
+  @bytes[header_size(@settings.cell_count, @version)..@bytes.size - checksum_size]
 }

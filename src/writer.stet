@@ -1,14 +1,15 @@
 // The logger's side. It fills one page at a time, and allocates nothing once it's been made.
 
 import ./page {
-  checksum_size, header_size, holds, max_samples, max_size, min_size, reads_as, settings_in,
-  start_in,
+  Mark, checksum_size, header_size, holds, max_samples, max_size, min_size, reads_as, settings_in,
+  start_in, version_in,
 }
 import ./range_coder { Encoder }
 import ./rounding { keeps_rules }
 import ./sample { Sample }
 import ./settings { Settings }
 import ./track { Track }
+import ./version { latest_version }
 
 must not panic
 
@@ -34,6 +35,8 @@ pub unique type Writer {
   encoder: Encoder = Encoder.new(),
   // How many samples are in memory, and would be lost if the power failed.
   pub readonly unsaved: u16 = 0,
+  // The mark that the open page will have when it's next offered.
+  mark: Mark = Mark { place: :first, number: 0 },
   // A sample that didn't fit has moved the track on, so not even a smaller one may join this page.
   is_page_full: Bool = false,
   // The unsaved samples, as a reader will get them.
@@ -42,7 +45,9 @@ pub unique type Writer {
   where buffer.size <= max_size
     and encoder.size + min_size(track.settings.cell_count) <= buffer.size
   claim @logged.size == @unsaved
-  claim if @unsaved > 0 { settings_in(@buffer) == @track.settings }
+  claim if @unsaved > 0 {
+    settings_in(@buffer) == @track.settings and version_in(@buffer) == latest_version
+  }
   // However the page is finished, it reads as those samples, and its reader is then where we are.
   claim every input: [u8] {
     if @unsaved > 0 and @encoder.leads_to(body_of(@buffer, @track.settings), input) {
@@ -60,6 +65,7 @@ spec fn body_of(buffer: [u8], chosen: Settings) -> [u8] {
 
 pub spec fn Writer.chosen_settings(self) -> Settings { @track.settings }
 pub spec fn Writer.page_size(self) -> Int { @buffer.size }
+pub spec fn next_mark(of: Writer) -> Mark { of.mark }
 
 // The writer holds one page in memory. Larger pages make a smaller log, and put more samples at
 // risk if the power fails.
@@ -108,7 +114,11 @@ pub fn Writer.flush<E>(edit self, save: fn([u8]) fails E) fails E {
 
   if @unsaved == 0 { return }
   size = @seal()
+
+  // A `save` that fails may still have stored the page.
+  if @mark.place == :first { @mark.place = :first_again }
   save(@buffer[..size])
+  @mark = @mark.next(@unsaved)
   (@unsaved, @logged) = (0, proof_only([]))
 }
 
@@ -149,6 +159,10 @@ fn Writer.begin_page(edit self, first: Sample) {
 
   page.write_header(edit @buffer, @track, first)
   page.load_header(@buffer, edit @track)
+  if @mark.place == :first {
+    @mark.number = page.first_number(@buffer, @track.settings.cell_count)
+  }
+
   (@encoder, @unsaved, @is_page_full) = (Encoder.new(), 1, false)
   @logged = proof_only([@track.last])
 }
@@ -159,14 +173,15 @@ fn Writer.seal(edit self) -> Size {
   claim never allocates
   proved require @unsaved > 0
   claim @chosen_settings() == (old self).chosen_settings() and @logged == old @logged
-  claim holds(@buffer[..result], @logged) and settings_in(@buffer[..result]) == @chosen_settings()
+  claim holds(@buffer[..result], @mark, @logged)
+    and settings_in(@buffer[..result]) == @chosen_settings()
 
   cell_count = @track.settings.cell_count
   body_size = @encoder.finish(edit @buffer[header_size(cell_count)..@buffer.size - checksum_size])
   spec input = body_of(@buffer, @track.settings)[..body_size]
   prove @encoder.leads_to(body_of(old @buffer, @track.settings), input)
   size = header_size(cell_count) + body_size + checksum_size
-  page.seal(edit @buffer[..size], cell_count, @unsaved)
+  page.seal(edit @buffer[..size], cell_count, @unsaved, @mark)
   prove every body: [u8] {
     if @encoder.leads_to(body_of(@buffer, @track.settings), body) {
       @encoder.leads_to(body_of(old @buffer, @track.settings), body)
@@ -176,7 +191,7 @@ fn Writer.seal(edit self) -> Size {
   proof {
     page.start_alike(@buffer, old @buffer, @track.settings)
     page.start_alike(@buffer[..size], old @buffer, @track.settings)
-    page.sealed_page_holds(@buffer[..size], @track.settings, @logged)
+    page.sealed_page_holds(@buffer[..size], @track.settings, @mark, @logged)
   }
 
   size

@@ -1,4 +1,4 @@
-import ./page { Page }
+import ./page { Mark, Page }
 
 const two_cells = Settings { cell_count: 2, cutoff_mv: 3000 }
 const resting = Sample { time: 5, current_ma: -2, voltages_mv: [none, 3700] }
@@ -9,11 +9,32 @@ test "a page of one sample, worked by hand" {
   expect saved.is_empty() and writer.unsaved == 1
   writer.flush(bytes => saved.extend(bytes))
 
-  expect saved[..8] == ['C', 'L', 1, 2, 4, 0, 1, 0]
+  expect saved[..8] == ['C', 'L', 2, 2, 4, 0, 1, 0]
   expect saved[8..20] == [0xb8, 0x0b, 8, 0, 2, 0, 100, 0, 5, 0, 1, 0]
   expect saved[20..32] == [5, 0, 0, 0, 0, 0, 0, 0, 0xfe, 0xff, 0xff, 0xff]
-  expect saved[32..45] == [0, 0, 0, 0, 0x74, 0x0e, 0, 0, 0b10, 0, 0, 0, 0]
-  expect saved.size == 49 and Page.at_start_of(saved)?.settings == two_cells
+  expect saved[32..41] == [0, 0, 0, 0, 0x74, 0x0e, 0, 0, 0b10]
+  expect saved[41..50] == [0, 0x88, 0x23, 0x50, 0xfb, 0, 0, 0, 0]
+  expect saved.size == 54 and Page.at_start_of(saved)?.settings == two_cells
+}
+
+data TimedOut {}
+
+test "a page keeps its number until it's saved, and the next page's follows on" {
+  var writer = Writer.new(two_cells), marks = List<Mark?>()
+  writer.mark = Mark { place: :later, number: u32.max_value() - 1 }
+  for _ in 0..2 {
+    writer.add(resting, _ => {})
+    writer.add(resting, _ => {})
+    writer.flush(bytes => {
+      marks.push(Page.at_start_of(bytes)?.mark())
+      fail TimedOut {}
+    }) catch _ {}
+
+    writer.add(resting, _ => {})
+    writer.flush(bytes => marks.push(Page.at_start_of(bytes)?.mark()))
+  }
+
+  expect marks.map(mark => mark?.number) == [0xffff_fffe, 0xffff_fffe, 1, 1]
 }
 
 test "an empty page is never saved" {
@@ -35,8 +56,8 @@ test "a page ends when its count of samples is full, even if it has room" {
 }
 
 test "a page size has to suit the pack" {
-  expect Writer.new(two_cells, each(-1, 48, 65_537)) fails BadPageSize { smallest: 49, .. }
-  expect Writer.new(two_cells, 49) succeeds
+  expect Writer.new(two_cells, each(-1, 53, 65_537)) fails BadPageSize { smallest: 54, .. }
+  expect Writer.new(two_cells, 54) succeeds
   expect Writer.new(two_cells, 65_536) succeeds
 }
 

@@ -18,7 +18,7 @@ test "any samples keep the rules, with any settings" (
     voltages_mv: copy reading.voltages_mv[..],
   })
 
-  expect_faithful(settings, samples, replay(log_of(settings, samples, 53 + Int(spare_bytes))))
+  expect_faithful(settings, samples, replay(log_of(settings, samples, 58 + Int(spare_bytes))))
 }
 
 type Margin = u16 where it <= 12
@@ -38,7 +38,7 @@ test "cells that jostle around the cutoff keep the rules" (
 test "the smallest and the largest packs keep the rules" {
   settings = Settings { cell_count: each(1, 2, 8, 9, 255), cutoff_mv: 3000 }
   samples = jostling(settings.cell_count, 40)
-  expect_faithful(settings, samples, replay(log_of(settings, samples, each(1092, 65_536))))
+  expect_faithful(settings, samples, replay(log_of(settings, samples, each(1097, 65_536))))
 }
 
 test "a long run of extreme readings keeps the rules" {
