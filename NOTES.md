@@ -1,11 +1,7 @@
 # Notes
 
 ## Open questions
-These need the owner. The first three could share one new version of the format.
-- **Can your flash store a page and still report a failure, as after a timeout?** The page is then
-  offered again, and its samples are replayed twice with no report. That breaks rule 5, and can change
-  which cell was most often lowest. A reader can't drop repeats, since times may repeat. It could if
-  pages were numbered. Until then, a `save` that isn't sure has to read the page back before it fails.
+These need the owner.
 - **Should a page that's wholly erased or left out be reported?** It isn't, despite rule 6, so a ride
   can lose its cutoff and show only a gap in the times. Numbered pages would show that too.
 - **How noisy is your current sensor?** Its noise is learned as if it were load, so sags fade toward
@@ -31,7 +27,8 @@ The spec is a brief, so these were decided here.
 3. No voltage is further from what was measured than its error limit, which is the finer one near
    cutoff and when cells compete for lowest place.
 4. A disconnected sensor comes back as missing, and a connected one never does.
-5. Every sample that the logger accepted comes back once, in order, with its time and its current.
+5. Every sample that reached the flash in a good page comes back exactly once, whatever `save`
+   reported, in order, and with its time and its current.
 6. Damage to a log is reported, costs only the pages that it touched, and never crashes the reader.
 7. The logger's memory doesn't grow, however long it runs.
 8. A log that an earlier release wrote still reads as the same samples.
@@ -43,12 +40,12 @@ The spec is a brief, so these were decided here.
 - A page's first sample has its exact voltages. A page ends after 65,535 samples, even if it has room.
 - A sample with the wrong number of voltages is refused, and changes nothing.
 - A page whose `save` fails is offered again, with any samples that have joined it since.
-- The default page size suits up to 238 cells. A larger pack is refused until it's given a larger one.
+- The default page size suits up to 237 cells. A larger pack is refused until it's given a larger one.
 - Pages are replayed in the order that they're given, so a logger that overwrites its oldest has to
   give the oldest first.
 - A torn page is whole again if the bytes after it happen to be just those that it lost. Its samples
   are then given. If those bytes begin the next page, the tear is reported and that page is given too.
-- A page of another version of the format is reported as damage.
+- A page of a later version of the format is reported as damage.
 - A page that has the right checksum but impossible contents may give some samples before it's
   reported. The checksum guards against accidents, and not forgery.
 - Offsets and sags are estimates. A sag starts at zero with each new writer, is learned as the

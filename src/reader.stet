@@ -23,8 +23,13 @@ Damaged is Shown {
 
 type OpenPage { start: Size, track: Track, decoder: Decoder, samples_left: u16 }
 
-pub type Reader { log: [u8], next_page_at: Size = 0, open: OpenPage? = none }
-  where next_page_at <= log.size
+pub type Reader {
+  log: [u8],
+  next_page_at: Size = 0,
+  open: OpenPage? = none,
+  // The latest good page, which the next one may be a copy of.
+  latest: Page? = none,
+} where next_page_at <= log.size
   claim if @open is some(current) {
     current.start + checksum_size < @next_page_at
       and size_of_page(@log[current.start..]) == @next_page_at - current.start
@@ -68,22 +73,7 @@ pub fn Reader.next(edit self) -> Sample? fails Damaged {
       == if result is some(given) { followed_by(given, @salvageable()) } else { some([]) }
   }
 
-  if edit @open is some(current) and current.samples_left > 0 {
-    start = current.start
-    current.advance() catch _ {
-      @open = none
-      fail Damaged { start, end: @next_page_at }
-    }
-  } else {
-    if @open is some(finished) and overlapping_page(@log, @next_page_at) is some(end) {
-      start = finished.start
-      (@open, @next_page_at) = (none, end)
-      fail Damaged { start, end }
-    }
-
-    @open_next_page()
-  }
-
+  while @step() == :repeated {}
   if @open is some(current) { current.track.last } else { none }
 }
 
@@ -100,6 +90,55 @@ pub fn Reader.fit(self, cell: Int) -> Fit? {
   current.track.model.fit(cell, current.track.last.voltages_mv)
 }
 
+// Where a step leaves a reader: at a sample that it has already given, or else at a new one or at
+// the end of the log.
+type Step = repeated | onward
+
+fn Reader.step(edit self) -> Step fails Damaged {
+  if edit @open is some(current) and current.samples_left > 0 {
+    start = current.start
+    current.advance() catch _ {
+      @open = none
+      fail Damaged { start, end: @next_page_at }
+    }
+
+    return :onward
+  }
+
+  if @open is some(finished) and overlapping_page(@log, @next_page_at) is some(end) {
+    start = finished.start
+    (@open, @next_page_at) = (none, end)
+    fail Damaged { start, end }
+  }
+
+  @open_next_page()
+}
+
+// Opens a page at its first sample.
+fn OpenPage.new(found: Page, start: Size) -> OpenPage {
+  var replay = Track.new(found.settings)
+  page.load_header(found.bytes, edit replay)
+  decoder = Decoder.new(found.body())
+  OpenPage { start, track: replay, decoder, samples_left: found.sample_count - 1 }
+}
+
+// Opens a page at the last sample that it shares with the page before, or returns none if it isn't
+// a copy of that one. Two writers' pages can have the same number, so the samples are compared too.
+fn OpenPage.as_copy(before: Page, found: Page, start: Size) -> OpenPage? {
+  mark = try found.mark()
+  if mark.place == :first or mark.number != (try before.mark()).number { return none }
+
+  var original = OpenPage.new(before, 0), again = OpenPage.new(found, start)
+  while original.track.last == again.track.last {
+    if original.samples_left == 0 { return again }
+    if again.samples_left == 0 { return none }
+    original.advance() catch _ { return none }
+    again.advance() catch _ { return none }
+  }
+
+  none
+}
+
 fn OpenPage.advance(edit self) fails Impossible {
   require @samples_left > 0
   claim @start == old @start and @track.settings == old @track.settings
@@ -113,7 +152,7 @@ fn OpenPage.advance(edit self) fails Impossible {
   }
 }
 
-fn Reader.open_next_page(edit self) fails Damaged {
+fn Reader.open_next_page(edit self) -> Step fails Damaged {
   spec ahead = samples_in((old @log)[old @next_page_at..])
   spec salvage_ahead = salvage_of((old @log)[old @next_page_at..])
 
@@ -142,7 +181,7 @@ fn Reader.open_next_page(edit self) fails Damaged {
   @open = none
   @next_page_at = past_erased(@log, @next_page_at)
   start = @next_page_at
-  if start == @log.size { return }
+  if start == @log.size { return :onward }
 
   found = Page.at_start_of(@log[start..]) else {
     // A damaged page's own size can't be trusted, so every byte is tried.
@@ -151,14 +190,11 @@ fn Reader.open_next_page(edit self) fails Damaged {
     fail Damaged { start, end: @next_page_at }
   }
 
-  var replay = Track.new(found.settings)
-  page.load_header(found.bytes, edit replay)
-  decoder = Decoder.new(found.body())
-  @open = OpenPage { start, track: replay, decoder, samples_left: found.sample_count - 1 }
-  @next_page_at = start + found.bytes.size
-  prove @log[start..@next_page_at] == found.bytes
-  prove @open is some(current)
-    and samples_of_page(found.bytes) == followed_by(current.track.last, current.remaining())
+  if @latest is some(before) { @open = OpenPage.as_copy(before, found, start) }
+  (@latest, @next_page_at) = (found, start + found.bytes.size)
+  if @open is not none { return :repeated }
+  @open = OpenPage.new(found, start)
+  :onward
 }
 
 // A page that has lost its last few bytes still has a right checksum if the next page happens to

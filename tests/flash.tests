@@ -6,7 +6,7 @@ pub const two_cells = Settings { cell_count: 2, cutoff_mv: 3000 }
 
 pub type Save = stores | refuses | stores_and_fails
 
-data TimedOut {}
+pub data TimedOut {}
 
 // A writer, and each page that has reached its flash.
 pub type Logger { pub writer: Writer, pub pages: List<List<u8>> = [] }
@@ -25,7 +25,7 @@ pub fn Logger.flush(edit self, save: Save = :stores) {
   @writer.flush(page => store(edit @pages, page, save)) catch TimedOut(_) {}
 }
 
-fn store(edit pages: List<List<u8>>, page: [u8], save: Save) {
+pub fn store(edit pages: List<List<u8>>, page: [u8], save: Save) {
   if save != :refuses { pages.push(copy page) }
   if save != :stores { fail TimedOut {} }
 }

@@ -1,8 +1,10 @@
 // A `save` may store a page and still fail, and the page is then stored again.
 
-import celllog { Ride }
-import ./flash { Call, Fate, Logger, answers, erased, flipped, report, stored_by, times, two_cells }
-import ./helpers { replay }
+import celllog { Reader, Ride, Sample, Writer }
+import ./flash {
+  Call, Fate, Logger, answers, erased, flipped, report, store, stored_by, times, two_cells,
+}
+import ./helpers { jostling, replay }
 
 // Returns a logger whose flash has stored times 0 to 2, and said that it hadn't.
 fn timed_out() -> Logger {
@@ -51,6 +53,38 @@ test "a new writer's samples are kept, even if they're the same" {
   restarted.add(0, 2, [3500, 3600])
   restarted.flush()
   expect answers((logger.pages + restarted.pages).join([])) == times(0, 2) + times(0, 2)
+}
+
+test "a new writer's retry is a copy only if it begins with all of the page before" {
+  var logger = Logger.new()
+  logger.add(0, 2, [3500, 3600])
+  logger.flush()
+
+  // These begin with the same sample, so they have the same number.
+  var restarted = Logger.new()
+  restarted.add(0, 1, [3500, 3600])
+  rest = each(0, 1, 2)
+  restarted.add(2, 1 + rest, [3500, 3400])
+  restarted.flush(:refuses)
+  restarted.flush()
+  expect answers((logger.pages + restarted.pages).join([])) == times(0, 2) + times(0, 1 + rest)
+}
+
+test "a copy gives the fits that its page would have alone" {
+  var writer = Writer.new(two_cells), pages = List<List<u8>>()
+  for at, sample in jostling(2, 40) {
+    writer.add(Sample { ..sample, current_ma: i32(at % 5 * 3000) }, _ => {})
+    if at % 10 == 9 {
+      writer.flush(page => store(edit pages, page, :stores_and_fails)) catch _ {}
+    }
+  }
+
+  log = pages.join([])
+  var copies = Reader.new(log), alone = Reader.new(pages[3])
+  for _ in 0..=40 {
+    expect copies.next() == alone.next()
+    expect copies.fit(0) == alone.fit(0) and copies.settings() == alone.settings()
+  }
 }
 
 test "a sample that really repeats is kept" {
