@@ -1,0 +1,74 @@
+// A page may be wholly erased or left out, and then leaves no damaged bytes behind.
+
+import ./flash { Logger, answers, erased, flipped, report, times }
+
+// The middle page has the ride's cutoff.
+fn three_pages() -> [List<u8>; 3] {
+  var logger = Logger.new()
+  logger.add(0, 2, [3500, 3600])
+  logger.flush()
+  logger.add(3, 5, [3100, 2950])
+  logger.flush()
+  logger.add(6, 8, [3500, 3600])
+  logger.flush()
+  [logger.pages[0], logger.pages[1], logger.pages[2]]
+}
+
+test "a page that's erased, left out or damaged is reported once" {
+  [first, middle, last] = three_pages()
+  remains = each(erased(middle.size), [], flipped(middle))
+  expect answers(first + remains + last)
+    == times(0, 2) + report(first.size, remains.size) + times(6, 8)
+}
+
+test "a log may begin and end at any page, and be padded" {
+  [first, middle, last] = three_pages()
+  expect answers(middle + last) == times(3, 8)
+  expect answers(first + middle) == times(0, 5)
+  expect answers(erased(first.size) + middle + erased(last.size)) == times(3, 5)
+  expect answers([first, middle, last].flat_map(page => page + erased(100))) == times(0, 8)
+}
+
+test "pages that are out of order are replayed as given, with a report at each break" {
+  [first, middle, last] = three_pages()
+  expect answers(first + last + middle)
+    == times(0, 2)
+      + report(first.size, 0)
+      + times(6, 8)
+      + report(first.size + last.size, 0)
+      + times(3, 5)
+}
+
+test "losing the longer copy of a page is reported" {
+  var logger = Logger.new()
+  logger.add(0, 2, [3500, 3600])
+  logger.flush(:stores_and_fails)
+  logger.add(3, 6, [3600, 3500])
+  logger.flush()
+  logger.add(7, 7, [3600, 3500])
+  logger.flush()
+
+  [first, second, later] = logger.pages else panic("three pages were stored")
+  expect answers(first + erased(second.size) + later)
+    == times(0, 2) + report(first.size, second.size) + times(7, 7)
+}
+
+test "a jump in the times isn't a loss" {
+  var logger = Logger.new()
+  for first in [0, 1000, -50] {
+    logger.add(first, first + 2, [3500, 3600])
+    logger.flush()
+  }
+
+  expect answers(logger.pages.join([])) == times(0, 2) + times(1000, 1002) + times(-50, -48)
+}
+
+test "a new writer's lost first page is reported, even if it was as long as the old writer's log" {
+  var earlier = Logger.new()
+  earlier.add(0, 2, [3500, 3601])
+  earlier.flush()
+
+  [_, middle, _] = three_pages()
+  first = earlier.pages[0]
+  expect answers(first + middle) == times(0, 2) + report(first.size, 0) + times(3, 5)
+}
