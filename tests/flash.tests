@@ -65,15 +65,15 @@ pub fn report(start: Size, size: Size) -> List<Answer> {
 pub type Call = add(Save) | flush(Save) | restart
 
 // What becomes of a page after it's stored.
-pub type Fate = kept | padded | flipped | torn
+pub type Fate = kept | padded | flipped | torn | erased | left_out
 
-// A page in flash, with the times of its first and last samples.
-pub data Stored { bytes: List<u8>, first: Int, last: Int, fate: Fate }
+// A page in flash, with the times of its first and last samples, and of its writer's first.
+pub data Stored { bytes: List<u8>, first: Int, last: Int, restarted_at: Int, fate: Fate }
 
 // Makes these calls, in pages so small that they often fill. Each sample that's accepted has the
 // next time, so the times say what a page has without reading it. The fates are given out in turn.
 pub fn stored_by(calls: [Call], fates: [Fate]) -> List<Stored> {
-  var writer = Writer.new(two_cells, 64), time = 0, stored = List<Stored>()
+  var writer = Writer.new(two_cells, 64), time = 0, restarted_at = 0, stored = List<Stored>()
   for call in calls {
     (first, last) = (time - writer.unsaved, time - 1)
     var pages = List<List<u8>>()
@@ -84,12 +84,12 @@ pub fn stored_by(calls: [Call], fates: [Fate]) -> List<Stored> {
         time += 1
       }
       :flush(save) => writer.flush(page => store(edit pages, page, save)) catch TimedOut(_) {}
-      :restart => writer = Writer.new(two_cells, 64)
+      :restart => (writer, restarted_at) = (Writer.new(two_cells, 64), time)
     }
 
     for bytes in pages {
       fate = if fates.is_empty() { Fate.kept } else { fates[stored.size % fates.size] }
-      stored.push(Stored { bytes, first, last, fate })
+      stored.push(Stored { bytes, first, last, restarted_at, fate })
     }
   }
 
@@ -105,5 +105,7 @@ pub fn Stored.remains(self) -> List<u8> {
     :padded => @bytes + erased(7)
     :flipped => flipped(@bytes)
     :torn => copy @bytes[..@bytes.size / 2]
+    :erased => erased(@bytes.size)
+    :left_out => []
   }
 }

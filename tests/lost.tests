@@ -1,6 +1,8 @@
 // A page may be wholly erased or left out, and then leaves no damaged bytes behind.
 
-import ./flash { Logger, answers, erased, flipped, report, times }
+import ./flash {
+  Answer, Call, Fate, Logger, Stored, answers, erased, flipped, report, stored_by, times,
+}
 
 // The middle page has the ride's cutoff.
 fn three_pages() -> [List<u8>; 3] {
@@ -71,4 +73,36 @@ test "a new writer's lost first page is reported, even if it was as long as the 
   [_, middle, _] = three_pages()
   first = earlier.pages[0]
   expect answers(first + middle) == times(0, 2) + report(first.size, 0) + times(3, 5)
+}
+
+// Works out what a reader should say from the history of each page, and not from its bytes.
+fn expected_answers(stored: [Stored]) -> List<Answer> {
+  var expected = List<Answer>(), at = 0, next_time = 0
+  var damage_start: Int? = none, good_end: Int? = none
+  for page in stored {
+    if page.is_good() {
+      is_after_hole = page.first > next_time and page.first > page.restarted_at
+      if (damage_start else if is_after_hole { good_end } else { none }) is some(start) {
+        expected += report(start, at - start)
+      }
+
+      expected += times(max(page.first, next_time), page.last)
+      (next_time, damage_start, good_end) = (page.last + 1, none, at + page.bytes.size)
+    } else if page.fate is :flipped | :torn and damage_start is none {
+      damage_start = at
+    }
+
+    at += page.remains().size
+  }
+
+  if damage_start is some(start) { expected + report(start, at - start) } else { expected }
+}
+
+test "each hole is reported once, with its bounds, and nothing else is" (
+  calls: List<Call>,
+  fates: List<Fate>,
+) {
+  // A few drawn calls seldom store many pages, so they're made several times over.
+  stored = stored_by(calls + calls + calls + calls, fates)
+  expect answers(stored.flat_map(page => page.remains())) == expected_answers(stored)
 }

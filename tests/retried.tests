@@ -97,11 +97,14 @@ test "a sample that really repeats is kept" {
   expect answers(logger.pages.join([])) == [:time(0), :time(0), :time(0)]
 }
 
+// lost.tests draws the other fates.
+type Visible = Fate where it != :erased and it != :left_out
+
 test "each sample that any good page has comes back once, in order, whatever save reported" (
   calls: List<Call>,
-  fates: List<Fate>,
+  fates: List<Visible>,
 ) {
-  stored = stored_by(calls, fates)
+  stored = stored_by(calls, fates.map(fate => fate))
   good = stored.filter(page => page.is_good())
   expected = times(0, calls.size).filter(answer => {
     answer is :time(time) and good.any(page => page.first <= time <= page.last)
