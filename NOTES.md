@@ -2,8 +2,6 @@
 
 ## Open questions
 These need the owner.
-- **Should a page that's wholly erased or left out be reported?** It isn't, despite rule 6, so a ride
-  can lose its cutoff and show only a gap in the times. Numbered pages would show that too.
 - **How noisy is your current sensor?** Its noise is learned as if it were load, so sags fade toward
   zero while the bike is parked. With the default settings, 5 mA of noise costs nothing in two weeks,
   30 mA costs 5%, and 100 mA costs 60% in a day. A `current_step_ma` of ten times the noise all but
@@ -33,6 +31,7 @@ The spec is a brief, so these were decided here.
 7. The logger's memory doesn't grow, however long it runs.
 8. A log that an earlier release wrote still reads as the same samples.
 9. Given the log's own cutoff, a replayed ride blames the same cell as the sensors' readings would.
+10. A hole in the middle of a writer's log is always reported, and a whole log never is.
 
 ## Other rules
 - Times are kept exactly, in any unit, and may repeat or go backward.

@@ -204,6 +204,13 @@ pub fn Page.mark(self) -> Mark? {
   Mark { place: place_of(@bytes[at]), number: @bytes.load_le32(at + 1) }
 }
 
+// Whether this page can come straight after that one, with no samples missing between them. A
+// writer's first page can follow any, and so can a page of version 1, which has no mark to go by.
+pub fn Page.can_follow(self, before: Page) -> Bool {
+  mark = @mark() else return true
+  mark.place != :later or before.mark()?.next(before.sample_count) == mark
+}
+
 table place_of(byte: u8) -> Place {
   0    => :first
   1    => :first_again

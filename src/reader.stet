@@ -14,11 +14,15 @@ must not panic
 // What flash memory reads as before it's written. Any number of these may be between pages.
 const erased: u8 = 0xff
 
-// The bytes from start up to end aren't as a writer left them.
+// The bytes from start up to end aren't as a writer left them, or samples are missing there. If
+// pages were left out, start and end may be equal.
 pub data Damaged { start: Size, end: Size }
 
 Damaged is Shown {
-  fn text(self) -> Text { "the log is damaged from byte {@start} up to byte {@end}" }
+  fn text(self) -> Text {
+    if @start == @end { return "samples are missing from the log at byte {@start}" }
+    "the log is damaged from byte {@start} up to byte {@end}"
+  }
 }
 
 type OpenPage { start: Size, track: Track, decoder: Decoder, samples_left: u16 }
@@ -26,8 +30,9 @@ type OpenPage { start: Size, track: Track, decoder: Decoder, samples_left: u16 }
 pub type Reader {
   log: [u8],
   next_page_at: Size = 0,
+  // This is none after a report, until the next good page.
   open: OpenPage? = none,
-  // The latest good page, which the next one may be a copy of.
+  // The latest good page, which the next one should follow or be a copy of.
   latest: Page? = none,
 } where next_page_at <= log.size
   claim if @open is some(current) {
@@ -178,6 +183,7 @@ fn Reader.open_next_page(edit self) -> Step fails Damaged {
     ahead == some([]) and @remaining() == some([])
   }
 
+  (gap_start, may_report_gap) = (@next_page_at, @open is not none)
   @open = none
   @next_page_at = past_erased(@log, @next_page_at)
   start = @next_page_at
@@ -190,7 +196,13 @@ fn Reader.open_next_page(edit self) -> Step fails Damaged {
     fail Damaged { start, end: @next_page_at }
   }
 
-  if @latest is some(before) { @open = OpenPage.as_copy(before, found, start) }
+  if @latest is some(before) {
+    @open = OpenPage.as_copy(before, found, start)
+    if may_report_gap and @open is none and not found.can_follow(before) {
+      fail Damaged { start: gap_start, end: start }
+    }
+  }
+
   (@latest, @next_page_at) = (found, start + found.bytes.size)
   if @open is not none { return :repeated }
   @open = OpenPage.new(found, start)

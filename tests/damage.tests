@@ -55,7 +55,7 @@ fn with_checksum(page: [u8], checksum: u32) -> List<u8> {
 
 test "any flipped bit is reported, and costs only its own page" {
   [first, middle, last] = three_pages()
-  samples = replay(first + last)
+  samples = replay(first) + replay(last)
   for bit in 0..middle.size * 8 {
     var flipped = middle
     flipped[bit / 8] ^= u8(1) << (bit % 8)
@@ -74,7 +74,7 @@ test "a page that a power cut tore is reported, wherever it stopped" {
     padded = torn + List.filled(100 - size, u8(0xff))
     before_last = Damaged { start: first.size, end: padded.size }
     expect salvage(padded + last)
-      == Salvage { samples: replay(first + last), damage: [before_last] }
+      == Salvage { samples: replay(first) + replay(last), damage: [before_last] }
   }
 }
 
@@ -153,5 +153,16 @@ test "a forged page can't crash the reader, or harm the next page" (seed: Int) {
   intact = replay(middle)
   found = salvage(forged + middle)
   expect found.samples.last_items(intact.size) == intact
-  expect found.damage.all(damage => damage == Damaged { start: 0, end: first.size })
+
+  // A forged number or count can make it seem that samples are missing before the next page.
+  alone = salvage(forged).damage
+  expect alone.all(damage => damage == Damaged { start: 0, end: first.size })
+  if alone.is_empty() and number_after(forged) != number_after(first) {
+    expect found.damage == [Damaged { start: first.size, end: first.size }]
+  } else {
+    expect found.damage == alone
+  }
 }
+
+// Returns the number of the sample after those in this page of three cells.
+fn number_after(page: [u8]) -> u32 { page.load_le32(46) +% u32(page.load_le16(6)) }

@@ -30,6 +30,18 @@ pub fn store(edit pages: List<List<u8>>, page: [u8], save: Save) {
   if save != :stores { fail TimedOut {} }
 }
 
+// Returns the pages of times 0 to 2, 3 to 5 and 6 to 8. The middle one has the ride's cutoff.
+pub fn three_pages() -> [List<u8>; 3] {
+  var logger = Logger.new()
+  logger.add(0, 2, [3500, 3600])
+  logger.flush()
+  logger.add(3, 5, [3100, 2950])
+  logger.flush()
+  logger.add(6, 8, [3500, 3600])
+  logger.flush()
+  [logger.pages[0], logger.pages[1], logger.pages[2]]
+}
+
 pub fn flipped(page: [u8]) -> List<u8> {
   var damaged = copy page
   damaged[page.size / 2] ^= 1

@@ -1,19 +1,9 @@
 // A page may be wholly erased or left out, and then leaves no damaged bytes behind.
 
+import celllog { Damaged }
 import ./flash {
-  Answer, Call, Fate, Logger, Stored, answers, erased, flipped, report, stored_by, times,
-}
-
-// The middle page has the ride's cutoff.
-fn three_pages() -> [List<u8>; 3] {
-  var logger = Logger.new()
-  logger.add(0, 2, [3500, 3600])
-  logger.flush()
-  logger.add(3, 5, [3100, 2950])
-  logger.flush()
-  logger.add(6, 8, [3500, 3600])
-  logger.flush()
-  [logger.pages[0], logger.pages[1], logger.pages[2]]
+  Answer, Call, Fate, Logger, Stored, answers, erased, flipped, report, stored_by, three_pages,
+  times,
 }
 
 test "a page that's erased, left out or damaged is reported once" {
@@ -21,6 +11,11 @@ test "a page that's erased, left out or damaged is reported once" {
   remains = each(erased(middle.size), [], flipped(middle))
   expect answers(first + remains + last)
     == times(0, 2) + report(first.size, remains.size) + times(6, 8)
+}
+
+test "a report makes sense even if it has no bytes" {
+  expect "{Damaged { start: 55, end: 55 }}" == "samples are missing from the log at byte 55"
+  expect "{Damaged { start: 55, end: 110 }}" == "the log is damaged from byte 55 up to byte 110"
 }
 
 test "a log may begin and end at any page, and be padded" {

@@ -5,6 +5,7 @@
 
 import celllog { Sample }
 import crc
+import ./flash { answers, report, three_pages, times }
 import ./helpers { replay }
 
 const short: [u8] = embed "stored/v1_short.bin"
@@ -58,4 +59,16 @@ test "a stored log of extreme readings reads as it always has" {
 
 test "a stored log that takes the model to its limits reads as it always has" {
   expect_holds(limits, 108, "1607 -19991973: 17960 42040 29840", 0x2640_b3ac)
+}
+
+test "pages of version 1 are never taken for copies or holes" {
+  new = three_pages().join([])
+  expect replay(short + new) == replay(short) + replay(new)
+  expect replay(new + short) == replay(new) + replay(short)
+  expect replay(short + short) == replay(short) + replay(short)
+}
+
+test "a new writer's lost first page is reported after pages of version 1 too" {
+  [_, middle, _] = three_pages()
+  expect answers(short + middle) == answers(short) + report(short.size, 0) + times(3, 5)
 }
