@@ -2,10 +2,6 @@
 
 ## Open questions
 These need the owner.
-- **How noisy is your current sensor?** Its noise is learned as if it were load, so sags fade toward
-  zero while the bike is parked. With the default settings, 5 mA of noise costs nothing in two weeks,
-  30 mA costs 5%, and 100 mA costs 60% in a day. A `current_step_ma` of ten times the noise all but
-  stops it. The alternative is a model that ignores small changes of current.
 - **Does a repairer need to ask about a cutoff other than the log's?** A Ride accepts any, but
   rounding may cross another, and the Ride can then blame the wrong cell. The alternative is for
   `Ride.new` to take the log's settings, which would change every caller.
@@ -32,6 +28,7 @@ The spec is a brief, so these were decided here.
 8. A log that an earlier release wrote still reads as the same samples.
 9. Given the log's own cutoff, a replayed ride blames the same cell as the sensors' readings would.
 10. A hole in the middle of a writer's log is always reported, and a whole log never is.
+11. Standing still doesn't change a cell's sag.
 
 ## Other rules
 - Times are kept exactly, in any unit, and may repeat or go backward.

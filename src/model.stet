@@ -7,7 +7,9 @@
 // writer and the reader both learn them from the rounded voltages, so any change to the arithmetic
 // here is a change to the format.
 
+import ./band { Band }
 import ./sample { Sample }
+import ./version { Version, latest_version }
 
 must not panic
 
@@ -26,8 +28,12 @@ pub type Shift = Int where -0xffff <= it <= 0xffff
 const largest_lesson_mv = 64
 const largest_shared_lesson_mv = 256
 
-// A change of current that's much smaller than this says little about a sag.
-const telling_current_ma = 8192
+// A change of current that's much smaller than this says little about a sag. Version 2 learns
+// from fewer samples, so it makes more of each.
+table telling_current_ma(version: Version) -> u16 {
+  1    => 8192
+  else => 6144
+}
 
 // What's been learned about a cell.
 pub data Fit {
@@ -39,12 +45,20 @@ pub data Fit {
 
 type Cell { offset: i32 = 0, sag: Sag = 0 }
 
-pub type Model { level: i32, pub readonly cells: List<Cell>, usual_ma: i32, last_ma: i32 }
+pub type Model {
+  pub readonly version: Version,
+  level: i32,
+  pub readonly cells: List<Cell>,
+  usual_ma: i32,
+  last_ma: i32,
+  recent: Band,
+}
 
-pub fn Model.new(cell_count: Size) -> Model {
-  claim result.cells.size == cell_count
+pub fn Model.new(cell_count: Size, version: Version = latest_version) -> Model {
+  claim result.cells.size == cell_count and result.version == version
 
-  Model { level: 0, cells: List.filled(cell_count, Cell {}), usual_ma: 0, last_ma: 0 }
+  cells = List.filled(cell_count, Cell {})
+  Model { version, level: 0, cells, usual_ma: 0, last_ma: 0, recent: Band.at(0) }
 }
 
 pub fn Model.stored_sag(self, cell: Size) -> i16 {
@@ -61,11 +75,12 @@ pub fn Model.stored_sag(self, cell: Size) -> i16 {
 // Starts again from just what a page's header has, which is one sample and each cell's sag.
 pub inline fn Model.restart(edit self, first: Sample, stored_sag: fn(Size) -> i16) {
   require first.voltages_mv.size == @cells.size, @cells.size <= 255
-  claim self == Model.starting(first.current_ma, first.voltages_mv, @stored_sags())
+  claim self == Model.starting(old @version, first.current_ma, first.voltages_mv, @stored_sags())
   claim @cells.size == old @cells.size
   claim every cell in 0..@cells.size { @stored_sag(cell) == stored_sag(cell) }
 
   (@level, @usual_ma, @last_ma) = (0, first.current_ma, first.current_ma)
+  @recent = Band.at(first.current_ma)
   var has_level = false
   for cell, voltage in first.voltages_mv {
     invariant has_level == first.voltages_mv[..cell].any(each => each is not none)
@@ -93,11 +108,16 @@ pub inline fn Model.restart(edit self, first: Sample, stored_sag: fn(Size) -> i1
 pub spec fn Model.stored_sags(self) -> [i16] { @cells.map(cell => cell.stored_sag()) }
 
 // The model that a page starts with, which owes nothing to the one before it.
-pub spec fn Model.starting(current_ma: i32, voltages: [u16?], sags: [i16]) -> Model {
+pub spec fn Model.starting(
+  version: Version,
+  current_ma: i32,
+  voltages: [u16?],
+  sags: [i16],
+) -> Model {
   opaque
 
   require sags.size == voltages.size, voltages.size <= 255
-  claim result.cells.size == voltages.size
+  claim result.cells.size == voltages.size and result.version == version
 
   level = if voltages.find_where(voltage => voltage is not none) is some(at) {
     starting_level(current_ma, voltages[at], sags[at])
@@ -107,7 +127,8 @@ pub spec fn Model.starting(current_ma: i32, voltages: [u16?], sags: [i16]) -> Mo
 
   cells =
     range_list(0, sags.size).map(at => starting_cell(current_ma, voltages[at], sags[at], level))
-  Model { level, cells, usual_ma: current_ma, last_ma: current_ma }
+  recent = Band.at(current_ma)
+  Model { version, level, cells, usual_ma: current_ma, last_ma: current_ma, recent }
 }
 
 spec fn starting_level(current_ma: i32, voltage: u16?, stored_sag: i16) -> i32 {
@@ -169,6 +190,9 @@ pub fn Model.learn(edit self, current_ma: i32, shift: Shift, predicted: [u16], l
   claim never panics
   claim terminates
 
+  // Noise in the current moves no voltage, so to learn from it would fade the sags to nothing.
+  teaches = @recent.follow(@last_ma, current_ma) or @version == 1
+
   // A cell that misses its prediction corrects its offset, and its sag too if the current is
   // unusual. The sag turns about the usual current, where the prediction was already good.
   for cell, voltage in logged {
@@ -176,8 +200,9 @@ pub fn Model.learn(edit self, current_ma: i32, shift: Shift, predicted: [u16], l
     if mv == predicted[cell] { continue }
     miss = Int(mv) - predicted[cell]
     lesson = miss.clamp(-largest_lesson_mv, largest_lesson_mv)
+    change = if teaches { -lesson * gain(@version, Int(current_ma) - @usual_ma) / 2 } else { 0 }
     edit learner = @cells[cell]
-    turn = learner.add_sag(-lesson * gain(Int(current_ma) - @usual_ma) / 2)
+    turn = learner.add_sag(change)
     learner.offset = saturate(
       learner.offset + (miss - lesson) * per_mv + lesson * per_mv / 4 + drop(turn, @usual_ma)
     )
@@ -187,7 +212,7 @@ pub fn Model.learn(edit self, current_ma: i32, shift: Shift, predicted: [u16], l
   // part into the sags leaves the predictions for this current as they are.
   if shift != 0 {
     lesson = shift.clamp(-largest_shared_lesson_mv, largest_shared_lesson_mv)
-    change = -lesson * gain(Int(current_ma) - @last_ma) / 2
+    change = if teaches { -lesson * gain(@version, Int(current_ma) - @last_ma) / 2 } else { 0 }
     @level = saturate(@level + shift * per_mv)
     if change != 0 {
       for edit learner in @cells {
@@ -231,9 +256,11 @@ pub fn Model.fit(self, cell: Int, voltages: [u16?]) -> Fit? {
     }
   }
 
+  // This leaves out what a header would round away, so that the end of a page doesn't change it.
+  sag = if @version == 1 { Int(@cells[cell].sag) } else { Int(@stored_sag(cell)) * 256 }
   Fit {
     offset_mv: (@cells[cell].offset - total / count + per_mv / 2).floor_div(per_mv),
-    sag_micro_ohms: (Int(@cells[cell].sag) * 1_000_000) >> sag_bits,
+    sag_micro_ohms: (sag * 1_000_000) >> sag_bits,
   }
 }
 
@@ -256,12 +283,10 @@ inline fn Cell.add_sag(edit self, change: Int) -> i32 {
 inline fn drop(sag: i32, current_ma: i32) -> Int { (Int(sag) * Int(current_ma)) >> (sag_bits - 8) }
 
 // Returns the sag that would explain 1 mV over this change of current, or less for a small change.
-fn gain(change_ma: Int) -> i32 {
+fn gain(version: Version, change_ma: Int) -> i32 {
   change = change_ma.clamp(-(1 << 24), 1 << 24)
-  i32(
-    change * (1 << sag_bits)
-      / (change.abs() * change.abs() + telling_current_ma * telling_current_ma)
-  )
+  telling = Int(telling_current_ma(version))
+  i32(change * (1 << sag_bits) / (change.abs() * change.abs() + telling * telling))
 }
 
 // Input that no battery could give may push the model to its limits. Then it only predicts badly.

@@ -157,7 +157,7 @@ pub fn seal(edit page: [u8], cell_count: CellCount, sample_count: u16, mark: Mar
 // A page whose checksum is right.
 pub type Page {
   pub readonly bytes: [u8],
-  version: Version,
+  pub readonly version: Version,
   pub readonly settings: Settings,
   pub readonly sample_count: u16,
 } where bytes.size >= min_size(settings.cell_count, version) and sample_count >= 1

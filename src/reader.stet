@@ -121,7 +121,7 @@ fn Reader.step(edit self) -> Step fails Damaged {
 
 // Opens a page at its first sample.
 fn OpenPage.new(found: Page, start: Size) -> OpenPage {
-  var replay = Track.new(found.settings)
+  var replay = Track.new(found.settings, found.version)
   page.load_header(found.bytes, edit replay)
   decoder = Decoder.new(found.body())
   OpenPage { start, track: replay, decoder, samples_left: found.sample_count - 1 }

@@ -9,6 +9,7 @@ import ./rounding { floor_of, keeps_rules, round_voltages }
 import ./sample { Sample }
 import ./settings { CurrentStep, Settings }
 import ./steps { Step }
+import ./version { Version, latest_version }
 
 part proofs/track
 
@@ -64,13 +65,13 @@ pub type Track {
     and predicted.size == settings.cell_count
     and cell_odds.size == settings.cell_count
 
-pub fn Track.new(settings: Settings) -> Track {
-  claim result.settings == settings
+pub fn Track.new(settings: Settings, version: Version = latest_version) -> Track {
+  claim result.settings == settings and result.model.version == version
 
   count = settings.cell_count
   Track {
     settings,
-    model: Model.new(count),
+    model: Model.new(count, version),
     last: Sample { time: 0, current_ma: 0, voltages_mv: List<u16?>.filled(count, none) },
     predicted: List.filled(count, u16(0)),
     cell_odds: List.filled(count, CellOdds {}),

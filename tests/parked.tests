@@ -44,9 +44,7 @@ test "a parked bike keeps its sags, however often its pages end" (
   taught = sags_after(edit reader, riding + settling)
   for cell, sag in sags_after(edit reader, parked) {
     expect (taught[cell] - 1000 * sags_milli_ohms[cell]).abs() < 2000
-
-    // A page's header keeps a sag to the nearest 31 microohms.
-    expect (sag - taught[cell]).abs() <= 31
+    expect sag == taught[cell]
   }
 }
 

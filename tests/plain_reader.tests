@@ -1,5 +1,6 @@
 // A second reader of one page, written for plainness and with none of the package's own code. It's
-// also the shortest full description of the format.
+// also the shortest full description of a page of version 2. It skips the mark, which is the five
+// bytes before the body, and only says how the page stands to others.
 
 import celllog { Sample, Settings }
 import ../demo/bike { Bike }
@@ -58,7 +59,7 @@ type Cell { mv: Int?, offset: Int, sag: Int }
 fn lost_to_sag(sag: Int, ma: Int) -> Int { (sag * ma).floor_div(1 << 15) }
 
 fn sag_lesson(mv: Int, change_ma: Int) -> Int {
-  -mv * (change_ma * (1 << 23) / (change_ma * change_ma + 8192 * 8192)) / 2
+  -mv * (change_ma * (1 << 23) / (change_ma * change_ma + 6144 * 6144)) / 2
 }
 
 fn Cell.turn(edit self, lesson: Int, about_ma: Int) {
@@ -89,7 +90,7 @@ fn read_plainly(page: [u8]) -> List<Sample> {
 
   var answers = Answers { bytes: copy page[page.size - 4 - body_size..page.size - 4] }
   var samples: List<Sample> = [sample_of(time, ma, cells)]
-  var gap = 0, motion = "steady", lowest = 0, usual_ma = ma
+  var gap = 0, motion = "steady", lowest = 0, usual_ma = ma, low_ma = ma, high_ma = ma
   for _ in 1..sample_count {
     gap += answers.number("gap change")
     time += gap
@@ -139,10 +140,18 @@ fn read_plainly(page: [u8]) -> List<Sample> {
       }
     }
 
+    // Sags are learned only if the current spans more than 500 mA, counting where it has lately
+    // been.
+    is_loaded = max(high_ma, ma) - min(low_ma, ma) > 500
+    if change.abs() > 500 { (low_ma, high_ma) = (ma, ma) }
+    low_ma = max(min(low_ma + 8, ma), ma - 500)
+    high_ma = min(max(high_ma - 8, ma), ma + 500)
+
     for i, edit cell in cells {
       miss = (cell.mv else predicted[i]) - predicted[i]
       lesson = miss.clamp(-64, 64)
       cell.offset += 256 * (miss - lesson) + 64 * lesson
+      if not is_loaded { continue }
       cell.turn(sag_lesson(lesson, ma - usual_ma), usual_ma)
       cell.turn(sag_lesson(shift.clamp(-256, 256), change), ma)
     }

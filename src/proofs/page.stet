@@ -75,6 +75,7 @@ pub spec fn start_in(bytes: [u8], chosen: Settings) -> Start {
 
   cells = range_list(0, chosen.cell_count)
   Start {
+    version: version_in(bytes) else latest_version,
     settings: chosen,
     time: Int.wrap(bytes.load_le64(time_at)),
     current_steps: i32.wrap(bytes.load_le32(current_at)),

@@ -27,6 +27,7 @@ pub spec data Parser {
 
 // What a page's header has.
 pub spec data Start {
+  version: Version,
   settings: Settings,
   time: Int,
   current_steps: i32,
@@ -47,7 +48,7 @@ pub spec fn Start.parser(self, from: Decoder) -> Parser {
   Parser {
     from,
     settings: @settings,
-    model: Model.starting(current_ma, @voltages_mv, @sags),
+    model: Model.starting(@version, current_ma, @voltages_mv, @sags),
     time: @time,
     gap: 0,
     current_ma,
@@ -67,6 +68,7 @@ pub spec fn Track.is_at(self, start: Start) -> Bool {
 
 pub spec fn Track.as_start(self) -> Start {
   Start {
+    version: @model.version,
     settings: @settings,
     time: @last.time,
     current_steps: @current_steps,
