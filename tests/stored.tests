@@ -1,9 +1,9 @@
-// A repairer's old logs have to stay readable. The logs in stored/ were written by version 1 of the
-// format, and these are the samples that they held then. If one of these tests fails, the format
-// has changed. Don't write the logs again: give the new format a new version, and keep reading this
-// one.
+// A repairer's old logs have to stay readable. Each log in stored/ was written by the version of
+// the format in its name, and these are the samples and fits that it held then. If one of these
+// tests fails, the format has changed. Don't write the logs again: give the new format a new
+// version, and keep reading these.
 
-import celllog { Sample }
+import celllog { Reader, Sample }
 import crc
 import ./flash { answers, report, three_pages, times }
 import ./helpers { replay }
@@ -22,6 +22,20 @@ const extremes: [u8] = embed "stored/v1_extremes.bin"
 // Sags of plus and minus 1 ohm, at up to 20,000 amperes, which take the model to its limits.
 const limits: [u8] = embed "stored/v1_limits.bin"
 
+// The samples of those five, logged again by version 2. The last was given sags at the limits.
+const short_v2: [u8] = embed "stored/v2_short.bin"
+const ride_v2: [u8] = embed "stored/v2_ride.bin"
+const jostling_v2: [u8] = embed "stored/v2_jostling.bin"
+const extremes_v2: [u8] = embed "stored/v2_extremes.bin"
+const limits_v2: [u8] = embed "stored/v2_limits.bin"
+
+// Ramps, stops and noise in the current, on either side of each limit in src/band.stet.
+const gentle_v2: [u8] = embed "stored/v2_gentle.bin"
+
+// Two writers that each log times 0 to 7. The first stores two pages twice, and the second loses
+// one.
+const marks_v2: [u8] = embed "stored/v2_marks.bin"
+
 fn line_of(sample: Sample) -> Text {
   voltages = sample.voltages_mv.map(voltage => if voltage is some(mv) { "{mv}" } else { "-" })
   "{sample.time} {sample.current_ma}: {voltages.join(" ")}"
@@ -31,6 +45,20 @@ fn expect_holds(log: [u8], sample_count: Size, last_line: Str, checksum_of_lines
   lines = replay(log).map(line_of)
   expect lines.size == sample_count and lines[lines.size - 1] == last_line
   expect crc.crc32(0, lines.join("\n")) == checksum_of_lines
+}
+
+// Returns a checksum of every cell's fit at every sample.
+fn checksum_of_fits(log: [u8]) -> u32 {
+  var reader = Reader.new(log), checksum = u32(0)
+  while reader.next() is some(sample) {
+    for cell in 0..sample.voltages_mv.size {
+      if reader.fit(cell) is some(fit) {
+        checksum = crc.crc32(checksum, "{fit.offset_mv} {fit.sag_micro_ohms}\n")
+      }
+    }
+  }
+
+  checksum
 }
 
 test "a short stored log reads as it always has" {
@@ -59,6 +87,31 @@ test "a stored log of extreme readings reads as it always has" {
 
 test "a stored log that takes the model to its limits reads as it always has" {
   expect_holds(limits, 108, "1607 -19991973: 17960 42040 29840", 0x2640_b3ac)
+}
+
+test "stored logs of version 1 give the fits that they always have" {
+  expect [short, ride, jostling, extremes, limits].map(log => checksum_of_fits(log))
+    == [0xc22e_aa23, 0x9149_b685, 0xb546_1c21, 0x3d8f_59d5, 0x6941_a8c9]
+}
+
+test "stored logs of version 2 read as they always have" {
+  expect_holds(short_v2, 6, "90 -2000: - - -", 0x94f2_2c0c)
+  last_line = "31199 0: 3896 3887 3900 3896 3895 3901 3895 3891 3880 3894 3890 3888 3890"
+  expect_holds(ride_v2, 3000, last_line, 0x1b2a_195e)
+  expect_holds(jostling_v2, 400, "3992 -49: - - - 3029 3031 3044 3039 - 3046", 0xf455_21cd)
+  expect_holds(extremes_v2, 300, "-9223372036854775808 -8192: 3000 65526 3000", 0x9d0a_c72d)
+  expect_holds(limits_v2, 108, "1607 -19991973: 17960 42040 29840", 0x2640_b3ac)
+  expect_holds(gentle_v2, 1500, "1499 -1644: 3918 3924 3916", 0x0172_e6ed)
+}
+
+test "stored logs of version 2 give the fits that they always have" {
+  logs = [short_v2, ride_v2, jostling_v2, extremes_v2, limits_v2, gentle_v2]
+  expect logs.map(log => checksum_of_fits(log))
+    == [0x2ab0_f36e, 0x95ea_b273, 0x9864_32ba, 0x57c6_51a3, 0x51f2_f074, 0x5d18_bfc3]
+}
+
+test "a stored log with copies, a restart and a hole reads as it always has" {
+  expect answers(marks_v2) == times(0, 7) + times(0, 3) + report(330, 0) + times(6, 7)
 }
 
 test "pages of version 1 are never taken for copies or holes" {
