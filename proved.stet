@@ -1,22 +1,25 @@
 // Laws about the calls that a logger and a repairer make. This file is only here for its proofs.
 
 import ./celllog { Reader, Ride, Sample, Settings, Writer }
-import ./src/page { Mark, holds, min_size, settings_in }
-import ./src/reader { erased_is_empty, logs_join, salvage_of, samples_in }
+import ./src/page {
+  Mark, count_in, holds, mark_in, min_size, samples_of_page, settings_in, size_of_page,
+}
+import ./src/reader { Past, no_past, page_joins, past_after, salvage_of, samples_in }
 import ./src/ride { describes, has_cell_below }
 import ./src/rounding { all_keep_rules, keeps_rules }
 import ./src/sample { names_lowest }
 import ./src/writer { next_mark }
 
-// What a logger does with a writer. Its save may fail, as it does when the flash is busy, and may
-// leave erased bytes after a page.
-pub data Call { action: Action, is_flash_busy: Bool, padding: u16 }
+// What a logger does with a writer. Its save may fail, whether or not it has stored the page, and
+// may leave erased bytes after a page.
+pub data Call { action: Action, save: Save, padding: u16 }
 pub type Action = add(Sample) | flush
+pub type Save = stores | refuses | stores_and_fails
 
 data FlashBusy {}
 
-fn Call.reach_flash(self) {
-  if @is_flash_busy { fail FlashBusy {} }
+fn Call.report(self) {
+  if @save != :stores { fail FlashBusy {} }
 }
 
 // A logger's memory doesn't grow, however long it runs.
@@ -26,8 +29,8 @@ pub fn log_in_fixed_memory(edit writer: Writer, calls: [Call]) {
 
   for call in calls {
     match call.action {
-      :add(reading) => writer.add(reading, _ => call.reach_flash()) catch _ {}
-      :flush => writer.flush(_ => call.reach_flash()) catch _ {}
+      :add(reading) => writer.add(reading, _ => call.report()) catch _ {}
+      :flush => writer.flush(_ => call.report()) catch _ {}
     }
   }
 }
@@ -35,42 +38,50 @@ pub fn log_in_fixed_memory(edit writer: Writer, calls: [Call]) {
 pub data Outcome {
   accepted: List<Sample>,
   unsaved: u16,
+  // How many of the accepted samples reached the flash.
+  stored: Int,
   pages: List<List<u8>>,
   replayed: List<Sample>,
 }
 
 // Whatever a logger does, and wherever it stops, its flash replays with no damage. That gives each
-// sample that it accepted once, in order and within the rules, but for the last `unsaved` of them.
+// sample that reached the flash once, in order and within the rules.
 pub fn log_and_replay(settings: Settings, page_size: Int, calls: [Call]) -> Outcome {
   claim succeeds == (min_size(settings.cell_count) <= page_size <= 65_536)
   claim if succeeds {
+    0 <= result.accepted.size - result.unsaved <= result.stored <= result.accepted.size
+      and all_keep_rules(settings, result.accepted[..result.stored], result.replayed)
+  }
+
+  // Only a save that stores its page and fails can put one of the last `unsaved` there.
+  claim if succeeds and calls.all(call => call.save != :stores_and_fails) {
     result.replayed.size + result.unsaved == result.accepted.size
-      and all_keep_rules(settings, result.accepted[..result.replayed.size], result.replayed)
   }
 
   // No page spills into the next one's flash, and each has the logger's own settings.
   claim if succeeds { all_suit(result.pages, settings, page_size) }
 
   // If no save fails, every sample for this pack is accepted, and a last flush leaves none unsaved.
-  claim if succeeds and calls.all(call => not call.is_flash_busy) {
+  claim if succeeds and calls.all(call => call.save == :stores) {
     result.accepted == calls.flat_map(call => offered(call, settings))
   }
 
   claim if succeeds
       and calls.last() is some(call)
       and call.action is :flush
-      and not call.is_flash_busy {
+      and call.save == :stores {
     result.unsaved == 0
   }
 
   var logger = Logger { settings, page_size, writer: Writer.new(settings, page_size) }
   for at, call in calls {
     invariant logger.settings == settings and logger.page_size == page_size
-    invariant if calls[..at].all(each => not each.is_flash_busy) {
+    invariant if calls[..at].all(each => each.save != :stores_and_fails) { logger.copied() == 0 }
+    invariant if calls[..at].all(each => each.save == :stores) {
       logger.accepted == calls[..at].flat_map(each => offered(each, settings))
     }
 
-    invariant if at > 0 and calls[at - 1].action is :flush and not calls[at - 1].is_flash_busy {
+    invariant if at > 0 and calls[at - 1].action is :flush and calls[at - 1].save == :stores {
       logger.writer.unsaved == 0
     }
 
@@ -83,8 +94,9 @@ pub fn log_and_replay(settings: Settings, page_size: Int, calls: [Call]) -> Outc
   Outcome {
     accepted: logger.accepted,
     unsaved: logger.writer.unsaved,
-    pages: logger.pages,
-    replayed: replay(logger.flash),
+    stored: logger.flash.stored,
+    pages: logger.flash.offered,
+    replayed: replay(logger.flash.bytes),
   }
 }
 
@@ -134,73 +146,112 @@ pub fn salvage(log: [u8]) -> List<Sample> {
   }
 }
 
-// A writer, the flash that it saves to, each page that it has offered, and each sample that it has
-// accepted.
+// A writer, the flash that it saves to, and each sample that it has accepted.
 type Logger {
   settings: Settings,
   page_size: Int,
   writer: Writer,
-  pages: List<List<u8>> = [],
-  flash: List<u8> = [],
+  flash: Flash = Flash {},
   accepted: List<Sample> = [],
 }
   claim @writer.chosen_settings() == @settings and @writer.page_size() == @page_size
-  claim all_suit(@pages, @settings, @page_size)
-  claim samples_in(@flash) is some(saved)
-    and all_keep_rules(@settings, @accepted, saved + @writer.logged)
+  claim all_suit(@flash.offered, @settings, @page_size)
+  claim 0 <= @accepted.size - @writer.unsaved <= @flash.stored <= @accepted.size
+  claim samples_in(@flash.bytes) is some(saved)
+    and saved.size == @flash.stored
+    and all_keep_rules(@settings, @accepted, saved + @writer.logged[@copied()..])
+  claim awaits(past_after(no_past(), @flash.bytes), next_mark(@writer), @writer.logged[..@copied()])
+
+// How many of the open page's samples a failed save has stored.
+spec fn Logger.copied(self) -> Int { @flash.stored - (@accepted.size - @writer.unsaved) }
+
+data Flash {
+  bytes: List<u8> = [],
+  offered: List<List<u8>> = [],
+  // How many of the accepted samples have reached it.
+  stored: Int = 0,
+}
+
+// Whether a log is ready for a page with this mark, and already has these of its samples.
+spec fn awaits(past: Past, mark: Mark, copied: [Sample]) -> Bool {
+  if copied.size > 0 {
+    mark.place != :first
+      and mark_in(past.latest)?.number == mark.number
+      and samples_of_page(past.latest) == some(copied)
+  } else if mark.place == :later {
+    count_in(past.latest) > 0 and mark_in(past.latest)?.next(count_in(past.latest)) == mark
+  } else {
+    past.latest.size == 0
+  }
+}
 
 fn Logger.add(edit self, reading: Sample, call: Call) {
   claim @settings == old @settings
   claim @accepted == old @accepted + [reading] or @accepted == old @accepted
-  claim if not call.is_flash_busy and reading.voltages_mv.size == @settings.cell_count {
+  claim if call.save == :stores and reading.voltages_mv.size == @settings.cell_count {
     @accepted == old @accepted + [reading]
   }
 
-  mark: ProofOnly<Mark> = proof_only(next_mark(@writer))
-  unsaved = @writer.logged
-  @writer.add(
-    reading,
-    bytes => save(edit @flash, edit @pages, bytes, call, mark, unsaved),
-  ) catch _ {
-    return
-  }
+  claim if (old self).copied() == 0 and call.save != :stores_and_fails { @copied() == 0 }
 
+  offer = @offer()
+  @writer.add(reading, bytes => @flash.save(bytes, call, offer)) catch _ { return }
   @accepted.push(reading)
 }
 
 fn Logger.flush(edit self, call: Call) {
   claim @settings == old @settings and @accepted == old @accepted
-  claim call.is_flash_busy or @writer.unsaved == 0
+  claim if call.save == :stores { @writer.unsaved == 0 }
+  claim if (old self).copied() == 0 and call.save != :stores_and_fails { @copied() == 0 }
 
-  mark: ProofOnly<Mark> = proof_only(next_mark(@writer))
-  unsaved = @writer.logged
-  @writer.flush(bytes => save(edit @flash, edit @pages, bytes, call, mark, unsaved)) catch _ {}
+  offer = @offer()
+  @writer.flush(bytes => @flash.save(bytes, call, offer)) catch _ {}
 }
 
-fn save(
-  edit flash: List<u8>,
-  edit pages: List<List<u8>>,
-  bytes: [u8],
-  call: Call,
-  mark: ProofOnly<Mark>,
-  samples: ProofOnly<List<Sample>>,
-) {
-  claim pages == old pages + [bytes]
-  claim fails == call.is_flash_busy
-  claim if fails { flash == old flash }
-  claim if succeeds and holds(bytes, mark, samples) and samples_in(old flash) is some(saved) {
-    samples_in(flash) == some(saved + samples)
+// What the open page has. It's the accepted samples from `first` up to `end`.
+data Offer { first: Int, end: Int, mark: ProofOnly<Mark>, samples: ProofOnly<List<Sample>> }
+
+fn Logger.offer(self) -> Offer {
+  Offer {
+    first: @accepted.size - @writer.unsaved,
+    end: @accepted.size,
+    mark: proof_only(next_mark(@writer)),
+    samples: @writer.logged,
+  }
+}
+
+fn Flash.save(edit self, page: [u8], call: Call, offer: Offer) {
+  spec copied = old @stored - offer.first
+
+  claim @offered == old @offered + [page]
+  claim fails == (call.save != :stores)
+  claim if call.save == :refuses {
+    @bytes == old @bytes and @stored == old @stored
+  } else {
+    @stored == offer.end
   }
 
-  pages.push(copy bytes)
-  call.reach_flash()
-  proof if holds(bytes, mark, samples) and samples_in(flash) is not none { logs_join(flash, bytes) }
+  claim if call.save != :refuses
+      and holds(page, offer.mark, offer.samples)
+      and 0 <= copied <= offer.samples.size
+      and awaits(past_after(no_past(), old @bytes), offer.mark, offer.samples[..copied])
+      and samples_in(old @bytes) is some(saved) {
+    samples_in(@bytes) == some(saved + offer.samples[copied..])
+      and past_after(no_past(), @bytes).latest == page
+  }
 
-  flash.extend(bytes)
-  padding = List.filled(call.padding, u8(0xff))
-  proof if samples_in(flash) is not none { erased_is_empty(padding) }
+  @offered.push(copy page)
+  if call.save != :refuses {
+    padding = List.filled(call.padding, u8(0xff))
+    proof if size_of_page(page) == page.size and samples_in(@bytes) is not none {
+      page_joins(@bytes, page, padding)
+    }
 
-  flash.extend(padding)
+    @bytes.extend(page + padding)
+    @stored = offer.end
+  }
+
+  call.report()
 }
 
 // What a Ride says of the samples that it was given.

@@ -120,7 +120,8 @@ pub fn first_number(page: [u8], cell_count: CellCount) -> u32 {
 // just written, so that it can't know more than the reader will.
 pub fn load_header(page: [u8], edit into: Track) {
   require page.size >= mark_at(into.settings.cell_count)
-  claim into.settings == old into.settings
+  proved require version_in(page) == into.model.version
+  claim into.settings == old into.settings and into.model.version == old into.model.version
   claim into.is_at(start_in(page, into.settings))
   claim never panics
   claim terminates
@@ -161,7 +162,7 @@ pub type Page {
   pub readonly settings: Settings,
   pub readonly sample_count: u16,
 } where bytes.size >= min_size(settings.cell_count, version) and sample_count >= 1
-  claim settings_in(@bytes) == @settings and @bytes.load_le16(sample_count_at) == @sample_count
+  claim settings_in(@bytes) == @settings and count_in(@bytes) == @sample_count
   claim version_in(@bytes) == @version and @bytes.size <= 2 * max_size
   claim if @sample_count == 1 { @bytes.size == min_size(@settings.cell_count, @version) }
 
@@ -207,6 +208,8 @@ pub fn Page.mark(self) -> Mark? {
 // Whether this page can come straight after that one, with no samples missing between them. A
 // writer's first page can follow any, and so can a page of version 1, which has no mark to go by.
 pub fn Page.can_follow(self, before: Page) -> Bool {
+  claim result == may_follow(before.bytes, @bytes)
+
   mark = @mark() else return true
   mark.place != :later or before.mark()?.next(before.sample_count) == mark
 }

@@ -1,7 +1,9 @@
 // The repairer's side. It replays a log one sample at a time.
 
 import ./model { Fit }
-import ./page { Page, checksum_size, samples_of_page, settings_in, size_of_page }
+import ./page {
+  Page, checksum_size, mark_in, may_follow, samples_of_page, settings_in, size_of_page,
+}
 import ./range_coder { Decoder }
 import ./sample { Sample }
 import ./settings { Settings }
@@ -38,6 +40,8 @@ pub type Reader {
   claim if @open is some(current) {
     current.start + checksum_size < @next_page_at
       and size_of_page(@log[current.start..]) == @next_page_at - current.start
+      and @latest is some(found)
+      and found.bytes == @log[current.start..@next_page_at]
       and settings_in(@log[current.start..]) == current.track.settings
       and (current.remaining() is none)
         == (samples_of_page(@log[current.start..@next_page_at]) is none)
@@ -57,11 +61,7 @@ pub fn Reader.next(edit self) -> Sample? fails Damaged {
   claim (@settings() is not none) == (succeeds and result is not none)
   claim if succeeds and result is not none { @work_left() < (old self).work_left() }
   claim if fails { @work_left() < (old self).work_left() }
-  claim if fails damage {
-    (old self).remaining() is none
-      and spares_good_pages(@log, damage)
-      and @remaining() == samples_in(@log[damage.end..])
-  }
+  claim if fails damage { (old self).remaining() is none and @has_reported(damage) }
 
   claim if succeeds {
     if result is some(given) {
@@ -78,7 +78,14 @@ pub fn Reader.next(edit self) -> Sample? fails Damaged {
       == if result is some(given) { followed_by(given, @salvageable()) } else { some([]) }
   }
 
-  while @step() == :repeated {}
+  loop {
+    invariant @log == old @log and @work_left() <= (old self).work_left()
+    invariant @remaining() == (old self).remaining() and @salvageable() == (old self).salvageable()
+    decreases @work_left()
+
+    if @step() == :onward { break }
+  }
+
   if @open is some(current) { current.track.last } else { none }
 }
 
@@ -100,6 +107,17 @@ pub fn Reader.fit(self, cell: Int) -> Fit? {
 type Step = repeated | onward
 
 fn Reader.step(edit self) -> Step fails Damaged {
+  claim @log == old @log
+  claim if fails or @open is not none { @work_left() < (old self).work_left() }
+  claim if fails damage { (old self).remaining() is none and @has_reported(damage) }
+  claim if fails and (old self).salvageable() is some(samples) { @salvageable() == some(samples) }
+  claim if succeeds { (old self).remaining() == @from_here(result, @remaining()) }
+  claim if succeeds {
+    (old self).salvageable() == @from_here(result, @salvageable())
+  }
+
+  claim if succeeds and @open is none { result == :onward and @next_page_at == @log.size }
+
   if edit @open is some(current) and current.samples_left > 0 {
     start = current.start
     current.advance() catch _ {
@@ -111,6 +129,7 @@ fn Reader.step(edit self) -> Step fails Damaged {
   }
 
   if @open is some(finished) and overlapping_page(@log, @next_page_at) is some(end) {
+    proof damage_is_noticed(@past(), @log[@next_page_at..])
     start = finished.start
     (@open, @next_page_at) = (none, end)
     fail Damaged { start, end }
@@ -121,6 +140,9 @@ fn Reader.step(edit self) -> Step fails Damaged {
 
 // Opens a page at its first sample.
 fn OpenPage.new(found: Page, start: Size) -> OpenPage {
+  claim result.start == start and result.track.settings == found.settings
+  claim samples_of_page(found.bytes) == followed_by(result.track.last, result.remaining())
+
   var replay = Track.new(found.settings, found.version)
   page.load_header(found.bytes, edit replay)
   decoder = Decoder.new(found.body())
@@ -130,11 +152,30 @@ fn OpenPage.new(found: Page, start: Size) -> OpenPage {
 // Opens a page at the last sample that it shares with the page before, or returns none if it isn't
 // a copy of that one. Two writers' pages can have the same number, so the samples are compared too.
 fn OpenPage.as_copy(before: Page, found: Page, start: Size) -> OpenPage? {
+  claim terminates
+  claim if result is some(again) {
+    again.start == start
+      and again.track.settings == found.settings
+      and may_be_copy(before.bytes, found.bytes)
+      and samples_of_page(before.bytes) is some(earlier)
+      and samples_of_page(found.bytes) == joined(earlier, again.remaining())
+  } else {
+    not is_copy(before.bytes, found.bytes)
+  }
+
   mark = try found.mark()
   if mark.place == :first or mark.number != (try before.mark()).number { return none }
 
   var original = OpenPage.new(before, 0), again = OpenPage.new(found, start)
+  spec var shared: [Sample] = []
   while original.track.last == again.track.last {
+    invariant again.start == start and again.track.settings == found.settings
+    invariant samples_of_page(before.bytes)
+      == joined(shared + [original.track.last], original.remaining())
+    invariant samples_of_page(found.bytes) == joined(shared + [again.track.last], again.remaining())
+    decreases original.samples_left
+
+    spec shared = shared + [again.track.last]
     if original.samples_left == 0 { return again }
     if again.samples_left == 0 { return none }
     original.advance() catch _ { return none }
@@ -147,6 +188,7 @@ fn OpenPage.as_copy(before: Page, found: Page, start: Size) -> OpenPage? {
 fn OpenPage.advance(edit self) fails Impossible {
   require @samples_left > 0
   claim @start == old @start and @track.settings == old @track.settings
+  claim if succeeds { @samples_left == old @samples_left - 1 }
   claim (old self).remaining()
     == if succeeds { followed_by(@track.last, @remaining()) } else { none }
 
@@ -158,44 +200,39 @@ fn OpenPage.advance(edit self) fails Impossible {
 }
 
 fn Reader.open_next_page(edit self) -> Step fails Damaged {
-  spec ahead = samples_in((old @log)[old @next_page_at..])
-  spec salvage_ahead = salvage_of((old @log)[old @next_page_at..])
+  spec ahead = samples_after((old self).past(), (old @log)[old @next_page_at..])
+  spec salvage_ahead = salvage_after((old self).past().latest, (old @log)[old @next_page_at..])
 
-  claim if fails or @open is not none { @next_page_at > old @next_page_at }
-  claim if fails { @salvageable() == salvage_ahead }
-  claim if succeeds {
-    salvage_ahead
-      == if @open is some(current) {
-        followed_by(current.track.last, @salvageable())
-      } else {
-        some([])
-      }
-  }
-
-  claim @log == old @log
+  claim @log == old @log and @next_page_at >= old @next_page_at
+  claim if @open is not none or (fails and old @open is none) { @next_page_at > old @next_page_at }
   claim if fails damage {
-    ahead is none
-      and spares_good_pages(@log, damage)
-      and @remaining() == samples_in(@log[damage.end..])
-  } else if @open is some(current) {
-    ahead == followed_by(current.track.last, @remaining())
-  } else {
-    ahead == some([]) and @remaining() == some([])
+    ahead is none and @has_reported(damage) and @salvageable() == salvage_ahead
   }
 
+  claim if succeeds { ahead == @from_here(result, @remaining()) }
+  claim if succeeds { salvage_ahead == @from_here(result, @salvageable()) }
+  claim if succeeds and @open is none { result == :onward and @next_page_at == @log.size }
+
+  spec past = @past()
   (gap_start, may_report_gap) = (@next_page_at, @open is not none)
   @open = none
   @next_page_at = past_erased(@log, @next_page_at)
   start = @next_page_at
+  proof {
+    skips_erased(past, @log, gap_start, start)
+    skips_to(past.latest, @log, gap_start, start)
+  }
+
   if start == @log.size { return :onward }
 
   found = Page.at_start_of(@log[start..]) else {
     // A damaged page's own size can't be trusted, so every byte is tried.
     @next_page_at = first_page_in(@log, start + 1, @log.size)
-    proof skips_to(@log, start, @next_page_at)
+    proof skips_to(past.latest, @log, start, @next_page_at)
     fail Damaged { start, end: @next_page_at }
   }
 
+  prove @log[start..start + found.bytes.size] == found.bytes
   if @latest is some(before) {
     @open = OpenPage.as_copy(before, found, start)
     if may_report_gap and @open is none and not found.can_follow(before) {
@@ -215,7 +252,7 @@ fn Reader.open_next_page(edit self) -> Step fails Damaged {
 fn overlapping_page(log: [u8], end: Size) -> Size? {
   require checksum_size <= end <= log.size
   claim (result else end) == end - shared_size(log[end - checksum_size..])
-  claim if result is some(at) { at < end and samples_in(log[end..]) is none }
+  claim if result is some(at) { at < end and comes_to_damage(log[end..]) }
 
   at = first_page_in(log, end - checksum_size, end)
   if at == end { return none }
@@ -226,8 +263,7 @@ fn overlapping_page(log: [u8], end: Size) -> Size? {
 fn past_erased(log: [u8], start: Size) -> Size {
   require start <= log.size
   claim start <= result <= log.size and (result == log.size or log[result] != erased)
-  claim samples_in(log[result..]) == samples_in(log[start..])
-  claim salvage_of(log[result..]) == salvage_of(log[start..])
+  claim every at in start..result { log[at] == erased }
   claim comes_to_damage(log[result..]) == comes_to_damage(log[start..])
 
   var at = start

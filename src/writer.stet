@@ -44,7 +44,7 @@ pub unique type Writer {
 }
   where buffer.size <= max_size
     and encoder.size + min_size(track.settings.cell_count) <= buffer.size
-  claim @logged.size == @unsaved
+  claim @logged.size == @unsaved and @track.model.version == latest_version
   claim if @unsaved > 0 {
     settings_in(@buffer) == @track.settings and version_in(@buffer) == latest_version
   }

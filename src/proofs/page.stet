@@ -6,6 +6,7 @@ part of page
 pub spec fn holds(bytes: [u8], mark: Mark, samples: [Sample]) -> Bool {
   size_of_page(bytes) == bytes.size
     and mark_in(bytes) == mark
+    and count_in(bytes) == samples.size
     and samples_of_page(bytes) == some(samples)
 }
 
@@ -50,6 +51,18 @@ pub spec fn mark_in(bytes: [u8]) -> Mark? {
   at = mark_at((try settings_in(bytes)).cell_count)
   if version_in(bytes) == 1 or bytes.size < at + mark_size { return none }
   Mark { place: place_of(bytes[at]), number: bytes.load_le32(at + 1) }
+}
+
+// How many samples a page's header says that it has.
+pub spec fn count_in(bytes: [u8]) -> u16 { bytes.le16(sample_count_at) else 0 }
+
+// Whether a page's mark allows it to come straight after that one.
+pub spec fn may_follow(before: [u8], bytes: [u8]) -> Bool {
+  if mark_in(bytes) is some(mark) and mark.place == :later {
+    mark_in(before) is some(earlier) and mark.number == u32.wrap(earlier.number + count_in(before))
+  } else {
+    true
+  }
 }
 
 // The settings of the page that these bytes begin with.

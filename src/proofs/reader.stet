@@ -2,32 +2,97 @@
 
 part of reader
 
-// The samples in a log, or none if it has anything but undamaged pages and erased bytes.
-pub spec fn samples_in(log: [u8]) -> [Sample]? {
+// What came before some point in a log.
+pub spec data Past {
+  // The latest good page, which is empty if there has been none.
+  latest: [u8],
+  // Whether the next page needn't follow it, because there's none or damage has been reported
+  // since.
+  allows_break: Bool,
+}
+
+pub spec fn no_past() -> Past { Past { latest: [], allows_break: true } }
+
+// The samples in a log, or none if it has a break, or anything but undamaged pages and erased
+// bytes.
+pub spec fn samples_in(log: [u8]) -> [Sample]? { samples_after(no_past(), log) }
+
+// The same, for the rest of a log.
+pub spec fn samples_after(past: Past, log: [u8]) -> [Sample]? {
   decreases log.size
 
   if log.size == 0 { return [] }
-  if log[0] == erased { return samples_in(log[1..]) }
+  if log[0] == erased { return samples_after(past, log[1..]) }
   size = try size_of_page(log)
-  (try samples_of_page(log[..size])) + try samples_in(log[size..])
+  if not past.allows_break and is_break(past.latest, log[..size]) { return none }
+  (try added_by(past.latest, log[..size]))
+    + try samples_after(Past { latest: log[..size], allows_break: false }, log[size..])
 }
 
-// The samples that a reader has yet to give, or none if there's damage ahead of it.
+// The past at the end of some undamaged pages.
+pub spec fn past_after(past: Past, log: [u8]) -> Past {
+  decreases log.size
+
+  if log.size == 0 { return past }
+  if log[0] == erased { return past_after(past, log[1..]) }
+  size = size_of_page(log) else return past
+  past_after(Past { latest: log[..size], allows_break: false }, log[size..])
+}
+
+// Whether a page is the one before it again, perhaps with more samples.
+pub spec fn is_copy(before: [u8], bytes: [u8]) -> Bool {
+  opaque
+
+  may_be_copy(before, bytes)
+    and samples_of_page(before) is some(earlier)
+    and samples_of_page(bytes) is some(all)
+    and earlier.is_prefix_of(all)
+}
+
+spec fn may_be_copy(before: [u8], bytes: [u8]) -> Bool {
+  mark_in(before) is some(earlier)
+    and mark_in(bytes) is some(mark)
+    and mark.place != :first
+    and mark.number == earlier.number
+}
+
+// Whether samples are missing between two pages, or the pages are out of order.
+pub spec fn is_break(before: [u8], bytes: [u8]) -> Bool {
+  not is_copy(before, bytes) and not may_follow(before, bytes)
+}
+
+// The samples that a page adds to the one before it.
+pub spec fn added_by(before: [u8], bytes: [u8]) -> [Sample]? {
+  all = try samples_of_page(bytes)
+  if is_copy(before, bytes) { all[(try samples_of_page(before)).size..] } else { all }
+}
+
+spec fn Reader.past(self) -> Past {
+  Past {
+    latest: if @latest is some(found) { found.bytes } else { [] },
+    allows_break: @open is none,
+  }
+}
+
+// The samples that a reader has yet to give, or none if there's damage or a break ahead of it.
 pub spec fn Reader.remaining(self) -> [Sample]? {
-  later = try samples_in(@log[@next_page_at..])
+  later = try samples_after(@past(), @log[@next_page_at..])
   current = @open else return later
   (try current.remaining()) + later
 }
 
-// The samples of every page whose checksum is right, whatever is between them, and even if one
-// starts in another's checksum. It's none only if such a page has impossible contents.
-pub spec fn salvage_of(log: [u8]) -> [Sample]? {
+// The samples that each page whose checksum is right adds to the one before, whatever is between
+// them, and even if one starts in another's checksum. It's none only if such a page has impossible
+// contents.
+pub spec fn salvage_of(log: [u8]) -> [Sample]? { salvage_after([], log) }
+
+spec fn salvage_after(latest: [u8], log: [u8]) -> [Sample]? {
   decreases log.size
 
   if log.size == 0 { return [] }
-  size = size_of_page(log) else return salvage_of(log[1..])
-  (try samples_of_page(log[..size]))
-    + try salvage_of(log[size - shared_size(log[size - checksum_size..])..])
+  size = size_of_page(log) else return salvage_after(latest, log[1..])
+  (try added_by(latest, log[..size]))
+    + try salvage_after(log[..size], log[size - shared_size(log[size - checksum_size..])..])
 }
 
 // How much of the checksum that these bytes begin with is also the start of the next page. That's
@@ -47,7 +112,6 @@ spec fn shared_size(log: [u8]) -> Int {
 // Whether the first thing here, apart from erased bytes, is something other than a good page.
 spec fn comes_to_damage(log: [u8]) -> Bool {
   decreases log.size
-  claim if result { samples_in(log) is none }
 
   log.size > 0
     and if log[0] == erased { comes_to_damage(log[1..]) } else { size_of_page(log) is none }
@@ -55,9 +119,9 @@ spec fn comes_to_damage(log: [u8]) -> Bool {
 
 // The samples that a reader has yet to give, if it carries on past damage.
 pub spec fn Reader.salvageable(self) -> [Sample]? {
-  current = @open else return salvage_of(@log[@next_page_at..])
+  current = @open else return salvage_after(@past().latest, @log[@next_page_at..])
   shared = shared_size(@log[@next_page_at - checksum_size..])
-  (try current.remaining()) + try salvage_of(@log[@next_page_at - shared..])
+  (try current.remaining()) + try salvage_after(@past().latest, @log[@next_page_at - shared..])
 }
 
 // This falls with each sample and each report of damage, so a reader always comes to the end.
@@ -71,6 +135,24 @@ spec fn OpenPage.remaining(self) -> [Sample]? {
 }
 
 spec fn followed_by(first: Sample, rest: [Sample]?) -> [Sample]? { [first] + try rest }
+spec fn joined(first: [Sample], rest: [Sample]?) -> [Sample]? { first + try rest }
+
+// What a reader had yet to give before this step, if `rest` is what it has yet to give now.
+spec fn Reader.from_here(self, step: Step, rest: [Sample]?) -> [Sample]? {
+  if step == :onward and @open is some(current) {
+    followed_by(current.track.last, rest)
+  } else {
+    rest
+  }
+}
+
+// Whether a report has the right bounds, and the reader will carry on from its end without
+// reporting a break there.
+pub spec fn Reader.has_reported(self, damage: Damaged) -> Bool {
+  @open is none
+    and @next_page_at == damage.end
+    and (spares_good_pages(@log, damage) or bounds_break(@log, @past().latest, damage))
+}
 
 // Whether damage is just one page with impossible contents, or one page whose checksum the next
 // starts in, or else has no good page starting in it.
@@ -88,49 +170,106 @@ spec fn spares_good_pages(log: [u8], damage: Damaged) -> Bool {
     }
 }
 
-// A log that's added to an undamaged one reads just as it does alone.
-pub proof fn logs_join(first: [u8], second: [u8]) {
-  require samples_in(first) is not none, samples_in(second) is not none
+// Whether a report is of just the bytes between two good pages with a break, and they're all
+// erased.
+spec fn bounds_break(log: [u8], before: [u8], damage: Damaged) -> Bool {
+  Damaged { start, end } = damage
+  before.size <= start <= end <= log.size
+    and before.size > 0
+    and log[start - before.size..start] == before
+    and (every at in start..end { log[at] == erased })
+    and size_of_page(log[end..]) is some(size)
+    and is_break(before, log[end..end + size])
+}
+
+// What's added to an undamaged log changes none of its samples, and is read as what comes after it.
+proof fn logs_join(past: Past, first: [u8], second: [u8]) {
+  require samples_after(past, first) is not none
   decreases first.size
-  claim samples_in(first + second)
-    == some((samples_in(first) else never) + (samples_in(second) else never))
+  claim samples_after(past, first + second)
+    == joined(samples_after(past, first) else never, samples_after(past_after(past, first), second))
+  claim past_after(past, first + second) == past_after(past_after(past, first), second)
 
   if first.size == 0 { return }
   if first[0] == erased {
-    logs_join(first[1..], second)
+    logs_join(past, first[1..], second)
   } else if size_of_page(first) is some(size) {
     page.ignores_what_follows(first, second)
-    logs_join(first[size..], second)
+    logs_join(Past { latest: first[..size], allows_break: false }, first[size..], second)
   }
 }
 
-pub proof fn erased_is_empty(bytes: [u8]) {
-  require every byte in bytes { byte == 0xff }
-  claim samples_in(bytes) == some([])
+// The same, for one page and its padding.
+pub proof fn page_joins(log: [u8], bytes: [u8], padding: [u8]) {
+  spec past = past_after(no_past(), log)
+  spec next = Past { latest: bytes, allows_break: false }
 
-  if bytes.size > 0 { erased_is_empty(bytes[1..]) }
+  require samples_in(log) is not none, size_of_page(bytes) == bytes.size
+  require every byte in padding { byte == erased }
+
+  claim past_after(no_past(), log + (bytes + padding)) == next
+  claim samples_in(log + (bytes + padding))
+    == if not past.allows_break and is_break(past.latest, bytes) {
+      none
+    } else {
+      joined(samples_in(log) else never, added_by(past.latest, bytes))
+    }
+
+  logs_join(no_past(), log, bytes + padding)
+  page.ignores_what_follows(bytes, padding)
+  skips_erased(next, padding, 0, padding.size)
 }
 
-proof fn skips_to(log: [u8], start: Int, end: Int) {
+proof fn skips_erased(past: Past, log: [u8], start: Int, end: Int) {
+  require 0 <= start <= end <= log.size, every at in start..end { log[at] == erased }
+  decreases end - start
+  claim samples_after(past, log[start..]) == samples_after(past, log[end..])
+  claim past_after(past, log[start..]) == past_after(past, log[end..])
+
+  if start < end { skips_erased(past, log, start + 1, end) }
+}
+
+proof fn skips_to(latest: [u8], log: [u8], start: Int, end: Int) {
   require 0 <= start <= end <= log.size, every at in start..end { size_of_page(log[at..]) is none }
   decreases end - start
-  claim salvage_of(log[start..]) == salvage_of(log[end..])
+  claim salvage_after(latest, log[start..]) == salvage_after(latest, log[end..])
 
-  if start < end { skips_to(log, start + 1, end) }
+  if start < end { skips_to(latest, log, start + 1, end) }
+}
+
+proof fn damage_is_noticed(past: Past, log: [u8]) {
+  require comes_to_damage(log)
+  decreases log.size
+  claim samples_after(past, log) is none
+
+  if log[0] == erased { damage_is_noticed(past, log[1..]) }
 }
 
 // Damage costs none of the samples before it or after it, and adds none, unless a right checksum
-// happens to start in it, or in the checksum of a page before it.
+// happens to start in it, or in the checksum of a page before it. If the page after it is a copy of
+// the page before, their samples still come just once.
 pub proof fn damage_is_contained(before: [u8], damage: [u8], after: [u8]) {
+  spec resumed = Past { ..past_after(no_past(), before), allows_break: true }
+
   require samples_in(before) is not none, samples_in(after) is not none
   require every at in 0..damage.size { size_of_page((damage + after)[at..]) is none }
   require has_no_overlap(before, damage + after)
-  claim salvage_of(before + damage + after)
-    == some((samples_in(before) else never) + (samples_in(after) else never))
 
-  all_is_salvaged(after)
-  skips_to(damage + after, 0, damage.size)
-  undamaged_is_salvaged(before, damage + after)
+  claim samples_after(resumed, after) is some(later)
+    and salvage_of(before + damage + after) == some((samples_in(before) else never) + later)
+
+  resumes_anywhere(resumed.latest, after)
+  all_is_salvaged(resumed, after)
+  skips_to(resumed.latest, damage + after, 0, damage.size)
+  undamaged_is_salvaged(no_past(), before, damage + after)
+}
+
+proof fn resumes_anywhere(latest: [u8], log: [u8]) {
+  require samples_in(log) is not none
+  decreases log.size
+  claim samples_after(Past { latest, allows_break: true }, log) is not none
+
+  if log.size > 0 and log[0] == erased { resumes_anywhere(latest, log[1..]) }
 }
 
 // Whether no page starts in the checksum of one of the first's, when the second follows it.
@@ -143,32 +282,39 @@ spec fn has_no_overlap(first: [u8], second: [u8]) -> Bool {
     and has_no_overlap(first[size..], second)
 }
 
-pub proof fn all_is_salvaged(log: [u8]) {
-  require samples_in(log) is not none
+pub proof fn all_is_salvaged(past: Past, log: [u8]) {
+  require samples_after(past, log) is not none
   decreases log.size
-  claim salvage_of(log) == samples_in(log)
+  claim salvage_after(past.latest, log) == samples_after(past, log)
 
   if log.size == 0 { return }
   if log[0] == erased {
-    all_is_salvaged(log[1..])
+    all_is_salvaged(past, log[1..])
   } else if size_of_page(log) is some(size) {
-    all_is_salvaged(log[size..])
+    next = Past { latest: log[..size], allows_break: false }
+    if comes_to_damage(log[size..]) { damage_is_noticed(next, log[size..]) }
+    all_is_salvaged(next, log[size..])
   }
 }
 
-proof fn undamaged_is_salvaged(first: [u8], second: [u8]) {
-  require samples_in(first) is not none, salvage_of(second) is not none
-  require has_no_overlap(first, second)
+proof fn undamaged_is_salvaged(past: Past, first: [u8], second: [u8]) {
+  require samples_after(past, first) is not none, has_no_overlap(first, second)
   decreases first.size
-  claim salvage_of(first + second)
-    == some((samples_in(first) else never) + (salvage_of(second) else never))
+  claim salvage_after(past.latest, first + second) == joined(
+    samples_after(past, first) else never,
+    salvage_after(past_after(past, first).latest, second),
+  )
 
   if first.size == 0 { return }
   if first[0] == erased {
-    undamaged_is_salvaged(first[1..], second)
+    undamaged_is_salvaged(past, first[1..], second)
   } else if size_of_page(first) is some(size) {
     page.ignores_what_follows(first, second)
     prove shared_size((first + second)[size - checksum_size..]) == 0
-    undamaged_is_salvaged(first[size..], second)
+    undamaged_is_salvaged(
+      Past { latest: first[..size], allows_break: false },
+      first[size..],
+      second,
+    )
   }
 }
