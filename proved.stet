@@ -4,7 +4,7 @@ import ./celllog { Reader, Ride, Sample, Settings, Writer }
 import ./src/page {
   Mark, count_in, holds, mark_in, min_size, samples_of_page, settings_in, size_of_page,
 }
-import ./src/reader { Past, no_past, page_joins, past_after, salvage_of, samples_in }
+import ./src/reader { Past, is_break, no_past, page_joins, past_after, salvage_of, samples_in }
 import ./src/ride { describes, has_cell_below }
 import ./src/rounding { all_keep_rules, keeps_rules }
 import ./src/sample { names_lowest }
@@ -35,12 +35,15 @@ pub fn log_in_fixed_memory(edit writer: Writer, calls: [Call]) {
   }
 }
 
+// A page that was passed to `save`. It has the accepted samples from `first` up to `end`.
+pub data Offered { bytes: List<u8>, first: Int, end: Int }
+
 pub data Outcome {
   accepted: List<Sample>,
   unsaved: u16,
   // How many of the accepted samples reached the flash.
   stored: Int,
-  pages: List<List<u8>>,
+  pages: List<Offered>,
   replayed: List<Sample>,
 }
 
@@ -60,6 +63,17 @@ pub fn log_and_replay(settings: Settings, page_size: Int, calls: [Call]) -> Outc
 
   // No page spills into the next one's flash, and each has the logger's own settings.
   claim if succeeds { all_suit(result.pages, settings, page_size) }
+
+  // Any two pages with samples between them show a break, unless the numbers have wrapped around.
+  claim if succeeds {
+    every earlier in result.pages {
+      every later in result.pages {
+        if earlier.end < later.first < earlier.first + (1 << 32) {
+          is_break(earlier.bytes, later.bytes)
+        }
+      }
+    }
+  }
 
   // If no save fails, every sample for this pack is accepted, and a last flush leaves none unsaved.
   claim if succeeds and calls.all(call => call.save == :stores) {
@@ -100,8 +114,23 @@ pub fn log_and_replay(settings: Settings, page_size: Int, calls: [Call]) -> Outc
   }
 }
 
-spec fn all_suit(pages: [List<u8>], settings: Settings, page_size: Int) -> Bool {
-  every bytes in pages { bytes.size <= page_size and settings_in(bytes) == settings }
+spec fn all_suit(pages: [Offered], settings: Settings, page_size: Int) -> Bool {
+  every page in pages {
+    size_of_page(page.bytes) == page.bytes.size
+      and page.bytes.size <= page_size
+      and settings_in(page.bytes) == settings
+  }
+}
+
+// Whether each page is numbered as its writer's first sample was, plus the samples before it.
+spec fn all_numbered(pages: [Offered], origin: u32) -> Bool {
+  every page in pages {
+    mark_in(page.bytes) is some(mark)
+      and mark.number == u32.wrap(origin + page.first)
+      and (page.first == 0 or mark.place == :later)
+      and 0 <= page.first < page.end
+      and count_in(page.bytes) == page.end - page.first
+  }
 }
 
 spec fn offered(call: Call, settings: Settings) -> [Sample] {
@@ -156,6 +185,12 @@ type Logger {
 }
   claim @writer.chosen_settings() == @settings and @writer.page_size() == @page_size
   claim all_suit(@flash.offered, @settings, @page_size)
+  claim all_numbered(
+    @flash.offered,
+    u32.wrap(next_mark(@writer).number - (@accepted.size - @writer.unsaved)),
+  )
+  claim if next_mark(@writer).place == :first { @flash.offered.size == 0 }
+  claim next_mark(@writer).place == :later or @accepted.size == @writer.unsaved
   claim 0 <= @accepted.size - @writer.unsaved <= @flash.stored <= @accepted.size
   claim samples_in(@flash.bytes) is some(saved)
     and saved.size == @flash.stored
@@ -167,7 +202,7 @@ spec fn Logger.copied(self) -> Int { @flash.stored - (@accepted.size - @writer.u
 
 data Flash {
   bytes: List<u8> = [],
-  offered: List<List<u8>> = [],
+  offered: List<Offered> = [],
   // How many of the accepted samples have reached it.
   stored: Int = 0,
 }
@@ -223,7 +258,7 @@ fn Logger.offer(self) -> Offer {
 fn Flash.save(edit self, page: [u8], call: Call, offer: Offer) {
   spec copied = old @stored - offer.first
 
-  claim @offered == old @offered + [page]
+  claim @offered == old @offered + [Offered { bytes: page, first: offer.first, end: offer.end }]
   claim fails == (call.save != :stores)
   claim if call.save == :refuses {
     @bytes == old @bytes and @stored == old @stored
@@ -240,7 +275,7 @@ fn Flash.save(edit self, page: [u8], call: Call, offer: Offer) {
       and past_after(no_past(), @bytes).latest == page
   }
 
-  @offered.push(copy page)
+  @offered.push(Offered { bytes: page, first: offer.first, end: offer.end })
   if call.save != :refuses {
     padding = List.filled(call.padding, u8(0xff))
     proof if size_of_page(page) == page.size and samples_in(@bytes) is not none {

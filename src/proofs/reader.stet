@@ -220,6 +220,20 @@ pub proof fn page_joins(log: [u8], bytes: [u8], padding: [u8]) {
   skips_erased(next, padding, 0, padding.size)
 }
 
+// A log with a break is never read as whole, whatever is before and after it.
+pub proof fn break_is_reported(before: [u8], earlier: [u8], gap: [u8], later: [u8], after: [u8]) {
+  require samples_in(before) is not none, every byte in gap { byte == erased }
+  require size_of_page(earlier) == earlier.size, size_of_page(later) == later.size
+  require is_break(earlier, later)
+  claim samples_in(before + (earlier + (gap + (later + after)))) is none
+
+  rest = gap + (later + after)
+  logs_join(no_past(), before, earlier + rest)
+  page.ignores_what_follows(earlier, rest)
+  skips_erased(Past { latest: earlier, allows_break: false }, rest, 0, gap.size)
+  page.ignores_what_follows(later, after)
+}
+
 proof fn skips_erased(past: Past, log: [u8], start: Int, end: Int) {
   require 0 <= start <= end <= log.size, every at in start..end { log[at] == erased }
   decreases end - start
