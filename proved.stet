@@ -1,6 +1,8 @@
 // Laws about the calls that a logger and a repairer make. This file is only here for its proofs.
 
 import ./celllog { Reader, Ride, Sample, Settings, Writer }
+import ./src/band { is_near }
+import ./src/model { Model, Shift }
 import ./src/page {
   Mark, count_in, holds, mark_in, min_size, samples_of_page, settings_in, size_of_page,
 }
@@ -287,6 +289,70 @@ fn Flash.save(edit self, page: [u8], call: Call, offer: Offer) {
   }
 
   call.report()
+}
+
+// A sample as a model of the pack meets it, either in a page's header or after other samples.
+pub data Seen { sample: Sample, starts_page: Bool, shift: Shift, predicted: List<u16> }
+
+// Once the bike has stopped, no sag changes while the current stays within 250 mA of a steady
+// value, whatever the voltages do and wherever pages end. A stop is known within 64 samples, and at
+// once if it's sudden or a page starts.
+pub fn stand_still(
+  take model: Model,
+  steady_ma: Int,
+  stopping: [Seen],
+  parked: [Seen],
+  cell: Size,
+) -> Bool {
+  proved require model.version > 1 and cell < model.cells.size <= 255
+  proved require all_steady(stopping, steady_ma, model.cells.size)
+    and all_steady(parked, steady_ma, model.cells.size)
+  proved require stopping.size >= 64
+    or (stopping.first() is some(first)
+      and (first.starts_page or model.is_jump_to(first.sample.current_ma)))
+  claim result
+
+  spec is_at_once = stopping.size < 64
+  for at, seen in stopping {
+    invariant model.version > 1 and model.cells.size == (old model).cells.size
+    invariant if at == 0 {
+      model == old model
+    } else if is_at_once {
+      model.settling(steady_ma) == 0
+    } else {
+      model.settling(steady_ma) <= max(0, 64 - at)
+    }
+
+    see(edit model, seen)
+  }
+
+  connected = List<u16?>.filled(model.cells.size, 0)
+  stopped = model
+  for seen in parked {
+    invariant model.version > 1 and model.cells.size == stopped.cells.size
+    invariant model.settling(steady_ma) == 0 and model.stored_sag(cell) == stopped.stored_sag(cell)
+
+    see(edit model, seen)
+  }
+
+  model.fit(cell, connected)?.sag_micro_ohms == stopped.fit(cell, connected)?.sag_micro_ohms
+}
+
+spec fn all_steady(samples: [Seen], steady_ma: Int, cell_count: Int) -> Bool {
+  every seen in samples {
+    is_near(seen.sample.current_ma, steady_ma)
+      and seen.sample.voltages_mv.size == cell_count
+      and seen.predicted.size == cell_count
+  }
+}
+
+fn see(edit model: Model, seen: Seen) {
+  if seen.starts_page {
+    before = model
+    model.restart(seen.sample, cell => before.stored_sag(cell))
+  } else {
+    model.learn(seen.sample.current_ma, seen.shift, seen.predicted, seen.sample.voltages_mv)
+  }
 }
 
 // What a Ride says of the samples that it was given.

@@ -7,7 +7,7 @@
 // writer and the reader both learn them from the rounded voltages, so any change to the arithmetic
 // here is a change to the format.
 
-import ./band { Band }
+import ./band { Band, is_near }
 import ./sample { Sample }
 import ./version { Version, latest_version }
 
@@ -183,6 +183,13 @@ pub spec fn Model.predictions(self, current_ma: i32, shift: Shift) -> [u16] {
   @cells.map(cell => cell.voltage(saturate(@level + shift * per_mv), current_ma))
 }
 
+// How many more samples near this steady current could still change a sag.
+pub spec fn Model.settling(self, steady_ma: Int) -> Int { @recent.settling(@last_ma, steady_ma) }
+
+pub spec fn Model.is_jump_to(self, current_ma: i32) -> Bool {
+  (Int(current_ma) - @last_ma).abs() > 500
+}
+
 // Moves on past a sample. Its voltages are the rounded ones, which the reader has too.
 pub fn Model.learn(edit self, current_ma: i32, shift: Shift, predicted: [u16], logged: [u16?]) {
   require predicted.size == @cells.size, logged.size == @cells.size
@@ -190,12 +197,21 @@ pub fn Model.learn(edit self, current_ma: i32, shift: Shift, predicted: [u16], l
   claim never panics
   claim terminates
 
+  // Standing still doesn't change a sag.
+  claim every steady_ma: Int {
+    if @version > 1 and is_near(current_ma, steady_ma) and (old self).settling(steady_ma) == 0 {
+      every cell in 0..@cells.size { @cells[cell].sag == (old @cells)[cell].sag }
+    }
+  }
+
   // Noise in the current moves no voltage, so to learn from it would fade the sags to nothing.
   teaches = @recent.follow(@last_ma, current_ma) or @version == 1
 
   // A cell that misses its prediction corrects its offset, and its sag too if the current is
   // unusual. The sag turns about the usual current, where the prediction was already good.
   for cell, voltage in logged {
+    invariant teaches or every each in 0..@cells.size { @cells[each].sag == (old @cells)[each].sag }
+
     mv = voltage else continue
     if mv == predicted[cell] { continue }
     miss = Int(mv) - predicted[cell]
