@@ -314,7 +314,6 @@ pub fn stand_still(
 
   spec is_at_once = stopping.size < 64
   for at, seen in stopping {
-    invariant model.version > 1 and model.cells.size == (old model).cells.size
     invariant if at == 0 {
       model == old model
     } else if is_at_once {
@@ -329,7 +328,6 @@ pub fn stand_still(
   connected = List<u16?>.filled(model.cells.size, 0)
   stopped = model
   for seen in parked {
-    invariant model.version > 1 and model.cells.size == stopped.cells.size
     invariant model.settling(steady_ma) == 0 and model.stored_sag(cell) == stopped.stored_sag(cell)
 
     see(edit model, seen)

@@ -210,8 +210,6 @@ pub fn Model.learn(edit self, current_ma: i32, shift: Shift, predicted: [u16], l
   // A cell that misses its prediction corrects its offset, and its sag too if the current is
   // unusual. The sag turns about the usual current, where the prediction was already good.
   for cell, voltage in logged {
-    invariant teaches or every each in 0..@cells.size { @cells[each].sag == (old @cells)[each].sag }
-
     mv = voltage else continue
     if mv == predicted[cell] { continue }
     miss = Int(mv) - predicted[cell]

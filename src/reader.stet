@@ -169,7 +169,6 @@ fn OpenPage.as_copy(before: Page, found: Page, start: Size) -> OpenPage? {
   var original = OpenPage.new(before, 0), again = OpenPage.new(found, start)
   spec var shared: [Sample] = []
   while original.track.last == again.track.last {
-    invariant again.start == start and again.track.settings == found.settings
     invariant samples_of_page(before.bytes)
       == joined(shared + [original.track.last], original.remaining())
     invariant samples_of_page(found.bytes) == joined(shared + [again.track.last], again.remaining())

@@ -229,7 +229,6 @@ pub proof fn break_is_reported(before: [u8], earlier: [u8], gap: [u8], later: [u
 
   rest = gap + (later + after)
   logs_join(no_past(), before, earlier + rest)
-  page.ignores_what_follows(earlier, rest)
   skips_erased(Past { latest: earlier, allows_break: false }, rest, 0, gap.size)
   page.ignores_what_follows(later, after)
 }
