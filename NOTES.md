@@ -1,12 +1,7 @@
 # Notes
 
 ## Open questions
-These need the owner.
-- **Does a repairer need to ask about a cutoff other than the log's?** A Ride accepts any, but
-  rounding may cross another, and the Ride can then blame the wrong cell. The alternative is for
-  `Ride.new` to take the log's settings, which would change every caller.
-
-The spec is a brief, so these were decided here.
+None needs the owner. The spec is a brief, so these were decided here.
 - **Which cell wins a tie?** The one with the smallest index. A missing cell is never the lowest.
 - **Is a voltage that equals the cutoff across it?** Controllers differ, so the log keeps all three
   cases apart: below, exactly at, and above.
@@ -14,6 +9,10 @@ The spec is a brief, so these were decided here.
   measured voltages.
 - **May the current be rounded?** The spec only rounds voltages, so it's exact unless the caller
   asks for a step.
+- **When has a bike that slows gently stopped?** Each step of a gentle ride is as small as noise, and
+  such rides have to teach sags. So a gentle stop is allowed 64 samples, as README.md says.
+- **Is it a hole if a version 1 page is followed by a newer page that isn't its writer's first?** Yes,
+  since that writer's earlier samples are missing. A version 1 page itself may follow anything.
 
 ## Rules that must always hold
 1. The log blames the same cell as the sensors did, at every sample, ties included.
@@ -25,7 +24,7 @@ The spec is a brief, so these were decided here.
    reported, in order, and with its time and its current.
 6. Damage to a log is reported, costs only the pages that it touched, and never crashes the reader.
 7. The logger's memory doesn't grow, however long it runs.
-8. A log that an earlier release wrote still reads as the same samples.
+8. A log that an earlier release wrote still reads as the same samples and fits.
 9. Given the log's own cutoff, a replayed ride blames the same cell as the sensors' readings would.
 10. A hole in the middle of a writer's log is always reported, and a whole log never is.
 11. Standing still doesn't change a cell's sag.
@@ -38,7 +37,8 @@ The spec is a brief, so these were decided here.
 - A page whose `save` fails is offered again, with any samples that have joined it since.
 - The default page size suits up to 237 cells. A larger pack is refused until it's given a larger one.
 - Pages are replayed in the order that they're given, so a logger that overwrites its oldest has to
-  give the oldest first.
+  give the oldest first. A copy of a page that comes after a later page, or after a longer copy, is
+  out of order, so its samples come again.
 - A torn page is whole again if the bytes after it happen to be just those that it lost. Its samples
   are then given. If those bytes begin the next page, the tear is reported and that page is given too.
 - A page of a later version of the format is reported as damage.
@@ -46,6 +46,8 @@ The spec is a brief, so these were decided here.
   reported. The checksum guards against accidents, and not forgery.
 - Offsets and sags are estimates. A sag starts at zero with each new writer, is learned as the
   current changes, and stops at 1 ohm. A page's first sample teaches nothing, so a logger that
-  flushes after every sample learns no sags.
+  flushes after every sample learns no sags. From version 2, a sag is given to the nearest 31 microohms.
+- A sample that's refused because a full page couldn't be saved may still have taught the sags, if it
+  shows a change of load.
 - For a Ride, a cell that's exactly at the cutoff hasn't fallen below it. If two cells were lowest
   equally often, the smaller index is blamed.

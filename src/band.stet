@@ -1,6 +1,7 @@
 // Tells a load from the noise of the current's sensor. A small change could be either, so this
 // keeps the band that the current has lately been in. Noise stays inside a band of a fixed width,
-// and a load that keeps rising or falling leaves it, however gently. This is part of the format.
+// and a load that keeps rising or falling leaves it, even in small steps. Any change to the
+// arithmetic here is a change to the format.
 
 must not panic
 
@@ -9,7 +10,8 @@ const noise_ma = 250
 
 const widest_ma = 2 * noise_ma
 
-// Each edge closes in by this much at each sample, so that the end of a ride is soon forgotten.
+// Each edge closes in by this much at each sample, so that the end of a ride is soon forgotten. A
+// load that changes more slowly than this never leaves the band.
 const closing_ma = 8
 
 pub type Band { low_ma: i32, high_ma: i32 }
