@@ -5,6 +5,9 @@ import ../demo/bike { Bike, cutoff_mv, seconds_a_day }
 
 const samples = 56 * seconds_a_day
 
+// Version 1 took 324,448 bytes, and version 2 is allowed 3% more.
+const largest_log = 334_181
+
 fn agrees(real: Sample, logged: Sample) -> Bool {
   if logged.time != real.time or (logged.current_ma - real.current_ma).abs() > 25 { return false }
   for cell, voltage in real.voltages_mv {
@@ -23,7 +26,7 @@ fn main() {
   var sensors = Bike.new(1), writer = Writer.new(settings), log = List<u8>()
   for _ in 0..samples { writer.add(sensors.next(), page => log.extend(page)) }
   writer.flush(page => log.extend(page))
-  if log.size > 350_000 { panic("the log has grown to {log.size} bytes") }
+  if log.size > largest_log { panic("the log has grown to {log.size} bytes") }
 
   sensors = Bike.new(1)
   var reader = Reader.new(log)
