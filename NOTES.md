@@ -13,6 +13,12 @@ None needs the owner. The spec is a brief, so these were decided here.
   such rides have to teach sags. So a gentle stop is allowed 64 samples, as README.md says.
 - **Is it a hole if a version 1 page is followed by a newer page that isn't its writer's first?** Yes,
   since that writer's earlier samples are missing. A version 1 page itself may follow anything.
+- **Does damage before a log's first sample, or after its last, mark a ride?** Yes, like any other
+  report. It's only the start and the end themselves that mark nothing.
+- **What starts afresh with another pack?** Just the cells' figures, and so the suspect. The counts of
+  rides, incomplete rides and reports are of the whole log.
+- **Can a forged page spoil a ride that's given as complete?** Yes. Such a page may give samples before
+  it's reported, as below, and a ride may end among them. Rule 13 is about accidents.
 
 ## Rules that must always hold
 1. The log blames the same cell as the sensors did, at every sample, ties included.
@@ -28,6 +34,11 @@ None needs the owner. The spec is a brief, so these were decided here.
 9. Given the log's own cutoff, a replayed ride blames the same cell as the sensors' readings would.
 10. A hole in the middle of a writer's log is always reported, and a whole log never is.
 11. Standing still doesn't change a cell's sag.
+12. Apart from sags, a survey says just what the sensors' own voltages would, with the logged currents.
+13. If times never go backward, a ride given as complete is just as it would be without the reported
+    damage.
+14. Every loaded sample that a log gives is in exactly one ride, and no bytes crash a survey.
+15. A survey's memory doesn't grow with the log.
 
 ## Other rules
 - Times are kept exactly, in any unit, and may repeat or go backward.
@@ -51,3 +62,7 @@ None needs the owner. The spec is a brief, so these were decided here.
   shows a change of load.
 - For a Ride, a cell that's exactly at the cutoff hasn't fallen below it. If two cells were lowest
   equally often, the smaller index is blamed.
+- A survey's summary is of the whole log, however many of its rides have been asked for. A log with no
+  samples has no cells in it.
+- A new cutoff ends a ride, but the cells' figures carry on. Each sample is judged by its own cutoff.
+- An incomplete ride still counts for the cells that were missing in it, and for their sags.
