@@ -7,6 +7,8 @@ import ./src/reader
 import ./src/ride
 import ./src/sample
 import ./src/settings
+import ./src/survey
+import ./src/surveyed_ride
 import ./src/writer
 
 pub type Sample = sample.Sample
@@ -24,3 +26,7 @@ pub type Fit = model.Fit
 
 pub type Ride = ride.Ride
 pub type Cutoff = ride.Cutoff
+
+pub type Survey = survey.Survey
+pub type NotAboveZero = survey.NotAboveZero
+pub type SurveyedRide = surveyed_ride.SurveyedRide

@@ -1,0 +1,34 @@
+// Reads a whole log, ride by ride.
+
+import ./reader { Reader }
+import ./surveyed_ride { SurveyedRide }
+import ./surveyor { Surveyor }
+
+must only panic explicitly
+
+// Which of a survey's two choices was refused.
+pub type NotAboveZero = load | pause
+
+NotAboveZero is Shown {
+  fn text(self) -> Text { "a survey's {@name} has to be above zero" }
+}
+
+pub type Survey { reader: Reader, surveyor: Surveyor }
+
+// A sample is loaded if its logged current is at least `load_ma`. A ride ends when none has been
+// for `pause`, which is in the log's own unit of time.
+pub fn Survey.new(log: [u8], load_ma: Int = 1000, pause: Int = 300) -> Survey fails NotAboveZero {
+  if load_ma <= 0 { fail NotAboveZero.load }
+  if pause <= 0 { fail NotAboveZero.pause }
+  Survey { reader: Reader.new(log), surveyor: Surveyor.new(load_ma, pause) }
+}
+
+// Returns the next ride, or none at the end of the log. It reads on past damage.
+pub fn Survey.next(edit self) -> SurveyedRide? {
+  loop {
+    next = @reader.next() catch _ { continue }
+    sample = next else return @surveyor.end_ride()
+    settings = @reader.settings() else never
+    if @surveyor.add(sample, settings.cutoff_mv) is some(ended) { return ended }
+  }
+}

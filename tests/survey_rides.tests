@@ -1,0 +1,86 @@
+// Where a survey's rides start and end, and what each says.
+
+import celllog { Sample, Settings, Survey }
+import ./flash { two_cells }
+import ./helpers { log_of }
+import ./surveys { a, b, drawing, loaded, resting, rides_in, spans }
+
+// Cell 1 is the lower under load, and cell 0 while the bike stands, coasts and brakes.
+fn mostly_coasting() -> List<Sample> {
+  resting(0, 5, a)
+    + loaded(6, 8, b)
+    + resting(9, 18, a)
+    + drawing(999, 19, 19, a)
+    + drawing(1000, 20, 20, a)
+    + drawing(-2000, 21, 30, a)
+}
+
+fn loaded_at(times: [Int]) -> List<u8> {
+  log_of(two_cells, times.flat_map(time => loaded(time, time, a)))
+}
+
+test "a ride runs from its first loaded sample to its last" {
+  log = log_of(two_cells, mostly_coasting())
+  var survey = Survey.new(log)
+  ride = try survey.next()
+  expect survey.next() is none
+  expect spans([ride]) == [(6, 20, 4)]
+}
+
+test "it's the logged current that makes a sample loaded" {
+  rides = rides_in(log_of(Settings { ..two_cells, current_step_ma: 50 }, mostly_coasting()))
+  expect spans(rides) == [(6, 20, 5)]
+}
+
+test "a log with nothing loaded has no ride" {
+  log = each(log_of(two_cells, mostly_coasting()), [])
+  expect rides_in(log, load_ma: 5001) == []
+}
+
+test "a load or a pause is refused unless it's above zero" {
+  refused = each(0, -1, Int.min_value())
+  expect Survey.new([], load_ma: refused) fails :load
+  expect Survey.new([], pause: refused) fails :pause
+  expect Survey.new([], 1, 1) succeeds
+  expect "{celllog.NotAboveZero.pause}" == "a survey's pause has to be above zero"
+}
+
+test "a pause ends a ride, and so does a time that goes backward" {
+  log = loaded_at([0, 299, 599, 599, 598])
+  var survey = Survey.new(log)
+  expect spans(List.filled_by(3, _ => survey.next() else panic("there are three rides")))
+    == [(0, 299, 2), (599, 599, 2), (598, 598, 1)]
+  expect survey.next() is none
+  expect spans(rides_in(log, pause: 301)) == [(0, 599, 4), (598, 598, 1)]
+}
+
+test "a time is backward if it's before a resting sample's" {
+  log = log_of(two_cells, loaded(0, 0, a) + resting(10, 10, a) + loaded(9, 9, a))
+  expect spans(rides_in(log)) == [(0, 0, 1), (9, 9, 1)]
+}
+
+test "times may be as far apart as they can be" {
+  (least, most) = (Int.min_value(), Int.max_value())
+  expect spans(rides_in(loaded_at([least, most - 1, most]), pause: each(300, most)))
+    == [(least, least, 1), (most - 1, most, 2)]
+}
+
+// Returns a log in which a new writer takes over at time 3.
+fn restarted(settings: Settings, voltages_mv: [u16?]) -> List<u8> {
+  log_of(two_cells, loaded(0, 2, a)) + log_of(settings, loaded(3, 5, voltages_mv))
+}
+
+test "a restart ends no ride" {
+  rides = rides_in(restarted(each(two_cells, Settings { ..two_cells, max_error_mv: 0 }), a))
+  expect spans(rides) == [(0, 5, 6)]
+}
+
+test "another cutoff starts another ride" {
+  rides = rides_in(restarted(Settings { ..two_cells, cutoff_mv: 3550 }, a))
+  expect spans(rides) == [(0, 2, 3), (3, 5, 3)]
+}
+
+test "another cell count starts another ride" {
+  log = restarted(Settings { ..two_cells, cell_count: 3 }, [3600, 3600, 3500])
+  expect spans(rides_in(log)) == [(0, 2, 3), (3, 5, 3)]
+}

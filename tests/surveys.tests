@@ -1,0 +1,32 @@
+// Helpers for tests of surveys.
+
+import celllog { Sample, Survey, SurveyedRide }
+
+// Two readings of two cells. The first cell is the lower in A, and the second in B.
+pub const a: List<u16?> = [3500, 3600]
+pub const b: List<u16?> = [3600, 3500]
+
+// Returns a sample for each time from `first` to `last`.
+pub fn drawing(current_ma: i32, first: Int, last: Int, voltages_mv: [u16?]) -> List<Sample> {
+  List.filled_by(last - first + 1, at => Sample { time: first + at, current_ma, voltages_mv })
+}
+
+pub fn loaded(first: Int, last: Int, voltages_mv: [u16?]) -> List<Sample> {
+  drawing(5000, first, last, voltages_mv)
+}
+
+pub fn resting(first: Int, last: Int, voltages_mv: [u16?]) -> List<Sample> {
+  drawing(0, first, last, voltages_mv)
+}
+
+pub fn rides_in(log: [u8], load_ma: Int = 1000, pause: Int = 300) -> List<SurveyedRide> {
+  var survey = Survey.new(log, load_ma, pause), rides = List<SurveyedRide>()
+  while survey.next() is some(ride) { rides.push(ride) }
+  expect survey.next() is none
+  rides
+}
+
+// Returns each ride's first and last times, and how many of its samples were loaded.
+pub fn spans(rides: [SurveyedRide]) -> List<(Int, Int, Int)> {
+  rides.map(ride => (ride.first_time, ride.last_time, Int(ride.loaded_count)))
+}
