@@ -30,3 +30,4 @@ pub type Cutoff = ride.Cutoff
 pub type Survey = survey.Survey
 pub type NotAboveZero = survey.NotAboveZero
 pub type SurveyedRide = surveyed_ride.SurveyedRide
+pub type CellInRide = surveyed_ride.CellInRide

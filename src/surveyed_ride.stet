@@ -1,5 +1,6 @@
 // What a survey says of one ride, and how that's gathered from the ride's samples.
 
+import ./ride { Cutoff, Ride }
 import ./sample { Sample }
 
 must only panic explicitly
@@ -9,40 +10,65 @@ pub data SurveyedRide {
   first_time: Int,
   last_time: Int,
   loaded_count: Size,
+  cells: List<CellInRide>,
+  // This may be in any of its samples, loaded or not.
+  first_cutoff: Cutoff?,
+  // The first cutoff's cell, or else the one that was most often lowest under load. In a tie, the
+  // smallest index wins. It's none if there's neither.
+  limiting_cell: Size?,
 }
+
+// What a cell did in a ride's loaded samples.
+pub data CellInRide { times_lowest: Size, was_missing: Bool }
 
 // A ride that may still take more samples.
 pub type OpenRide {
-  cell_count: Size,
-  cutoff_mv: u16,
   first_time: Int,
   last_loaded_time: Int,
   // The time of its latest sample, loaded or not.
   latest_time: Int,
   loaded_count: Size = 0,
+  // Any sample may have the cutoff, but only the loaded ones say which cell is usually lowest.
+  all: Ride,
+  loaded: Ride,
+  was_missing: List<Bool>,
 }
 
 // Makes a ride that's ready to be given its first sample.
 pub fn OpenRide.new(time: Int, cell_count: Size, cutoff_mv: u16) -> OpenRide {
-  OpenRide { cell_count, cutoff_mv, first_time: time, last_loaded_time: time, latest_time: time }
+  OpenRide {
+    first_time: time,
+    last_loaded_time: time,
+    latest_time: time,
+    all: Ride.new(cutoff_mv),
+    loaded: Ride.new(cutoff_mv),
+    was_missing: List.filled(cell_count, false),
+  }
 }
+
+pub fn OpenRide.cell_count(self) -> Size { @was_missing.size }
 
 pub fn OpenRide.is_ended_by(self, next: Sample, cutoff_mv: u16, pause: Int) -> Bool {
   is_pause_after(next.time, @last_loaded_time, pause)
     or next.time < @latest_time
-    or next.voltages_mv.size != @cell_count
-    or cutoff_mv != @cutoff_mv
+    or next.voltages_mv.size != @cell_count()
+    or cutoff_mv != @all.cutoff_mv
 }
 
 // Two times may be further apart than an Int can hold.
 pub fn is_pause_after(time: Int, earlier: Int, pause: Int) -> Bool { i128(time) - earlier >= pause }
 
 pub fn OpenRide.add(edit self, next: Sample, is_loaded: Bool) {
+  require next.voltages_mv.size == @cell_count()
+
   @latest_time = next.time
+  @all.add(next)
   if not is_loaded { return }
 
   @last_loaded_time = next.time
   @loaded_count += 1
+  @loaded.add(next)
+  for cell, voltage in next.voltages_mv { @was_missing[cell] |= voltage is none }
 }
 
 pub fn OpenRide.surveyed(self) -> SurveyedRide {
@@ -50,5 +76,11 @@ pub fn OpenRide.surveyed(self) -> SurveyedRide {
     first_time: @first_time,
     last_time: @last_loaded_time,
     loaded_count: @loaded_count,
+    cells: List.filled_by(@cell_count(), cell => CellInRide {
+      times_lowest: @loaded.times_lowest(cell),
+      was_missing: @was_missing[cell],
+    }),
+    first_cutoff: @all.first_cutoff,
+    limiting_cell: @all.first_cutoff?.cell else @loaded.limiting_cell(),
   }
 }

@@ -1,9 +1,9 @@
 // Where a survey's rides start and end, and what each says.
 
-import celllog { Sample, Settings, Survey }
+import celllog { Cutoff, Ride, Sample, Settings, Survey, SurveyedRide }
 import ./flash { two_cells }
 import ./helpers { log_of }
-import ./surveys { a, b, drawing, loaded, resting, rides_in, spans }
+import ./surveys { a, b, drawing, late_cutoff, loaded, loose_sensors, resting, rides_in, spans }
 
 // Cell 1 is the lower under load, and cell 0 while the bike stands, coasts and brakes.
 fn mostly_coasting() -> List<Sample> {
@@ -14,6 +14,8 @@ fn mostly_coasting() -> List<Sample> {
     + drawing(1000, 20, 20, a)
     + drawing(-2000, 21, 30, a)
 }
+
+fn times_lowest(ride: SurveyedRide) -> List<Size> { ride.cells.map(cell => cell.times_lowest) }
 
 fn loaded_at(times: [Int]) -> List<u8> {
   log_of(two_cells, times.flat_map(time => loaded(time, time, a)))
@@ -27,9 +29,18 @@ test "a ride runs from its first loaded sample to its last" {
   expect spans([ride]) == [(6, 20, 4)]
 }
 
+test "only loaded samples count toward blame, though a Ride still counts them all" {
+  ride = rides_in(log_of(two_cells, mostly_coasting()))[0]
+  expect times_lowest(ride) == [1, 3] and ride.first_cutoff is none and ride.limiting_cell == 1
+
+  var plain = Ride.new(3000)
+  for sample in mostly_coasting() { plain.add(sample) }
+  expect plain.limiting_cell() == 0
+}
+
 test "it's the logged current that makes a sample loaded" {
   rides = rides_in(log_of(Settings { ..two_cells, current_step_ma: 50 }, mostly_coasting()))
-  expect spans(rides) == [(6, 20, 5)]
+  expect spans(rides) == [(6, 20, 5)] and times_lowest(rides[0]) == [2, 3]
 }
 
 test "a log with nothing loaded has no ride" {
@@ -78,9 +89,35 @@ test "a restart ends no ride" {
 test "another cutoff starts another ride" {
   rides = rides_in(restarted(Settings { ..two_cells, cutoff_mv: 3550 }, a))
   expect spans(rides) == [(0, 2, 3), (3, 5, 3)]
+  expect rides.map(ride => ride.first_cutoff) == [none, Cutoff { time: 3, cell: 0 }]
 }
 
 test "another cell count starts another ride" {
   log = restarted(Settings { ..two_cells, cell_count: 3 }, [3600, 3600, 3500])
   expect spans(rides_in(log)) == [(0, 2, 3), (3, 5, 3)]
+}
+
+test "a cutoff counts even at rest, until the pause is over" {
+  rides = rides_in(late_cutoff(2990))
+  expect spans(rides) == [(0, 2, 3), (1000, 1000, 1), (2000, 2000, 1)]
+  expect times_lowest(rides[0]) == [3, 0] and rides[0].first_cutoff == Cutoff { time: 3, cell: 1 }
+  expect rides.map(ride => ride.limiting_cell) == [1, 0, 0]
+}
+
+test "a cell that's exactly at the cutoff hasn't fallen below it" {
+  rides = rides_in(late_cutoff(3000))
+  expect rides.size == 3
+    and rides.all(ride => ride.first_cutoff is none and ride.limiting_cell == 0)
+}
+
+test "of cells that are lowest equally often, the smallest index limits a ride" {
+  expect rides_in(log_of(two_cells, loaded(0, 1, b) + loaded(2, 3, a)))[0].limiting_cell == 0
+}
+
+test "a cell counts as missing only under load, and a ride with no voltages has no limiting cell" {
+  rides = rides_in(loose_sensors())
+  expect spans(rides) == [(0, 1, 2), (1000, 1000, 1)]
+  expect rides.map(ride => ride.limiting_cell) == [2, none]
+  expect rides[0].cells.map(cell => cell.was_missing) == [false, true, false]
+  expect rides[1].cells.map(cell => cell.was_missing) == [true, true, true]
 }

@@ -1,6 +1,8 @@
 // Helpers for tests of surveys.
 
-import celllog { Sample, Survey, SurveyedRide }
+import celllog { Sample, Settings, Survey, SurveyedRide }
+import ./flash { two_cells }
+import ./helpers { log_of }
 
 // Two readings of two cells. The first cell is the lower in A, and the second in B.
 pub const a: List<u16?> = [3500, 3600]
@@ -17,6 +19,19 @@ pub fn loaded(first: Int, last: Int, voltages_mv: [u16?]) -> List<Sample> {
 
 pub fn resting(first: Int, last: Int, voltages_mv: [u16?]) -> List<Sample> {
   drawing(0, first, last, voltages_mv)
+}
+
+// Three rides. Cell 1 rests at this voltage just after the first, and cell 0 is below cutoff just
+// when that ride is over.
+pub fn late_cutoff(resting_mv: u16) -> List<u8> {
+  first = loaded(0, 2, a) + resting(3, 3, [3100, resting_mv]) + resting(302, 302, [2990, 3100])
+  log_of(two_cells, first + loaded(1000, 1000, a) + loaded(2000, 2000, a))
+}
+
+// Two rides of three cells, whose sensors come and go.
+pub fn loose_sensors() -> List<u8> {
+  first = loaded(0, 1, [3600, none, 3500]) + resting(2, 2, [none, 3600, 3500])
+  log_of(Settings { ..two_cells, cell_count: 3 }, first + loaded(1000, 1000, [none, none, none]))
 }
 
 pub fn rides_in(log: [u8], load_ma: Int = 1000, pause: Int = 300) -> List<SurveyedRide> {
