@@ -29,6 +29,7 @@ pub fn Survey.next(edit self) -> SurveyedRide? {
     next = @reader.next() catch _ { continue }
     sample = next else return @surveyor.end_ride()
     settings = @reader.settings() else never
-    if @surveyor.add(sample, settings.cutoff_mv) is some(ended) { return ended }
+    ended = @surveyor.add(sample, settings.cutoff_mv, cell => @reader.fit(cell)?.sag_micro_ohms)
+    if ended is not none { return ended }
   }
 }

@@ -19,7 +19,13 @@ pub data SurveyedRide {
 }
 
 // What a cell did in a ride's loaded samples.
-pub data CellInRide { times_lowest: Size, was_missing: Bool }
+pub data CellInRide {
+  times_lowest: Size,
+  was_missing: Bool,
+  // Its sag at the last of them. It's none if the cell is missing there, or the sag isn't above
+  // zero.
+  sag_micro_ohms: Int?,
+}
 
 // A ride that may still take more samples.
 pub type OpenRide {
@@ -32,7 +38,8 @@ pub type OpenRide {
   all: Ride,
   loaded: Ride,
   was_missing: List<Bool>,
-}
+  sags: List<Int?>,
+} where sags.size == was_missing.size
 
 // Makes a ride that's ready to be given its first sample.
 pub fn OpenRide.new(time: Int, cell_count: Size, cutoff_mv: u16) -> OpenRide {
@@ -43,6 +50,7 @@ pub fn OpenRide.new(time: Int, cell_count: Size, cutoff_mv: u16) -> OpenRide {
     all: Ride.new(cutoff_mv),
     loaded: Ride.new(cutoff_mv),
     was_missing: List.filled(cell_count, false),
+    sags: List<Int?>.filled(cell_count, none),
   }
 }
 
@@ -58,7 +66,9 @@ pub fn OpenRide.is_ended_by(self, next: Sample, cutoff_mv: u16, pause: Int) -> B
 // Two times may be further apart than an Int can hold.
 pub fn is_pause_after(time: Int, earlier: Int, pause: Int) -> Bool { i128(time) - earlier >= pause }
 
-pub fn OpenRide.add(edit self, next: Sample, is_loaded: Bool) {
+// `sag_of` gives what had been learned of a cell's sag by this sample, or none if it's missing
+// there.
+pub fn OpenRide.add(edit self, next: Sample, is_loaded: Bool, sag_of: fn(Size) -> Int?) {
   require next.voltages_mv.size == @cell_count()
 
   @latest_time = next.time
@@ -68,7 +78,10 @@ pub fn OpenRide.add(edit self, next: Sample, is_loaded: Bool) {
   @last_loaded_time = next.time
   @loaded_count += 1
   @loaded.add(next)
-  for cell, voltage in next.voltages_mv { @was_missing[cell] |= voltage is none }
+  for cell, voltage in next.voltages_mv {
+    @was_missing[cell] |= voltage is none
+    @sags[cell] = if sag_of(cell) is some(sag) and sag > 0 { sag } else { none }
+  }
 }
 
 pub fn OpenRide.surveyed(self) -> SurveyedRide {
@@ -79,6 +92,7 @@ pub fn OpenRide.surveyed(self) -> SurveyedRide {
     cells: List.filled_by(@cell_count(), cell => CellInRide {
       times_lowest: @loaded.times_lowest(cell),
       was_missing: @was_missing[cell],
+      sag_micro_ohms: @sags[cell],
     }),
     first_cutoff: @all.first_cutoff,
     limiting_cell: @all.first_cutoff?.cell else @loaded.limiting_cell(),

@@ -9,8 +9,13 @@ pub type Surveyor { load_ma: Int, pause: Int, open: OpenRide? = none }
 
 pub fn Surveyor.new(load_ma: Int, pause: Int) -> Surveyor { Surveyor { load_ma, pause } }
 
-// Takes the next sample, with the cutoff that it was logged with. Returns the ride that it ends.
-pub fn Surveyor.add(edit self, next: Sample, cutoff_mv: u16) -> SurveyedRide? {
+// Takes the next sample, with the log's cutoff and sags there. Returns the ride that it ends.
+pub fn Surveyor.add(
+  edit self,
+  next: Sample,
+  cutoff_mv: u16,
+  sag_of: fn(Size) -> Int?,
+) -> SurveyedRide? {
   is_over = @open is some(ride) and ride.is_ended_by(next, cutoff_mv, @pause)
   ended = if is_over { @end_ride() } else { none }
 
@@ -19,7 +24,7 @@ pub fn Surveyor.add(edit self, next: Sample, cutoff_mv: u16) -> SurveyedRide? {
     @open = OpenRide.new(next.time, next.voltages_mv.size, cutoff_mv)
   }
 
-  if edit @open is some(ride) { ride.add(next, is_loaded) }
+  if edit @open is some(ride) { ride.add(next, is_loaded, sag_of) }
   ended
 }
 

@@ -1,0 +1,51 @@
+// The sags that a survey gives for each ride.
+
+import celllog { Reader, Sample, Settings, SurveyedRide }
+import random
+import ./helpers { log_of }
+import ./surveys { loaded, loose_sensors, resting, rides_in }
+
+// Sags are learned from the logged voltages, so exact ones let these tests expect exact sags.
+const three_cells = Settings { cell_count: 3, cutoff_mv: 3000, max_error_mv: 0 }
+
+// Five minutes at random currents, on cells that sag by this many mV for each ampere.
+fn riding(first: Int, sags: [Int]) -> List<Sample> {
+  var rng = random.new(1)
+  List.filled_by(300, at => {
+    current_ma = rng.between(2000, 15_000)
+    voltages_mv = List<u16?>.filled_by(3, cell => u16(3900 - sags[cell] * current_ma / 1000))
+    Sample { time: first + at, current_ma: i32(current_ma), voltages_mv }
+  })
+}
+
+// Returns each cell's sag to the nearest mV/A.
+fn rounded_sags(ride: SurveyedRide) -> List<Int?> {
+  ride.cells.map(cell => cell.sag_micro_ohms.map(sag => (sag + 500) / 1000))
+}
+
+fn fitted_sags(reader: Reader) -> List<Int?> {
+  List.filled_by(3, cell => reader.fit(cell)?.sag_micro_ohms)
+}
+
+test "a ride's sags are those of its last loaded sample, whatever is learned as it stops" {
+  log = log_of(three_cells, riding(0, [12, 24, 12]) + resting(300, 310, [3800, 3800, none]))
+  ride = rides_in(log)[0]
+  expect rounded_sags(ride) == [12, 24, 12]
+
+  var reader = Reader.new(log)
+  for _ in 0..300 { _ = reader.next() }
+  expect ride.cells.map(cell => cell.sag_micro_ohms) == fitted_sags(reader)
+  _ = reader.next()
+  expect ride.cells[0].sag_micro_ohms != fitted_sags(reader)[0]
+}
+
+test "a cell has no sag if it's missing at the last loaded sample, but may be missing before" {
+  samples = loaded(0, 0, [none, 3780, 3840]) + riding(1, [12, 24, 12])
+  rides = rides_in(log_of(three_cells, samples + loaded(301, 301, [3840, none, 3840])))
+  expect rounded_sags(rides[0]) == [12, none, 12]
+}
+
+test "a cell has no sag unless it's above zero" {
+  expect rounded_sags(rides_in(log_of(three_cells, riding(0, [12, -12, 12])))[0]) == [12, none, 12]
+  expect rides_in(loose_sensors()).all(ride => rounded_sags(ride) == [none, none, none])
+}
