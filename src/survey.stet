@@ -26,7 +26,11 @@ pub fn Survey.new(log: [u8], load_ma: Int = 1000, pause: Int = 300) -> Survey fa
 // Returns the next ride, or none at the end of the log. It reads on past damage.
 pub fn Survey.next(edit self) -> SurveyedRide? {
   loop {
-    next = @reader.next() catch _ { continue }
+    next = @reader.next() catch _ {
+      @surveyor.add_report()
+      continue
+    }
+
     sample = next else return @surveyor.end_ride()
     settings = @reader.settings() else never
     ended = @surveyor.add(sample, settings.cutoff_mv, cell => @reader.fit(cell)?.sag_micro_ohms)

@@ -16,6 +16,8 @@ pub data SurveyedRide {
   // The first cutoff's cell, or else the one that was most often lowest under load. In a tie, the
   // smallest index wins. It's none if there's neither.
   limiting_cell: Size?,
+  // Whether it may have lost samples to damage or a hole that was reported.
+  is_incomplete: Bool,
 }
 
 // What a cell did in a ride's loaded samples.
@@ -39,6 +41,7 @@ pub type OpenRide {
   loaded: Ride,
   was_missing: List<Bool>,
   sags: List<Int?>,
+  pub is_incomplete: Bool = false,
 } where sags.size == was_missing.size
 
 // Makes a ride that's ready to be given its first sample.
@@ -96,5 +99,6 @@ pub fn OpenRide.surveyed(self) -> SurveyedRide {
     }),
     first_cutoff: @all.first_cutoff,
     limiting_cell: @all.first_cutoff?.cell else @loaded.limiting_cell(),
+    is_incomplete: @is_incomplete,
   }
 }

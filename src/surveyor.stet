@@ -1,11 +1,15 @@
 // Splits samples into rides as they come. It keeps just the ride that's open, and reads no bytes.
 
 import ./sample { Sample }
-import ./surveyed_ride { OpenRide, SurveyedRide }
+import ./surveyed_ride { OpenRide, SurveyedRide, is_pause_after }
 
 must only panic explicitly
 
-pub type Surveyor { load_ma: Int, pause: Int, open: OpenRide? = none }
+// What's known of any samples that were lost since a ride last started. They may have been loaded,
+// and are no later than the first sample after the latest report, once that has come.
+type Loss = nothing | just_reported | until(Int)
+
+pub type Surveyor { load_ma: Int, pause: Int, open: OpenRide? = none, loss: Loss = :nothing }
 
 pub fn Surveyor.new(load_ma: Int, pause: Int) -> Surveyor { Surveyor { load_ma, pause } }
 
@@ -16,16 +20,28 @@ pub fn Surveyor.add(
   cutoff_mv: u16,
   sag_of: fn(Size) -> Int?,
 ) -> SurveyedRide? {
+  if @loss is :just_reported { @loss = :until(next.time) }
+
   is_over = @open is some(ride) and ride.is_ended_by(next, cutoff_mv, @pause)
   ended = if is_over { @end_ride() } else { none }
 
   is_loaded = next.current_ma >= @load_ma
-  if is_loaded and @open is none {
-    @open = OpenRide.new(next.time, next.voltages_mv.size, cutoff_mv)
-  }
+  if is_loaded and @open is none { @start_ride(next, cutoff_mv) }
 
   if edit @open is some(ride) { ride.add(next, is_loaded, sag_of) }
   ended
+}
+
+// Takes a report of damage or of a hole.
+pub fn Surveyor.add_report(edit self) {
+  @loss = :just_reported
+  if edit @open is some(ride) { ride.is_incomplete = true }
+}
+
+fn Surveyor.start_ride(edit self, first: Sample, cutoff_mv: u16) {
+  var ride = OpenRide.new(first.time, first.voltages_mv.size, cutoff_mv)
+  ride.is_incomplete = @loss is :until(time) and not is_pause_after(first.time, time, @pause)
+  (@open, @loss) = (ride, :nothing)
 }
 
 // Ends the open ride and returns it, if there is one.

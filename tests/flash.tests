@@ -21,6 +21,10 @@ pub fn Logger.add(edit self, first: Int, last: Int, voltages_mv: [u16?]) {
   }
 }
 
+pub fn Logger.add_all(edit self, samples: [Sample]) {
+  for sample in samples { @writer.add(sample, page => @pages.push(copy page)) }
+}
+
 pub fn Logger.flush(edit self, save: Save = :stores) {
   @writer.flush(page => store(edit @pages, page, save)) catch TimedOut(_) {}
 }

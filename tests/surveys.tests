@@ -1,7 +1,7 @@
 // Helpers for tests of surveys.
 
 import celllog { Sample, Settings, Survey, SurveyedRide }
-import ./flash { two_cells }
+import ./flash { Logger, erased, two_cells }
 import ./helpers { log_of }
 
 // Two readings of two cells. The first cell is the lower in A, and the second in B.
@@ -32,6 +32,38 @@ pub fn late_cutoff(resting_mv: u16) -> List<u8> {
 pub fn loose_sensors() -> List<u8> {
   first = loaded(0, 1, [3600, none, 3500]) + resting(2, 2, [none, 3600, 3500])
   log_of(Settings { ..two_cells, cell_count: 3 }, first + loaded(1000, 1000, [none, none, none]))
+}
+
+// Logs each of these in a page of its own.
+pub fn paged(groups: [List<Sample>]) -> List<List<u8>> {
+  var logger = Logger.new()
+  for samples in groups {
+    logger.add_all(samples)
+    logger.flush()
+  }
+
+  logger.pages
+}
+
+// Two rides and a rest between them. The second of these has the first ride's cutoff.
+pub fn five_groups(rest_time: Int = 700) -> List<List<Sample>> {
+  [
+    loaded(0, 2, a),
+    loaded(3, 5, [3100, 2950]),
+    loaded(6, 8, a),
+    resting(rest_time, rest_time, a),
+    loaded(1000, 1002, b),
+  ]
+}
+
+// Returns a log of these pages, with the chosen ones erased.
+pub fn without(pages: [List<u8>], lost: [Int]) -> List<u8> {
+  var log = List<u8>()
+  for at, page in pages {
+    log.extend(if lost.has(at) { erased(page.size) } else { page })
+  }
+
+  log
 }
 
 pub fn rides_in(log: [u8], load_ma: Int = 1000, pause: Int = 300) -> List<SurveyedRide> {
