@@ -7,6 +7,7 @@ import ./src/reader
 import ./src/ride
 import ./src/sample
 import ./src/settings
+import ./src/summary
 import ./src/survey
 import ./src/surveyed_ride
 import ./src/writer
@@ -31,3 +32,5 @@ pub type Survey = survey.Survey
 pub type NotAboveZero = survey.NotAboveZero
 pub type SurveyedRide = surveyed_ride.SurveyedRide
 pub type CellInRide = surveyed_ride.CellInRide
+pub type Summary = summary.Summary
+pub type CellSummary = summary.CellSummary

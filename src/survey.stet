@@ -1,6 +1,7 @@
 // Reads a whole log, ride by ride.
 
 import ./reader { Reader }
+import ./summary { Summary }
 import ./surveyed_ride { SurveyedRide }
 import ./surveyor { Surveyor }
 
@@ -36,4 +37,13 @@ pub fn Survey.next(edit self) -> SurveyedRide? {
     ended = @surveyor.add(sample, settings.cutoff_mv, cell => @reader.fit(cell)?.sag_micro_ohms)
     if ended is not none { return ended }
   }
+}
+
+// Sums up the whole log, whichever rides `next` has given so far. It reads any that are left, but
+// `next` still gives them.
+pub fn Survey.summary(self) -> Summary {
+  var rest = self
+  while rest.next() is not none {}
+
+  rest.surveyor.summary
 }

@@ -1,6 +1,8 @@
-// Splits samples into rides as they come. It keeps just the ride that's open, and reads no bytes.
+// Splits samples into rides as they come, and sums them up. It keeps just the ride that's open, and
+// reads no bytes.
 
 import ./sample { Sample }
+import ./summary { Summary }
 import ./surveyed_ride { OpenRide, SurveyedRide, is_pause_after }
 
 must only panic explicitly
@@ -9,7 +11,15 @@ must only panic explicitly
 // and are no later than the first sample after the latest report, once that has come.
 type Loss = nothing | just_reported | until(Int)
 
-pub type Surveyor { load_ma: Int, pause: Int, open: OpenRide? = none, loss: Loss = :nothing }
+pub type Surveyor {
+  load_ma: Int,
+  pause: Int,
+  open: OpenRide? = none,
+  loss: Loss = :nothing,
+  // This doesn't have the open ride yet.
+  pub readonly summary: Summary = Summary {},
+}
+  claim if @open is some(ride) { ride.cell_count() == @summary.cells.size }
 
 pub fn Surveyor.new(load_ma: Int, pause: Int) -> Surveyor { Surveyor { load_ma, pause } }
 
@@ -25,15 +35,24 @@ pub fn Surveyor.add(
   is_over = @open is some(ride) and ride.is_ended_by(next, cutoff_mv, @pause)
   ended = if is_over { @end_ride() } else { none }
 
+  // The ride that has just ended was the old pack's, so this has to come after it.
+  if next.voltages_mv.size != @summary.cells.size { @summary.start_pack(next.voltages_mv.size) }
+
   is_loaded = next.current_ma >= @load_ma
   if is_loaded and @open is none { @start_ride(next, cutoff_mv) }
 
-  if edit @open is some(ride) { ride.add(next, is_loaded, sag_of) }
+  if edit @open is some(ride) {
+    ride.add(next, is_loaded, sag_of)
+  } else {
+    @summary.add_idle(next, cutoff_mv)
+  }
+
   ended
 }
 
 // Takes a report of damage or of a hole.
 pub fn Surveyor.add_report(edit self) {
+  @summary.reports += 1
   @loss = :just_reported
   if edit @open is some(ride) { ride.is_incomplete = true }
 }
@@ -45,4 +64,8 @@ fn Surveyor.start_ride(edit self, first: Sample, cutoff_mv: u16) {
 }
 
 // Ends the open ride and returns it, if there is one.
-pub fn Surveyor.end_ride(edit self) -> SurveyedRide? { (try @open.take()).surveyed() }
+pub fn Surveyor.end_ride(edit self) -> SurveyedRide? {
+  ended = (try @open.take()).surveyed()
+  @summary.add_ride(ended)
+  ended
+}

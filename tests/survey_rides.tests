@@ -1,18 +1,10 @@
 // Where a survey's rides start and end, and what each says.
 
-import celllog { Cutoff, Ride, Sample, Settings, Survey, SurveyedRide }
+import celllog { Cutoff, Ride, Settings, Survey, SurveyedRide }
 import ./flash { two_cells }
 import ./helpers { log_of }
-import ./surveys { a, b, drawing, late_cutoff, loaded, loose_sensors, resting, rides_in, spans }
-
-// Cell 1 is the lower under load, and cell 0 while the bike stands, coasts and brakes.
-fn mostly_coasting() -> List<Sample> {
-  resting(0, 5, a)
-    + loaded(6, 8, b)
-    + resting(9, 18, a)
-    + drawing(999, 19, 19, a)
-    + drawing(1000, 20, 20, a)
-    + drawing(-2000, 21, 30, a)
+import ./surveys {
+  a, b, late_cutoff, loaded, loose_sensors, mostly_coasting, restarted, resting, rides_in, spans,
 }
 
 fn times_lowest(ride: SurveyedRide) -> List<Size> { ride.cells.map(cell => cell.times_lowest) }
@@ -74,11 +66,6 @@ test "times may be as far apart as they can be" {
   (least, most) = (Int.min_value(), Int.max_value())
   expect spans(rides_in(loaded_at([least, most - 1, most]), pause: each(300, most)))
     == [(least, least, 1), (most - 1, most, 2)]
-}
-
-// Returns a log in which a new writer takes over at time 3.
-fn restarted(settings: Settings, voltages_mv: [u16?]) -> List<u8> {
-  log_of(two_cells, loaded(0, 2, a)) + log_of(settings, loaded(3, 5, voltages_mv))
 }
 
 test "a restart ends no ride" {

@@ -3,7 +3,7 @@
 import celllog { Reader, Sample, Settings, SurveyedRide }
 import random
 import ./helpers { log_of }
-import ./surveys { loaded, loose_sensors, resting, rides_in }
+import ./surveys { loaded, loose_sensors, resting, rides_in, summary_of }
 
 // Sags are learned from the logged voltages, so exact ones let these tests expect exact sags.
 const three_cells = Settings { cell_count: 3, cutoff_mv: 3000, max_error_mv: 0 }
@@ -48,4 +48,13 @@ test "a cell has no sag if it's missing at the last loaded sample, but may be mi
 test "a cell has no sag unless it's above zero" {
   expect rounded_sags(rides_in(log_of(three_cells, riding(0, [12, -12, 12])))[0]) == [12, none, 12]
   expect rides_in(loose_sensors()).all(ride => rounded_sags(ride) == [none, none, none])
+}
+
+test "the summary has each cell's sag from the latest ride that has one" {
+  second = riding(1000, [15, 30, 15]) + loaded(1300, 1300, [3825, none, 3825])
+  log = log_of(three_cells, riding(0, [12, 24, 12]) + second)
+  [earlier, later] = rides_in(log).map(ride => ride.cells.map(cell => cell.sag_micro_ohms))
+    else panic("there are two rides")
+  expect earlier[0] != later[0] and earlier[1] is not none and later[1] is none
+  expect summary_of(log).cells.map(cell => cell.sag_micro_ohms) == [later[0], earlier[1], later[2]]
 }

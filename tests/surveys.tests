@@ -1,6 +1,6 @@
 // Helpers for tests of surveys.
 
-import celllog { Sample, Settings, Survey, SurveyedRide }
+import celllog { Sample, Settings, Summary, Survey, SurveyedRide }
 import ./flash { Logger, erased, two_cells }
 import ./helpers { log_of }
 
@@ -19,6 +19,21 @@ pub fn loaded(first: Int, last: Int, voltages_mv: [u16?]) -> List<Sample> {
 
 pub fn resting(first: Int, last: Int, voltages_mv: [u16?]) -> List<Sample> {
   drawing(0, first, last, voltages_mv)
+}
+
+// Cell 1 is the lower under load, and cell 0 while the bike stands, coasts and brakes.
+pub fn mostly_coasting() -> List<Sample> {
+  resting(0, 5, a)
+    + loaded(6, 8, b)
+    + resting(9, 18, a)
+    + drawing(999, 19, 19, a)
+    + drawing(1000, 20, 20, a)
+    + drawing(-2000, 21, 30, a)
+}
+
+// Returns a log in which a new writer takes over at time 3.
+pub fn restarted(settings: Settings, voltages_mv: [u16?]) -> List<u8> {
+  log_of(two_cells, loaded(0, 2, a)) + log_of(settings, loaded(3, 5, voltages_mv))
 }
 
 // Three rides. Cell 1 rests at this voltage just after the first, and cell 0 is below cutoff just
@@ -72,6 +87,8 @@ pub fn rides_in(log: [u8], load_ma: Int = 1000, pause: Int = 300) -> List<Survey
   expect survey.next() is none
   rides
 }
+
+pub fn summary_of(log: [u8]) -> Summary { Survey.new(log).summary() }
 
 // Returns each ride's first and last times, and how many of its samples were loaded.
 pub fn spans(rides: [SurveyedRide]) -> List<(Int, Int, Int)> {

@@ -1,0 +1,64 @@
+// Sums up a log's rides for each cell, and names the one to suspect.
+
+import ./sample { Sample }
+import ./surveyed_ride { SurveyedRide }
+
+must only panic explicitly
+
+pub data Summary {
+  // These three are of the whole log. A report is of damage, or of a hole.
+  rides: Size = 0,
+  incomplete_rides: Size = 0,
+  reports: Size = 0,
+  // These are of the log's last pack, so they go back to the latest change of cell count.
+  cells: List<CellSummary> = [],
+}
+
+pub data CellSummary {
+  // This leaves out an incomplete ride with no cutoff, since its lost part may have held one.
+  rides_limited: Size = 0,
+  // How many of those rides had a cutoff.
+  cutoffs: Size = 0,
+  rides_missing: Size = 0,
+  // This is from the latest ride that has a sag for the cell.
+  sag_micro_ohms: Int? = none,
+  // How many samples outside any ride had the cell below cutoff.
+  idle_samples_below: Size = 0,
+}
+
+// Returns the cell with the most cutoffs, then the most rides limited, then the smallest index.
+// It's none if no cell has limited a ride.
+pub fn Summary.suspect(self) -> Size? {
+  worst =
+    try @cells.find_min_by(cell => (cell.rides_limited == 0, -cell.cutoffs, -cell.rides_limited))
+  if @cells[worst].rides_limited > 0 { worst } else { none }
+}
+
+internal fn Summary.start_pack(edit self, cell_count: Size) {
+  @cells = List.filled(cell_count, CellSummary {})
+}
+
+internal fn Summary.add_ride(edit self, ride: SurveyedRide) {
+  require ride.cells.size == @cells.size
+
+  @rides += 1
+  if ride.is_incomplete { @incomplete_rides += 1 }
+  for cell, edit figures in @cells {
+    if ride.limiting_cell == cell {
+      if ride.first_cutoff is not none or not ride.is_incomplete { figures.rides_limited += 1 }
+      if ride.first_cutoff is not none { figures.cutoffs += 1 }
+    }
+
+    if ride.cells[cell].was_missing { figures.rides_missing += 1 }
+    if ride.cells[cell].sag_micro_ohms is some(sag) { figures.sag_micro_ohms = sag }
+  }
+}
+
+// Takes a sample that's outside any ride.
+internal fn Summary.add_idle(edit self, idle: Sample, cutoff_mv: u16) {
+  require idle.voltages_mv.size == @cells.size
+
+  for cell, voltage in idle.voltages_mv {
+    if voltage is some(mv) and mv < cutoff_mv { @cells[cell].idle_samples_below += 1 }
+  }
+}
