@@ -1,0 +1,129 @@
+// The rules that every survey keeps, tried on made-up histories of several writers.
+
+import celllog { Sample, Settings, Survey, Writer }
+import crc
+import random
+import ./flash { Save, TimedOut, erased, flipped, store }
+import ./plain_survey { Findings, plain_survey, replay_of }
+import ./surveys { rides_in }
+
+// Times move in small steps, so with a short pause they often land on either side of it.
+const pause = 6
+const load_ma = 1000
+
+// What the sensors read, and each writer's pages.
+data History { measured: List<Sample> = [], writers: List<List<List<u8>>> = [] }
+
+fn history(edit rng: random.Rng, may_go_back: Bool) -> History {
+  var made = History {}, time = 0
+  for _ in 0..rng.between(1, 4) {
+    settings = Settings {
+      cell_count: pick(edit rng, [3, 3, 3, 2]),
+      cutoff_mv: u16(pick(edit rng, [3000, 3000, 3005])),
+      current_step_ma: u16(pick(edit rng, [1, 50])),
+    }
+
+    var writer = Writer.new(settings), pages = List<List<u8>>()
+    for _ in 0..rng.between(1, 60) {
+      time += if may_go_back and rng.below(15) == 0 {
+        -2
+      } else {
+        pick(edit rng, [0, 1, 1, 2, 5, 6])
+      }
+
+      sample = reading(edit rng, time, settings.cell_count)
+      writer.add(sample, page => pages.push(copy page))
+      made.measured.push(sample)
+      if rng.below(4) == 0 {
+        save = Save.all[pick(edit rng, [0, 0, 0, 1, 2])]
+        writer.flush(page => store(edit pages, page, save)) catch TimedOut(_) {}
+      }
+    }
+
+    writer.flush(page => pages.push(copy page))
+    made.writers.push(pages)
+  }
+
+  made
+}
+
+fn pick(edit rng: random.Rng, choices: [Int]) -> Int { choices[rng.below(choices.size)] }
+
+// The cells are close enough to each other, and to the cutoff, for rounding to matter.
+fn reading(edit rng: random.Rng, time: Int, cell_count: Size) -> Sample {
+  current_ma = pick(edit rng, [-2000, 0, 0, 0, 990, 1000, 9000])
+  level = pick(edit rng, [3004, 3020, 3020, 3500, 3500, 3500])
+  voltages_mv = List<u16?>.filled_by(cell_count, _ => {
+    if rng.below(8) == 0 { none } else { u16(level + rng.between(-6, 6)) }
+  })
+
+  Sample { time, current_ma: i32(current_ma), voltages_mv }
+}
+
+fn History.whole_log(self) -> List<u8> { @writers.flat_map(pages => pages.join([])) }
+
+// A reader can't know of holes at the log's start or at a writer's end. Unless `may_hide` is set,
+// the pages there are only damaged in ways that leave something to report.
+fn History.damaged_log(self, edit rng: random.Rng, may_hide: Bool) -> List<u8> {
+  var log = List<u8>()
+  for pages in @writers {
+    for at, page in pages {
+      may_vanish = may_hide or (log.size > 0 and at < pages.size - 1)
+      log += match rng.below(24) {
+        0 => flipped(page)
+        1 => copy page[..page.size / 2]
+        2 if may_vanish => erased(page.size)
+        3 if may_vanish => []
+        else => page
+      }
+    }
+  }
+
+  log
+}
+
+fn findings_in(log: [u8]) -> Findings {
+  summary = Survey.new(log, load_ma, pause).summary()
+  Findings { rides: rides_in(log, load_ma, pause), summary, suspect: summary.suspect() }
+}
+
+test "a survey agrees with the plain one, whatever is lost" (seed: Int) {
+  var rng = random.new(seed)
+  log = history(edit rng, may_go_back: true).damaged_log(edit rng, may_hide: true)
+  expect findings_in(log) == plain_survey(replay_of(log), load_ma, pause)
+}
+
+test "a survey says what the sensors' own voltages would" (seed: Int) {
+  var rng = random.new(seed)
+  made = history(edit rng, may_go_back: true)
+  var sensed = replay_of(made.whole_log())
+  expect sensed.rows.size == made.measured.size
+  for at, edit row in sensed.rows { row.sample.voltages_mv = made.measured[at].voltages_mv }
+  expect findings_in(made.whole_log()) == plain_survey(sensed, load_ma, pause)
+}
+
+test "a complete ride is just as it would be without the damage" (seed: Int) {
+  var rng = random.new(seed)
+  made = history(edit rng, may_go_back: false)
+  whole = findings_in(made.whole_log()).rides
+  expect whole.all(ride => not ride.is_incomplete)
+  for ride in findings_in(made.damaged_log(edit rng, may_hide: false)).rides {
+    expect ride.is_incomplete or whole.has(ride)
+  }
+}
+
+test "forged pages in any order can't crash a survey, or lose a loaded sample" (seed: Int) {
+  var rng = random.new(seed)
+  var pages = history(edit rng, may_go_back: true).writers.join([])
+  for edit page in pages {
+    end = page.size - 4
+    page[rng.below(end)] = u8(rng.below(256))
+    page.store_le32(end, crc.crc32(0, page[..end]))
+  }
+
+  rng.shuffle(edit pages)
+  (found, given) = (findings_in(pages.join([])), replay_of(pages.join([])))
+  expect found == plain_survey(given, load_ma, pause)
+  expect found.rides.sum(ride => ride.loaded_count)
+    == given.rows.count(row => row.sample.current_ma >= load_ma)
+}
