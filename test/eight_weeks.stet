@@ -1,6 +1,7 @@
 // Logs eight weeks at one sample a second, and compares every replayed sample with the sensors.
+// Then it surveys the log.
 
-import celllog { Reader, Sample, Settings, Writer }
+import celllog { Reader, Sample, Settings, Survey, Writer }
 import ../demo/bike { Bike, cutoff_mv, seconds_a_day }
 
 const samples = 56 * seconds_a_day
@@ -36,4 +37,11 @@ fn main() {
   }
 
   if reader.next() is not none { panic("the log has too many samples") }
+
+  summary = Survey.new(log).summary()
+  if summary.rides != 2 * 56 or summary.incomplete_rides != 0 or summary.reports != 0 {
+    panic("the survey has {summary.rides} rides, and {summary.reports} reports")
+  }
+
+  if summary.suspect() != bike.worn_cell { panic("the worn cell isn't the suspect") }
 }

@@ -3,10 +3,12 @@
 // tests fails, the format has changed. Don't write the logs again: give the new format a new
 // version, and keep reading these.
 
-import celllog { Reader, Sample }
+import celllog { Reader, Sample, Survey }
 import crc
 import ./flash { answers, report, three_pages, times }
 import ./helpers { replay }
+import ./plain_survey { plain_survey, replay_of }
+import ./surveys { rides_in }
 
 const short: [u8] = embed "stored/v1_short.bin"
 
@@ -124,4 +126,15 @@ test "pages of version 1 are never taken for copies or holes" {
 test "a new writer's lost first page is reported after pages of version 1 too" {
   [_, middle, _] = three_pages()
   expect answers(short + middle) == answers(short) + report(short.size, 0) + times(3, 5)
+}
+
+test "stored logs of both versions can be surveyed" {
+  log = each(short, ride, jostling, extremes, limits, ride_v2, extremes_v2, limits_v2, marks_v2)
+  expected = plain_survey(replay_of(log), 1000, 300)
+  expect rides_in(log) == expected.rides and Survey.new(log).summary() == expected.summary
+}
+
+test "a stored ride of either version names the worn cell" {
+  summary = Survey.new(each(ride, ride_v2)).summary()
+  expect summary.rides == 1 and summary.suspect() == 8
 }
