@@ -1,13 +1,9 @@
-// Logs four days of a made-up bike, and then replays each ride as a repairer would.
+// Logs four days of a made-up bike, and then surveys the log as a repairer would.
 
-import celllog { Reader, Ride, Settings, Writer }
+import celllog { CellSummary, Settings, Summary, Survey, SurveyedRide, Writer }
 import ./bike { Bike, seconds_a_day }
 
 const days = 4
-
-// A ride starts when the motor draws this much, and ends when it hasn't for this long.
-const riding_ma = 500
-const parked_seconds = 300
 
 fn record() -> List<u8> {
   settings = Settings {
@@ -23,39 +19,55 @@ fn record() -> List<u8> {
 }
 
 fn report(log: [u8]) {
-  var reader = Reader.new(log)
-  while reader.next() is some(sample) {
-    if sample.current_ma >= riding_ma { report_ride(edit reader, sample) }
+  var survey = Survey.new(log)
+  while survey.next() is some(ride) {
+    warning = if ride.is_incomplete { " (incomplete)" } else { "" }
+    Console.print("{clock(ride.first_time)}  {verdict(ride)}{warning}")
+  }
+
+  report_summary(survey.summary())
+}
+
+fn verdict(ride: SurveyedRide) -> Text {
+  cell = ride.limiting_cell else return "every sensor was disconnected"
+  if ride.first_cutoff is some(cutoff) {
+    "cell {cell} fell below cutoff after {(cutoff.time - ride.first_time) / 60} minutes"
+  } else {
+    "cell {cell} was lowest in {ride.cells[cell].times_lowest} of {ride.loaded_count} loaded samples"
   }
 }
 
-fn report_ride(edit reader: Reader, first: celllog.Sample) {
-  settings = reader.settings() else panic("the reader has just given a sample")
-  var ride = Ride.new(settings.cutoff_mv), last_moved = first.time
-  ride.add(first)
-  while reader.next() is some(sample) and sample.time < last_moved + parked_seconds {
-    ride.add(sample)
-    if sample.current_ma >= riding_ma { last_moved = sample.time }
-  }
+fn report_summary(summary: Summary) {
+  Console.print(
+    "\n{summary.rides} rides, {summary.incomplete_rides} incomplete, "
+      + "{summary.reports} reports of damage or holes"
+  )
 
-  cell = ride.limiting_cell() else {
-    Console.print("{clock(first.time)}  every sensor was disconnected")
-    return
-  }
+  print_row(["cell", "limited", "cutoffs", "missing", "mV/A", "low idle"])
+  for cell, figures in summary.cells { print_row(row_of(cell, figures)) }
+  Console.print(
+    if summary.suspect() is some(cell) {
+      "The suspect is cell {cell}."
+    } else {
+      "There's no suspect."
+    }
+  )
+}
 
-  verdict = if ride.first_cutoff is some(cutoff) {
-    "cell {cell} fell below cutoff after {(cutoff.time - first.time) / 60} minutes"
-  } else {
-    "cell {cell} was lowest for {ride.times_lowest(cell) / 60} minutes"
-  }
+fn row_of(cell: Size, figures: CellSummary) -> List<Text> {
+  sag = figures.sag_micro_ohms.map(sag => (F64(sag) / 1000.0).to_fixed(1)) else "-"
+  [
+    "{cell}",
+    "{figures.rides_limited}",
+    "{figures.cutoffs}",
+    "{figures.rides_missing}",
+    sag,
+    "{figures.idle_samples_below}",
+  ]
+}
 
-  details = if reader.fit(cell) is some(fit) {
-    "offset {fit.offset_mv} mV, sag {fit.sag_micro_ohms / 1000} mV/A"
-  } else {
-    "now disconnected"
-  }
-
-  Console.print("{clock(first.time)}  {verdict} ({details})")
+fn print_row(columns: [Text]) {
+  Console.print(columns.map(text => text.pad_start(9)).join(""))
 }
 
 fn clock(seconds: Int) -> Text {
