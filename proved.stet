@@ -1,6 +1,6 @@
 // Laws about the calls that a logger and a repairer make. This file is only here for its proofs.
 
-import ./celllog { Reader, Ride, Sample, Settings, Writer }
+import ./celllog { Reader, Ride, Sample, Settings, Survey, SurveyedRide, Writer }
 import ./src/band { is_near }
 import ./src/model { Model, Shift }
 import ./src/page {
@@ -398,5 +398,26 @@ proof fn looks_the_same(settings: Settings, measured: Sample, logged: Sample) {
   claim has_cell_below(logged, settings.cutoff_mv) == has_cell_below(measured, settings.cutoff_mv)
   claim every cell: Size {
     names_lowest(logged.voltages_mv, cell) == names_lowest(measured.voltages_mv, cell)
+  }
+}
+
+// A survey of any bytes comes to an end, and its rides have just as many loaded samples as the log.
+pub fn survey_rides(log: [u8], load_ma: Int, pause: Int) -> List<SurveyedRide> {
+  claim terminates
+  claim succeeds == (load_ma > 0 and pause > 0)
+  claim if succeeds and salvage_of(log) is some(samples) {
+    result.sum(ride => ride.loaded_count) == samples.count(each => each.current_ma >= load_ma)
+  }
+
+  var survey = Survey.new(log, load_ma, pause), rides = List<SurveyedRide>()
+  loop {
+    invariant if salvage_of(log) is some(samples) {
+      survey.loaded_left()
+        == samples.count(each => each.current_ma >= load_ma) - rides.sum(ride => ride.loaded_count)
+    }
+
+    decreases survey.work_left()
+
+    rides.push(survey.next() else return rides)
   }
 }

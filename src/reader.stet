@@ -61,6 +61,7 @@ pub fn Reader.next(edit self) -> Sample? fails Damaged {
   claim (@settings() is not none) == (succeeds and result is not none)
   claim if succeeds and result is not none { @work_left() < (old self).work_left() }
   claim if fails { @work_left() < (old self).work_left() }
+  claim @work_left() <= (old self).work_left()
   claim if fails damage { (old self).remaining() is none and @has_reported(damage) }
 
   claim if succeeds {

@@ -29,6 +29,16 @@ pub data CellSummary {
 // Returns the cell with the most cutoffs, then the most rides limited, then the smallest index.
 // It's none if no cell has limited a ride.
 pub fn Summary.suspect(self) -> Size? {
+  claim (result is none) == @cells.all(figures => figures.rides_limited == 0)
+  claim if result is some(blamed) {
+    blamed < @cells.size and @cells[blamed].rides_limited > 0 and every cell, figures in @cells {
+      if figures.rides_limited > 0 and cell != blamed {
+        (figures.cutoffs, figures.rides_limited, -cell)
+          < (@cells[blamed].cutoffs, @cells[blamed].rides_limited, -blamed)
+      }
+    }
+  }
+
   worst =
     try @cells.find_min_by(cell => (cell.rides_limited == 0, -cell.cutoffs, -cell.rides_limited))
   if @cells[worst].rides_limited > 0 { worst } else { none }

@@ -35,7 +35,7 @@ pub type OpenRide {
   last_loaded_time: Int,
   // The time of its latest sample, loaded or not.
   latest_time: Int,
-  loaded_count: Size = 0,
+  pub readonly loaded_count: Size = 0,
   // Any sample may have the cutoff, but only the loaded ones say which cell is usually lowest.
   all: Ride,
   loaded: Ride,
@@ -64,6 +64,12 @@ pub fn OpenRide.is_ended_by(self, next: Sample, cutoff_mv: u16, pause: Int) -> B
     or next.time < @latest_time
     or next.voltages_mv.size != @cell_count()
     or cutoff_mv != @all.cutoff_mv
+}
+
+// The same rule, for claims.
+pub spec fn OpenRide.stops_at(self, next: Sample, cutoff_mv: u16, pause: Int) -> Bool {
+  not (@latest_time <= next.time < @last_loaded_time + pause
+    and (next.voltages_mv.size, cutoff_mv) == (@was_missing.size, @all.cutoff_mv))
 }
 
 // Two times may be further apart than an Int can hold.

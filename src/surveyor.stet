@@ -12,9 +12,9 @@ must only panic explicitly
 type Loss = nothing | just_reported | until(Int)
 
 pub type Surveyor {
-  load_ma: Int,
-  pause: Int,
-  open: OpenRide? = none,
+  pub readonly load_ma: Int,
+  pub readonly pause: Int,
+  pub readonly open: OpenRide? = none,
   loss: Loss = :nothing,
   // This doesn't have the open ride yet.
   pub readonly summary: Summary = Summary {},
@@ -30,6 +30,19 @@ pub fn Surveyor.add(
   cutoff_mv: u16,
   sag_of: fn(Size) -> Int?,
 ) -> SurveyedRide? {
+  spec before = old @open
+
+  claim @load_ma == old @load_ma and @pause == old @pause
+  claim (result is not none) == (before is some(ride) and ride.stops_at(next, cutoff_mv, @pause))
+  claim (@open is not none)
+    == (next.current_ma >= @load_ma or (before is not none and result is none))
+
+  // A loaded sample joins just one ride, and a ride that ends has all of those that joined it.
+  claim (result?.loaded_count else 0)
+    == if result is none { 0 } else { before?.loaded_count else 0 }
+  claim (result?.loaded_count else 0) + (@open?.loaded_count else 0)
+    == (before?.loaded_count else 0) + Int(next.current_ma >= @load_ma)
+
   if @loss is :just_reported { @loss = :until(next.time) }
 
   is_over = @open is some(ride) and ride.is_ended_by(next, cutoff_mv, @pause)
@@ -58,6 +71,8 @@ pub fn Surveyor.add_report(edit self) {
 }
 
 fn Surveyor.start_ride(edit self, first: Sample, cutoff_mv: u16) {
+  proved require first.voltages_mv.size == @summary.cells.size
+
   var ride = OpenRide.new(first.time, first.voltages_mv.size, cutoff_mv)
   ride.is_incomplete = @loss is :until(time) and not is_pause_after(first.time, time, @pause)
   (@open, @loss) = (ride, :nothing)
@@ -65,6 +80,8 @@ fn Surveyor.start_ride(edit self, first: Sample, cutoff_mv: u16) {
 
 // Ends the open ride and returns it, if there is one.
 pub fn Surveyor.end_ride(edit self) -> SurveyedRide? {
+  claim @open is none and result?.loaded_count == (old @open)?.loaded_count
+
   ended = (try @open.take()).surveyed()
   @summary.add_ride(ended)
   ended
