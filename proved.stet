@@ -7,9 +7,10 @@ import ./src/page {
   Mark, count_in, holds, mark_in, min_size, samples_of_page, settings_in, size_of_page,
 }
 import ./src/reader { Past, is_break, no_past, page_joins, past_after, salvage_of, samples_in }
-import ./src/ride { describes, has_cell_below }
+import ./src/ride { describes, has_cell_below, same_answers_same_ride }
 import ./src/rounding { all_keep_rules, keeps_rules }
 import ./src/sample { names_lowest }
+import ./src/surveyor { Surveyor }
 import ./src/writer { next_mark }
 
 // What a logger does with a writer. Its save may fail, whether or not it has stored the page, and
@@ -420,4 +421,40 @@ pub fn survey_rides(log: [u8], load_ma: Int, pause: Int) -> List<SurveyedRide> {
 
     rides.push(survey.next() else return rides)
   }
+}
+
+// Whatever a survey has seen so far, a logged sample has the same effect on its rides and its
+// summary as the sensors' own voltages would, given the same current and sags.
+pub fn compare_surveys(
+  so_far: Surveyor,
+  settings: Settings,
+  measured: Sample,
+  logged: Sample,
+  sags: [Int?],
+) -> Bool {
+  proved require keeps_rules(settings, measured, logged) and sags.size == logged.voltages_mv.size
+  claim result
+
+  sensed = Sample { ..measured, current_ma: logged.current_ma }
+  proof looks_the_same(settings, measured, logged)
+  prove sensed.lowest_cell() == logged.lowest_cell()
+  prove every cell: Size {
+    names_lowest(logged.voltages_mv, cell) == (logged.lowest_cell() == cell)
+  }
+
+  var real = so_far, replayed = so_far
+  real_ride = real.add(sensed, settings.cutoff_mv, cell => sags[cell])
+  replayed_ride = replayed.add(logged, settings.cutoff_mv, cell => sags[cell])
+  proof if real.open is some(one) and replayed.open is some(other) {
+    same_answers_same_ride(one.all, other.all)
+    same_answers_same_ride(one.loaded, other.loaded)
+  }
+
+  prove real.summary == replayed.summary
+  prove (real.open is none) == (replayed.open is none)
+  prove if real.open is some(a) and replayed.open is some(b) { a.was_missing == b.was_missing }
+  prove if real.open is some(a) and replayed.open is some(b) { a.sags == b.sags }
+  prove if real.open is some(a) and replayed.open is some(b) { a.all == b.all }
+  prove if real.open is some(a) and replayed.open is some(b) { a.loaded == b.loaded }
+  real_ride == replayed_ride and real == replayed
 }

@@ -78,3 +78,16 @@ pub spec fn has_cell_below(reading: Sample, cutoff_mv: u16) -> Bool {
 pub spec fn describes(cutoff: Cutoff, reading: Sample) -> Bool {
   cutoff.time == reading.time and names_lowest(reading.voltages_mv, cutoff.cell)
 }
+
+// A Ride holds nothing but what it tells.
+pub proof fn same_answers_same_ride(one: Ride, other: Ride) {
+  claim if one.cutoff_mv == other.cutoff_mv
+      and one.first_cutoff == other.first_cutoff
+      and every cell: Size { one.times_lowest(cell) == other.times_lowest(cell) } {
+    one == other
+  }
+
+  prove one.lowest_counts.size == 0 or one.times_lowest(one.lowest_counts.size - 1) > 0
+  prove other.lowest_counts.size == 0 or other.times_lowest(other.lowest_counts.size - 1) > 0
+  prove every cell, count in one.lowest_counts { count == one.times_lowest(cell) }
+}

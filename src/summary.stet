@@ -67,6 +67,12 @@ internal fn Summary.add_ride(edit self, ride: SurveyedRide) {
 // Takes a sample that's outside any ride.
 internal fn Summary.add_idle(edit self, idle: Sample, cutoff_mv: u16) {
   require idle.voltages_mv.size == @cells.size
+  claim @cells.size == old @cells.size
+  claim every cell, before in old @cells {
+    @cells[cell].idle_samples_below
+        == before.idle_samples_below + Int(idle.voltages_mv[cell] is some(mv) and mv < cutoff_mv)
+      and CellSummary { ..@cells[cell], idle_samples_below: before.idle_samples_below } == before
+  }
 
   for cell, voltage in idle.voltages_mv {
     if voltage is some(mv) and mv < cutoff_mv { @cells[cell].idle_samples_below += 1 }

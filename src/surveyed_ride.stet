@@ -37,12 +37,13 @@ pub type OpenRide {
   latest_time: Int,
   pub readonly loaded_count: Size = 0,
   // Any sample may have the cutoff, but only the loaded ones say which cell is usually lowest.
-  all: Ride,
-  loaded: Ride,
-  was_missing: List<Bool>,
-  sags: List<Int?>,
+  pub readonly all: Ride,
+  pub readonly loaded: Ride,
+  pub readonly was_missing: List<Bool>,
+  pub readonly sags: List<Int?>,
   pub is_incomplete: Bool = false,
 } where sags.size == was_missing.size
+  claim @loaded.cutoff_mv == @all.cutoff_mv
 
 // Makes a ride that's ready to be given its first sample.
 pub fn OpenRide.new(time: Int, cell_count: Size, cutoff_mv: u16) -> OpenRide {
@@ -79,6 +80,21 @@ pub fn is_pause_after(time: Int, earlier: Int, pause: Int) -> Bool { i128(time) 
 // there.
 pub fn OpenRide.add(edit self, next: Sample, is_loaded: Bool, sag_of: fn(Size) -> Int?) {
   require next.voltages_mv.size == @cell_count()
+  claim @cell_count() == (old self).cell_count()
+  claim every cell, voltage in next.voltages_mv {
+    @was_missing[cell] == ((old @was_missing)[cell] or (is_loaded and voltage is none))
+  }
+
+  claim every cell in 0..@cell_count() {
+    @sags[cell]
+      == if not is_loaded {
+        (old @sags)[cell]
+      } else if (sag_of(cell) else 0) > 0 {
+        sag_of(cell)
+      } else {
+        none
+      }
+  }
 
   @latest_time = next.time
   @all.add(next)
