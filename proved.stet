@@ -458,3 +458,75 @@ pub fn compare_surveys(
   prove if real.open is some(a) and replayed.open is some(b) { a.loaded == b.loaded }
   real_ride == replayed_ride and real == replayed
 }
+
+// A sample, with the log's cutoff and sags there.
+pub data Logged { sample: Sample, cutoff_mv: u16, sags: List<Int?> }
+  where sags.size == sample.voltages_mv.size
+
+// A damaged log gives some of the whole log's samples, loses others, and has reports.
+pub type Event = given(Logged) | lost(Logged) | report
+
+spec fn time_of(event: Event) -> Int? {
+  match event {
+    :given(logged) | :lost(logged) => logged.sample.time
+    :report => none
+  }
+}
+
+// If times never go backward, and each run of lost samples is reported, then a complete ride is
+// just what the whole log gives at that point.
+pub fn compare_with_whole(load_ma: Int, pause: Int, events: [Event]) -> Bool {
+  proved require every later in 0..events.size {
+    every earlier in 0..later {
+      if time_of(events[earlier]) is some(first) and time_of(events[later]) is some(second) {
+        first <= second
+      }
+    }
+  }
+
+  proved require every at, event in events {
+    if event is :lost(_) { at > 0 and events[at - 1] is not :given(_) }
+  }
+
+  claim result
+
+  var damaged = Surveyor.new(load_ma, pause), whole = Surveyor.new(load_ma, pause)
+  spec var now = Int.min_value()
+  for at, event in events {
+    invariant damaged.shadows(whole, now)
+    invariant every later in at..events.size { (time_of(events[later]) else now) >= now }
+    invariant if at > 0 and events[at - 1] is not :given(_) { damaged.has_just_reported() }
+
+    match event {
+      :given(logged) => if not add_to_both(edit damaged, edit whole, logged, proof_only(now)) {
+        return false
+      }
+      :lost(logged) => _ = add_to(edit whole, logged)
+      :report => damaged.add_report()
+    }
+
+    spec now = time_of(event) else now
+  }
+
+  is_same_if_complete(damaged.end_ride(), whole.end_ride())
+}
+
+fn add_to_both(
+  edit damaged: Surveyor,
+  edit whole: Surveyor,
+  logged: Logged,
+  now: ProofOnly<Int>,
+) -> Bool {
+  proved require damaged.shadows(whole, now) and now <= logged.sample.time
+  claim result and damaged.shadows(whole, logged.sample.time)
+
+  is_same_if_complete(add_to(edit damaged, logged), add_to(edit whole, logged))
+}
+
+fn add_to(edit surveyor: Surveyor, logged: Logged) -> SurveyedRide? {
+  surveyor.add(logged.sample, logged.cutoff_mv, cell => logged.sags[cell])
+}
+
+fn is_same_if_complete(ride: SurveyedRide?, expected: SurveyedRide?) -> Bool {
+  (ride?.is_incomplete else true) or ride == expected
+}

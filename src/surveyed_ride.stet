@@ -32,9 +32,9 @@ pub data CellInRide {
 // A ride that may still take more samples.
 pub type OpenRide {
   first_time: Int,
-  last_loaded_time: Int,
+  pub readonly last_loaded_time: Int,
   // The time of its latest sample, loaded or not.
-  latest_time: Int,
+  pub readonly latest_time: Int,
   pub readonly loaded_count: Size = 0,
   // Any sample may have the cutoff, but only the loaded ones say which cell is usually lowest.
   pub readonly all: Ride,

@@ -86,3 +86,30 @@ pub fn Surveyor.end_ride(edit self) -> SurveyedRide? {
   @summary.add_ride(ended)
   ended
 }
+
+// How a surveyor that has been told of losses stands to one that has been given every sample, when
+// no sample so far has been later than `now`.
+pub spec fn Surveyor.shadows(self, whole: Surveyor, now: Int) -> Bool {
+  (@load_ma, @pause) == (whole.load_ma, whole.pause)
+    and whole.loss is :nothing
+    and (if @open is some(ride) { ride.latest_time <= now })
+    and (if whole.open is some(ride) { max(ride.latest_time, ride.last_loaded_time) <= now })
+    and (if @open is some(ride) and not ride.is_incomplete {
+      whole.open == ride and @loss is :nothing
+    })
+    and match @loss {
+      :nothing => end_together(@open, whole.open)
+      :just_reported => true
+      :until(time) =>
+        end_together(@open, whole.open) or (whole.open?.last_loaded_time else time) <= time
+    }
+}
+
+// Whether any later sample would end both of these rides, or neither.
+spec fn end_together(one: OpenRide?, other: OpenRide?) -> Bool {
+  one?.last_loaded_time == other?.last_loaded_time
+    and one?.cell_count() == other?.cell_count()
+    and one?.all.cutoff_mv == other?.all.cutoff_mv
+}
+
+pub spec fn Surveyor.has_just_reported(self) -> Bool { @loss is :just_reported }
