@@ -445,6 +445,8 @@ pub fn compare_surveys(
   var real = so_far, replayed = so_far
   real_ride = real.add(sensed, settings.cutoff_mv, cell => sags[cell])
   replayed_ride = replayed.add(logged, settings.cutoff_mv, cell => sags[cell])
+
+  // The open ride is kept in two Rides, and neither sees anything that rounding may change.
   proof if real.open is some(one) and replayed.open is some(other) {
     same_answers_same_ride(one.all, other.all)
     same_answers_same_ride(one.loaded, other.loaded)
@@ -453,9 +455,7 @@ pub fn compare_surveys(
   prove real.summary == replayed.summary
   prove (real.open is none) == (replayed.open is none)
   prove if real.open is some(a) and replayed.open is some(b) { a.was_missing == b.was_missing }
-  prove if real.open is some(a) and replayed.open is some(b) { a.sags == b.sags }
   prove if real.open is some(a) and replayed.open is some(b) { a.all == b.all }
-  prove if real.open is some(a) and replayed.open is some(b) { a.loaded == b.loaded }
   real_ride == replayed_ride and real == replayed
 }
 

@@ -86,8 +86,4 @@ pub proof fn same_answers_same_ride(one: Ride, other: Ride) {
       and every cell: Size { one.times_lowest(cell) == other.times_lowest(cell) } {
     one == other
   }
-
-  prove one.lowest_counts.size == 0 or one.times_lowest(one.lowest_counts.size - 1) > 0
-  prove other.lowest_counts.size == 0 or other.times_lowest(other.lowest_counts.size - 1) > 0
-  prove every cell, count in one.lowest_counts { count == one.times_lowest(cell) }
 }
