@@ -62,7 +62,6 @@ None needs the owner. The spec is a brief, so these were decided here.
   shows a change of load.
 - For a Ride, a cell that's exactly at the cutoff hasn't fallen below it. If two cells were lowest
   equally often, the smaller index is blamed.
-- A survey's summary is of the whole log, however many of its rides have been asked for. A log with no
-  samples has no cells in it.
+- The summary of a log with no samples has no cells.
 - A new cutoff ends a ride, but the cells' figures carry on. Each sample is judged by its own cutoff.
 - An incomplete ride still counts for the cells that were missing in it, and for their sags.

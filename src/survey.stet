@@ -20,6 +20,10 @@ pub type Survey { reader: Reader, surveyor: Surveyor }
 // for `pause`, which is in the log's own unit of time.
 pub fn Survey.new(log: [u8], load_ma: Int = 1000, pause: Int = 300) -> Survey fails NotAboveZero {
   claim succeeds == (load_ma > 0 and pause > 0)
+  claim if succeeds {
+    (result.surveyor.load_ma, result.surveyor.pause) == (load_ma, pause)
+  }
+
   claim if succeeds and salvage_of(log) is some(samples) {
     result.loaded_left() == samples.count(each => each.current_ma >= load_ma)
   }

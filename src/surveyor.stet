@@ -37,6 +37,17 @@ pub fn Surveyor.add(
   claim (@open is not none)
     == (next.current_ma >= @load_ma or (before is not none and result is none))
 
+  // The sample after this will be judged by the right times and settings.
+  claim if @open is some(ride) {
+    (ride.latest_time, ride.all.cutoff_mv) == (next.time, cutoff_mv)
+      and ride.cell_count() == next.voltages_mv.size
+      and if next.current_ma >= @load_ma {
+        ride.last_loaded_time == next.time
+      } else {
+        before?.last_loaded_time == ride.last_loaded_time
+      }
+  }
+
   // A loaded sample joins just one ride, and a ride that ends has all of those that joined it.
   claim (result?.loaded_count else 0)
     == if result is none { 0 } else { before?.loaded_count else 0 }
