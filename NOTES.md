@@ -1,7 +1,15 @@
 # Notes
 
 ## Open questions
-None needs the owner. The spec is a brief, so these were decided here.
+The owner should know of the first two. The spec is a brief, so all of these were decided here.
+- **Can rules 12 and 16 hold for stray readings in old logs?** Not always. Rounding used to be free to
+  move a reading across a quarter of the cutoff, and to change which cell is lowest apart from the stray
+  ones. The writer now keeps both, in the same format. An older log has lost them for good, so it's
+  judged by its logged voltages.
+- **Does a stray reading still teach sags?** Yes, though a missing one doesn't. The reader learns sags as
+  the writer did, so to stop that would take a new version of the format, and wouldn't help old logs.
+  Sags play no part in blame.
+- **Is a quarter of the cutoff rounded?** No. With a cutoff of 3000 mV, 750 isn't stray, and with 3001 it is.
 - **Which cell wins a tie?** The one with the smallest index. A missing cell is never the lowest.
 - **Is a voltage that equals the cutoff across it?** Controllers differ, so the log keeps all three
   cases apart: below, exactly at, and above.
@@ -39,6 +47,9 @@ None needs the owner. The spec is a brief, so these were decided here.
     damage.
 14. Every loaded sample that a log gives is in exactly one ride, and no bytes crash a survey.
 15. A survey's memory doesn't grow with the log.
+16. A survey never blames a cell for a stray reading, which is one below a quarter of the cutoff that it
+    was logged with. It treats that as missing, and counts it. A replay and a Ride take it as a voltage.
+17. Stray readings change neither where rides start and end, nor how many loaded samples they have.
 
 ## Other rules
 - Times are kept exactly, in any unit, and may repeat or go backward.
@@ -65,3 +76,5 @@ None needs the owner. The spec is a brief, so these were decided here.
 - The summary of a log with no samples has no cells.
 - A new cutoff ends a ride, but the cells' figures carry on. Each sample is judged by its own cutoff.
 - An incomplete ride still counts for the cells that were missing in it, and for their sags.
+- A stray reading that's inside a ride but isn't loaded is counted, and doesn't make its cell missing.
+- Stray readings in an incomplete ride are counted too.
