@@ -4,6 +4,7 @@
 import ./sample { Sample, above_any_voltage, find_lowest, names_lowest, or_above_any }
 import ./settings { Settings }
 import ./steps { Window }
+import ./stray { least_trusted_mv, reads_stray }
 
 must not panic
 
@@ -92,7 +93,8 @@ fn least(voltages: [u16?]) -> Int {
   least_mv
 }
 
-// Returns the voltages that are within the error limit, and on the same side of the cutoff.
+// Returns the voltages that are within the error limit, and on the same side of the cutoff. They're
+// stray only if this one is.
 inline fn allowed(settings: Settings, mv: u16, is_competing: Bool) -> Window {
   cutoff = settings.cutoff_mv
   is_fine = is_competing | (mv <= Int(cutoff) + settings.near_cutoff_mv)
@@ -102,7 +104,12 @@ inline fn allowed(settings: Settings, mv: u16, is_competing: Bool) -> Window {
   if mv > cutoff {
     Window { low: max(low, cutoff + 1), high }
   } else if mv < cutoff {
-    Window { low, high: min(high, cutoff - 1) }
+    trusted = least_trusted_mv(cutoff)
+    if mv < trusted {
+      Window { low, high: min(high, trusted - 1) }
+    } else {
+      Window { low: max(low, trusted), high: min(high, cutoff - 1) }
+    }
   } else {
     Window { low: mv, high: mv }
   }
@@ -148,6 +155,7 @@ pub spec fn is_faithful(settings: Settings, measured: [u16?], cell: Int, logged:
 
   (mv < settings.cutoff_mv) == (real < settings.cutoff_mv)
     and (mv > settings.cutoff_mv) == (real > settings.cutoff_mv)
+    and reads_stray(mv, settings.cutoff_mv) == reads_stray(real, settings.cutoff_mv)
     and error <= settings.max_error_mv
     and if is_near_cutoff or competes(settings, measured, cell) { error <= settings.fine_error_mv }
 }

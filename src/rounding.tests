@@ -23,6 +23,12 @@ test "a voltage keeps its side of the cutoff, even where the prediction is close
   expect round([2999, 3000, 3001], [3000, 3001, 3000]) == [2999, 3000, 3001]
 }
 
+test "a reading stays stray or trusted, even where the prediction is close enough" {
+  expect round([749, 3600, 3700], [750, 3600, 3700]) == [749, 3600, 3700]
+  expect round([750, 3600, 3700], [749, 3600, 3700]) == [750, 3600, 3700]
+  expect round([0, 749, 750], [0, 751, 748]) == [0, 749, 750]
+}
+
 test "predictions that would change the lowest cell are overruled" {
   expect round([3601, 3600, 3600], [3599, 3601, 3599]) == [3602, 3601, 3601]
   expect round([65535, 65534, 65535], [65535, 65535, 0]) == [65535, 65534, 65534]

@@ -46,6 +46,7 @@ pub fn expect_faithful(settings: Settings, measured: [Sample], logged: [Sample])
     for place, (real_mv, cell) in ranked {
       got_mv = Int(got.voltages_mv[cell] else panic("it was just found to be connected"))
       expect (got_mv - settings.cutoff_mv).sign() == (real_mv - settings.cutoff_mv).sign()
+      expect (4 * got_mv < settings.cutoff_mv) == (4 * real_mv < settings.cutoff_mv)
       expect (got_mv - real_mv).abs() <= settings.max_error_mv
       is_near_cutoff = real_mv - settings.cutoff_mv <= settings.near_cutoff_mv
       if is_near_cutoff or (contenders > 1 and place < contenders) {

@@ -35,6 +35,17 @@ test "cells that jostle around the cutoff keep the rules" (
   expect_faithful(settings, samples, replay(log_of(settings, samples, 200)))
 }
 
+test "cells that jostle around a quarter of the cutoff keep the rules" (
+  seed: Int,
+  max_error_mv: Margin,
+  fine_error_mv: Margin,
+  extra_mv: Margin,
+) {
+  settings = Settings { ..five_cells, cutoff_mv: 12_000 + extra_mv, max_error_mv, fine_error_mv }
+  samples = jostling(5, 100, seed)
+  expect_faithful(settings, samples, replay(log_of(settings, samples, 200)))
+}
+
 test "the smallest and the largest packs keep the rules" {
   settings = Settings { cell_count: each(1, 2, 8, 9, 255), cutoff_mv: 3000 }
   samples = jostling(settings.cell_count, 40)
