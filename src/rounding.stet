@@ -4,7 +4,7 @@
 import ./sample { Sample, above_any_voltage, find_lowest, names_lowest, or_above_any }
 import ./settings { Settings }
 import ./steps { Window }
-import ./stray { least_trusted_mv, reads_stray }
+import ./stray { find_lowest_trusted, is_stray, least_trusted_mv, reads_stray, trusted_of }
 
 must not panic
 
@@ -18,6 +18,7 @@ pub fn round_voltages(
   require predicted.size == measured.size, rounded.size == measured.size
   claim names_lowest(measured, result) and names_lowest(rounded, result)
   claim every cell in 0..measured.size { is_faithful(settings, measured, cell, rounded[cell]) }
+  claim share_lowest_trusted(measured, rounded, settings.cutoff_mv)
 
   lowest = find_lowest(measured) else {
     rounded.fill(none)
@@ -74,7 +75,27 @@ pub fn round_voltages(
     }
   }
 
+  if is_stray(lowest_mv, settings.cutoff_mv) {
+    restore_lowest_trusted(settings.cutoff_mv, measured, edit rounded)
+  }
+
   lowest
+}
+
+// A survey passes over stray readings, so the lowest of the others has to keep its place too. This
+// only moves voltages toward what was measured, so they stay within their limits.
+fn restore_lowest_trusted(cutoff_mv: u16, measured: [u16?], edit rounded: [u16?]) {
+  require rounded.size == measured.size
+
+  lowest = find_lowest_trusted(measured, cutoff_mv) else return
+  if find_lowest_trusted(rounded, cutoff_mv) == lowest { return }
+
+  lowest_mv = min(measured[lowest] else never, rounded[lowest] else never)
+  rounded[lowest] = lowest_mv
+  for cell, edit voltage in rounded {
+    floor = floor_of(cell, lowest, lowest_mv)
+    if voltage is some(mv) and mv < floor and not is_stray(mv, cutoff_mv) { voltage = u16(floor) }
+  }
 }
 
 // Returns the least voltage that a cell can have without taking the lowest one's place.
@@ -125,9 +146,18 @@ pub spec fn keeps_rules(settings: Settings, measured: Sample, logged: Sample) ->
     and (any lowest: Size? {
       names_lowest(measured.voltages_mv, lowest) and names_lowest(logged.voltages_mv, lowest)
     })
+    and share_lowest_trusted(measured.voltages_mv, logged.voltages_mv, settings.cutoff_mv)
     and every cell, voltage in logged.voltages_mv {
       is_faithful(settings, measured.voltages_mv, cell, voltage)
     }
+}
+
+// Whether the same cell is the lowest in both, apart from stray readings.
+spec fn share_lowest_trusted(measured: [u16?], logged: [u16?], cutoff_mv: u16) -> Bool {
+  any lowest: Size? {
+    names_lowest(trusted_of(measured, cutoff_mv), lowest)
+      and names_lowest(trusted_of(logged, cutoff_mv), lowest)
+  }
 }
 
 // Voltages that aren't rounded keep the rules too.

@@ -35,6 +35,16 @@ test "predictions that would change the lowest cell are overruled" {
   expect round([0, 0, 0], [1, 0, 0]) == [1, 1, 1]
 }
 
+test "so are predictions that would change the lowest cell apart from a stray reading" {
+  expect round([0, 3601, 3600], [0, 3595, 3605]) == [0, 3601, 3600]
+  expect round([3600, 0, 3600], [3598, 0, 3595]) == [3598, 0, 3598]
+  expect round([65535, 65534, 0], [65535, 65535, 0]) == [65535, 65534, 0]
+}
+
+test "a stray reading makes the others no finer, if their lowest keeps its place" {
+  expect round([0, 3600, 3601], [0, 3607, 3608]) == [0, 3607, 3608]
+}
+
 test "missing cells stay missing" {
   expect round([none, 3700, none], [3700, 3701, 3700]) == [none, 3701, none]
   expect round([none, none, none], [3700, 3701, 3700]) == [none, none, none]

@@ -42,6 +42,7 @@ pub fn expect_faithful(settings: Settings, measured: [Sample], logged: [Sample])
 
     ranked = ranking(real)
     expect ranking(got).first()?.1 == ranked.first()?.1
+    expect lowest_trusted(got, settings) == lowest_trusted(real, settings)
     contenders = ranked.count(((mv, _)) => mv <= ranked[0].0 + settings.contest_mv)
     for place, (real_mv, cell) in ranked {
       got_mv = Int(got.voltages_mv[cell] else panic("it was just found to be connected"))
@@ -54,6 +55,10 @@ pub fn expect_faithful(settings: Settings, measured: [Sample], logged: [Sample])
       }
     }
   }
+}
+
+fn lowest_trusted(sample: Sample, settings: Settings) -> Int? {
+  ranking(sample).first_where(((mv, _)) => 4 * mv >= settings.cutoff_mv)?.1
 }
 
 // Returns the voltage and index of each connected cell, lowest first.

@@ -46,6 +46,18 @@ test "cells that jostle around a quarter of the cutoff keep the rules" (
   expect_faithful(settings, samples, replay(log_of(settings, samples, 200)))
 }
 
+test "cells that jostle beside a bouncing wire keep the rules" (
+  seed: Int,
+  max_error_mv: Margin,
+  fine_error_mv: Margin,
+  contest_mv: u16,
+) {
+  settings = Settings { ..five_cells, cutoff_mv: 2500, max_error_mv, fine_error_mv, contest_mv }
+  var samples = jostling(5, 100, seed), rng = random.new(seed)
+  for edit sample in samples { sample.voltages_mv[rng.below(5)] = u16(rng.below(4)) }
+  expect_faithful(settings, samples, replay(log_of(settings, samples, 200)))
+}
+
 test "the smallest and the largest packs keep the rules" {
   settings = Settings { cell_count: each(1, 2, 8, 9, 255), cutoff_mv: 3000 }
   samples = jostling(settings.cell_count, 40)
