@@ -20,7 +20,7 @@ pub data SurveyedRide {
   is_incomplete: Bool,
 }
 
-// What a cell did in a ride's loaded samples.
+// What a cell did in a ride's loaded samples. A stray reading counts as a missing one.
 pub data CellInRide {
   times_lowest: Size,
   was_missing: Bool,
@@ -76,8 +76,7 @@ pub spec fn OpenRide.stops_at(self, next: Sample, cutoff_mv: u16, pause: Int) ->
 // Two times may be further apart than an Int can hold.
 pub fn is_pause_after(time: Int, earlier: Int, pause: Int) -> Bool { i128(time) - earlier >= pause }
 
-// `sag_of` gives what had been learned of a cell's sag by this sample, or none if it's missing
-// there.
+// `sag_of` gives what had been learned of a cell's sag by this sample.
 pub fn OpenRide.add(edit self, next: Sample, is_loaded: Bool, sag_of: fn(Size) -> Int?) {
   require next.voltages_mv.size == @cell_count()
   claim @cell_count() == (old self).cell_count()
@@ -89,7 +88,7 @@ pub fn OpenRide.add(edit self, next: Sample, is_loaded: Bool, sag_of: fn(Size) -
     @sags[cell]
       == if not is_loaded {
         (old @sags)[cell]
-      } else if (sag_of(cell) else 0) > 0 {
+      } else if next.voltages_mv[cell] is not none and (sag_of(cell) else 0) > 0 {
         sag_of(cell)
       } else {
         none
@@ -105,7 +104,8 @@ pub fn OpenRide.add(edit self, next: Sample, is_loaded: Bool, sag_of: fn(Size) -
   @loaded.add(next)
   for cell, voltage in next.voltages_mv {
     @was_missing[cell] |= voltage is none
-    @sags[cell] = if sag_of(cell) is some(sag) and sag > 0 { sag } else { none }
+    sag = if voltage is none { none } else { sag_of(cell) }
+    @sags[cell] = if (sag else 0) > 0 { sag } else { none }
   }
 }
 

@@ -2,6 +2,7 @@
 // reads no bytes.
 
 import ./sample { Sample }
+import ./stray { drop_strays }
 import ./summary { Summary }
 import ./surveyed_ride { OpenRide, SurveyedRide, is_pause_after }
 
@@ -26,7 +27,7 @@ pub fn Surveyor.new(load_ma: Int, pause: Int) -> Surveyor { Surveyor { load_ma, 
 // Takes the next sample, with the log's cutoff and sags there. Returns the ride that it ends.
 pub fn Surveyor.add(
   edit self,
-  next: Sample,
+  take next: Sample,
   cutoff_mv: u16,
   sag_of: fn(Size) -> Int?,
 ) -> SurveyedRide? {
@@ -61,6 +62,8 @@ pub fn Surveyor.add(
 
   // The ride that has just ended was the old pack's, so this has to come after it.
   if next.voltages_mv.size != @summary.cells.size { @summary.start_pack(next.voltages_mv.size) }
+
+  drop_strays(edit next.voltages_mv, cutoff_mv)
 
   is_loaded = next.current_ma >= @load_ma
   if is_loaded and @open is none { @start_ride(next, cutoff_mv) }

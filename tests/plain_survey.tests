@@ -51,12 +51,23 @@ pub fn plain_survey(log: Replay, load_ma: Int, pause: Int) -> Findings {
 
 fn Row.cell_count(self) -> Size { @sample.voltages_mv.size }
 
-fn Row.is_below(self, cell: Size) -> Bool {
-  @sample.voltages_mv[cell] is some(mv) and mv < @cutoff_mv
+fn Row.is_stray(self, cell: Size) -> Bool {
+  @sample.voltages_mv[cell] is some(mv) and F64(mv) < F64(@cutoff_mv) / 4.0
 }
 
+// A stray reading is treated just as a missing one.
+fn Row.voltage(self, cell: Size) -> u16? {
+  if @is_stray(cell) { none } else { @sample.voltages_mv[cell] }
+}
+
+fn Row.sag(self, cell: Size) -> Int? {
+  if @is_stray(cell) { none } else { @sags[cell] }
+}
+
+fn Row.is_below(self, cell: Size) -> Bool { @voltage(cell) is some(mv) and mv < @cutoff_mv }
+
 fn Row.lowest(self) -> Size? {
-  least = try @sample.voltages_mv.filter_map(voltage => voltage).min()
+  least = try List.filled_by(@cell_count(), cell => @voltage(cell)).filter_map(mv => mv).min()
   @sample.voltages_mv.find(least)
 }
 
@@ -95,8 +106,8 @@ fn ride_of(rows: [Row], load_ma: Int, is_incomplete: Bool) -> SurveyedRide {
   last = loaded[loaded.size - 1]
   cells = List.filled_by(last.cell_count(), cell => CellInRide {
     times_lowest: loaded.count(row => row.lowest() == cell),
-    was_missing: loaded.any(row => row.sample.voltages_mv[cell] is none),
-    sag_micro_ohms: if (last.sags[cell] else 0) > 0 { last.sags[cell] } else { none },
+    was_missing: loaded.any(row => row.voltage(cell) is none),
+    sag_micro_ohms: if (last.sag(cell) else 0) > 0 { last.sag(cell) } else { none },
   })
 
   var first_cutoff: Cutoff? = none

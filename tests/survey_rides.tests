@@ -1,13 +1,12 @@
 // Where a survey's rides start and end, and what each says.
 
-import celllog { Cutoff, Ride, Settings, Survey, SurveyedRide }
+import celllog { Cutoff, Ride, Settings, Survey }
 import ./flash { two_cells }
 import ./helpers { log_of }
 import ./surveys {
   a, b, late_cutoff, loaded, loose_sensors, mostly_coasting, restarted, resting, rides_in, spans,
+  times_lowest,
 }
-
-fn times_lowest(ride: SurveyedRide) -> List<Size> { ride.cells.map(cell => cell.times_lowest) }
 
 fn loaded_at(times: [Int]) -> List<u8> {
   log_of(two_cells, times.flat_map(time => loaded(time, time, a)))

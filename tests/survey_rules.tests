@@ -49,12 +49,18 @@ fn history(edit rng: random.Rng, may_go_back: Bool) -> History {
 
 fn pick(edit rng: random.Rng, choices: [Int]) -> Int { choices[rng.below(choices.size)] }
 
-// The cells are close enough to each other, and to the cutoff, for rounding to matter.
+// The cells are close enough to each other, and to the cutoff, for rounding to matter. A few read
+// about 0 mV, or about a quarter of the cutoff.
 fn reading(edit rng: random.Rng, time: Int, cell_count: Size) -> Sample {
   current_ma = pick(edit rng, [-2000, 0, 0, 0, 990, 1000, 9000])
   level = pick(edit rng, [3004, 3020, 3020, 3500, 3500, 3500])
   voltages_mv = List<u16?>.filled_by(cell_count, _ => {
-    if rng.below(8) == 0 { none } else { u16(level + rng.between(-6, 6)) }
+    match rng.below(16) {
+      0 | 1 => none
+      2 => u16(rng.below(40))
+      3 if level == 3004 => u16(rng.between(747, 754))
+      else => u16(level + rng.between(-6, 6))
+    }
   })
 
   Sample { time, current_ma: i32(current_ma), voltages_mv }

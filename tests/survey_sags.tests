@@ -3,15 +3,15 @@
 import celllog { Reader, Sample, Settings, SurveyedRide }
 import random
 import ./helpers { log_of }
-import ./surveys { loaded, loose_sensors, resting, rides_in, summary_of }
+import ./surveys { loaded, loose_sensors, resting, rides_in, spans, summary_of }
 
 // Sags are learned from the logged voltages, so exact ones let these tests expect exact sags.
 const three_cells = Settings { cell_count: 3, cutoff_mv: 3000, max_error_mv: 0 }
 
-// Five minutes at random currents, on cells that sag by this many mV for each ampere.
-fn riding(first: Int, sags: [Int]) -> List<Sample> {
+// A ride at random currents, on cells that sag by this many mV for each ampere.
+fn riding(first: Int, sags: [Int], count: Size = 300) -> List<Sample> {
   var rng = random.new(1)
-  List.filled_by(300, at => {
+  List.filled_by(count, at => {
     current_ma = rng.between(2000, 15_000)
     voltages_mv = List<u16?>.filled_by(3, cell => u16(3900 - sags[cell] * current_ma / 1000))
     Sample { time: first + at, current_ma: i32(current_ma), voltages_mv }
@@ -57,4 +57,25 @@ test "the summary has each cell's sag from the latest ride that has one" {
     else panic("there are two rides")
   expect earlier[0] != later[0] and earlier[1] is not none and later[1] is none
   expect summary_of(log).cells.map(cell => cell.sag_micro_ohms) == [later[0], earlier[1], later[2]]
+}
+
+test "a stray reading in the last loaded sample leaves its cell with no sag" {
+  var samples = riding(0, [12, 24, 12], 600) + riding(10_000, [12, 24, 12], 600)
+  samples[1199].voltages_mv[0] = 0
+  log = log_of(Settings { cell_count: 3, cutoff_mv: 3000 }, samples)
+  rides = rides_in(log)
+  expect spans(rides) == [(0, 599, 600), (10_000, 10_599, 600)]
+  expect rides.all(ride => ride.first_cutoff is none and ride.limiting_cell == 1)
+
+  [earlier, later] =
+    rides.map(ride => ride.cells.map(cell => cell.sag_micro_ohms)) else panic("there are two rides")
+  expect earlier.all(sag => sag is not none)
+    and later.map(sag => sag is none) == [true, false, false]
+  expect summary_of(log).cells.map(cell => cell.sag_micro_ohms) == [earlier[0], later[1], later[2]]
+}
+
+test "a stray reading earlier in a ride leaves its cell a sag" {
+  var samples = riding(0, [12, 24, 12])
+  samples[100].voltages_mv[0] = 0
+  expect rounded_sags(rides_in(log_of(three_cells, samples))[0]) == [12, 24, 12]
 }

@@ -94,3 +94,5 @@ pub fn summary_of(log: [u8]) -> Summary { Survey.new(log).summary() }
 pub fn spans(rides: [SurveyedRide]) -> List<(Int, Int, Int)> {
   rides.map(ride => (ride.first_time, ride.last_time, Int(ride.loaded_count)))
 }
+
+pub fn times_lowest(ride: SurveyedRide) -> List<Size> { ride.cells.map(cell => cell.times_lowest) }
