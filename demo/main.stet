@@ -5,6 +5,10 @@ import ./bike { Bike, seconds_a_day }
 
 const days = 4
 
+// A pothole bounces this healthy cell's sense wire during the first ride, and it reads 0 mV.
+const bounced_cell = 5
+const pothole_time = 8 * 3600 + 600
+
 fn record() -> List<u8> {
   settings = Settings {
     cell_count: bike.cell_count,
@@ -13,7 +17,12 @@ fn record() -> List<u8> {
   }
 
   var sensors = Bike.new(1), writer = Writer.new(settings), flash = List<u8>()
-  for _ in 0..days * seconds_a_day { writer.add(sensors.next(), page => flash.extend(page)) }
+  for _ in 0..days * seconds_a_day {
+    var sample = sensors.next()
+    if sample.time == pothole_time { sample.voltages_mv[bounced_cell] = 0 }
+    writer.add(sample, page => flash.extend(page))
+  }
+
   writer.flush(page => flash.extend(page))
   flash
 }
@@ -29,7 +38,7 @@ fn report(log: [u8]) {
 }
 
 fn verdict(ride: SurveyedRide) -> Text {
-  cell = ride.limiting_cell else return "every sensor was disconnected"
+  cell = ride.limiting_cell else return "every reading was missing or stray"
   if ride.first_cutoff is some(cutoff) {
     "cell {cell} fell below cutoff after {(cutoff.time - ride.first_time) / 60} minutes"
   } else {
@@ -43,7 +52,7 @@ fn report_summary(summary: Summary) {
       + "{summary.reports} reports of damage or holes"
   )
 
-  print_row(["cell", "limited", "cutoffs", "missing", "mV/A", "low idle"])
+  print_row(["cell", "limited", "cutoffs", "missing", "mV/A", "low idle", "strays"])
   for cell, figures in summary.cells { print_row(row_of(cell, figures)) }
   Console.print(
     if summary.suspect() is some(cell) {
@@ -63,6 +72,7 @@ fn row_of(cell: Size, figures: CellSummary) -> List<Text> {
     "{figures.rides_missing}",
     sag,
     "{figures.idle_samples_below}",
+    "{figures.stray_readings}",
   ]
 }
 

@@ -1,6 +1,7 @@
 // Sums up a log's rides for each cell, and names the one to suspect.
 
 import ./sample { Sample }
+import ./stray { is_stray, reads_stray }
 import ./surveyed_ride { SurveyedRide }
 
 must only panic explicitly
@@ -24,6 +25,9 @@ pub data CellSummary {
   sag_micro_ohms: Int? = none,
   // How many samples outside any ride had the cell below cutoff.
   idle_samples_below: Size = 0,
+  // How many of its readings, in rides or outside them, were below a quarter of the cutoff. The
+  // figures above take those as missing.
+  stray_readings: Size = 0,
 }
 
 // Returns the cell with the most cutoffs, then the most rides limited, then the smallest index.
@@ -76,5 +80,20 @@ internal fn Summary.add_idle(edit self, idle: Sample, cutoff_mv: u16) {
 
   for cell, voltage in idle.voltages_mv {
     if voltage is some(mv) and mv < cutoff_mv { @cells[cell].idle_samples_below += 1 }
+  }
+}
+
+// Takes any sample, in a ride or not.
+internal fn Summary.count_strays(edit self, next: Sample, cutoff_mv: u16) {
+  require next.voltages_mv.size == @cells.size
+  claim @cells.size == old @cells.size
+  claim every cell, before in old @cells {
+    @cells[cell].stray_readings
+        == before.stray_readings + Int(reads_stray(next.voltages_mv[cell], cutoff_mv))
+      and CellSummary { ..@cells[cell], stray_readings: before.stray_readings } == before
+  }
+
+  for cell, voltage in next.voltages_mv {
+    if is_stray(voltage, cutoff_mv) { @cells[cell].stray_readings += 1 }
   }
 }

@@ -43,7 +43,8 @@ pub fn plain_survey(log: Replay, load_ma: Int, pause: Int) -> Findings {
     if not spans.any(span => span.start <= at < span.end) { idle.push(log.rows[at]) }
   }
 
-  cells = List.filled_by(cell_count, cell => figures_of(cell, pack_rides, idle))
+  cells =
+    List.filled_by(cell_count, cell => figures_of(cell, pack_rides, idle, log.rows[pack_start..]))
   incomplete_rides = rides.count(ride => ride.is_incomplete)
   summary = Summary { rides: rides.size, incomplete_rides, reports: log.reports, cells }
   Findings { rides, summary, suspect: suspect_among(cells) }
@@ -130,7 +131,7 @@ fn ride_of(rows: [Row], load_ma: Int, is_incomplete: Bool) -> SurveyedRide {
   }
 }
 
-fn figures_of(cell: Size, rides: [SurveyedRide], idle: [Row]) -> CellSummary {
+fn figures_of(cell: Size, rides: [SurveyedRide], idle: [Row], all: [Row]) -> CellSummary {
   limited = rides.filter(ride => ride.limiting_cell == cell)
   uncounted = limited.count(ride => ride.is_incomplete and ride.first_cutoff is none)
   CellSummary {
@@ -139,6 +140,7 @@ fn figures_of(cell: Size, rides: [SurveyedRide], idle: [Row]) -> CellSummary {
     rides_missing: rides.count(ride => ride.cells[cell].was_missing),
     sag_micro_ohms: rides.filter_map(ride => ride.cells[cell].sag_micro_ohms).last(),
     idle_samples_below: idle.count(row => row.is_below(cell)),
+    stray_readings: all.count(row => row.is_stray(cell)),
   }
 }
 
