@@ -4,8 +4,9 @@ import celllog { Sample, Settings, Survey, Writer }
 import crc
 import random
 import ./flash { Save, TimedOut, erased, flipped, store }
+import ./helpers { log_of }
 import ./plain_survey { Findings, plain_survey, replay_of }
-import ./surveys { rides_in }
+import ./surveys { rides_in, spans }
 
 // Times move in small steps, so with a short pause they often land on either side of it.
 const pause = 6
@@ -106,6 +107,33 @@ test "a survey says what the sensors' own voltages would" (seed: Int) {
   expect sensed.rows.size == made.measured.size
   for at, edit row in sensed.rows { row.sample.voltages_mv = made.measured[at].voltages_mv }
   expect findings_in(made.whole_log()) == plain_survey(sensed, load_ma, pause)
+}
+
+test "a wire that always reads 0 is never blamed, and moves no ride" (seed: Int) {
+  var rng = random.new(seed)
+  settings = Settings { cell_count: 3, cutoff_mv: 3000 }
+  var samples = List.filled_by(60, at => reading(edit rng, 2 * at, 3))
+  sound = findings_in(log_of(settings, samples))
+
+  bad = rng.below(3)
+  for edit sample in samples { sample.voltages_mv[bad] = 0 }
+  found = findings_in(log_of(settings, samples))
+  expect spans(found.rides) == spans(sound.rides)
+  expect found.suspect != bad and found.rides.all(ride => ride.limiting_cell != bad)
+
+  for edit sample in samples { sample.voltages_mv[bad] = none }
+  var unplugged = findings_in(log_of(settings, samples))
+  unplugged.summary.cells[bad].stray_readings = 60
+  expect without_sags(found) == without_sags(unplugged)
+}
+
+fn without_sags(take found: Findings) -> Findings {
+  for edit ride in found.rides {
+    for edit cell in ride.cells { cell.sag_micro_ohms = none }
+  }
+
+  for edit cell in found.summary.cells { cell.sag_micro_ohms = none }
+  found
 }
 
 test "a complete ride is just as it would be without the damage" (seed: Int) {
