@@ -13,15 +13,6 @@ pub fn is_stray(voltage: u16?, cutoff_mv: u16) -> Bool {
   voltage is some(mv) and mv < least_trusted_mv(cutoff_mv)
 }
 
-// Makes each stray reading a missing one.
-pub fn drop_strays(edit voltages: [u16?], cutoff_mv: u16) {
-  claim voltages == trusted_of(old voltages, cutoff_mv)
-
-  for edit voltage in voltages {
-    if is_stray(voltage, cutoff_mv) { voltage = none }
-  }
-}
-
 // Returns the cell that would be the lowest if the stray readings were missing.
 pub fn find_lowest_trusted(voltages: [u16?], cutoff_mv: u16) -> Size? {
   claim names_lowest(trusted_of(voltages, cutoff_mv), result)

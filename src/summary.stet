@@ -1,7 +1,7 @@
 // Sums up a log's rides for each cell, and names the one to suspect.
 
 import ./sample { Sample }
-import ./stray { is_stray, reads_stray }
+import ./stray { is_stray, reads_stray, trusted_of }
 import ./surveyed_ride { SurveyedRide }
 
 must only panic explicitly
@@ -83,17 +83,21 @@ internal fn Summary.add_idle(edit self, idle: Sample, cutoff_mv: u16) {
   }
 }
 
-// Takes any sample, in a ride or not.
-internal fn Summary.count_strays(edit self, next: Sample, cutoff_mv: u16) {
-  require next.voltages_mv.size == @cells.size
+// Counts a sample's stray readings, and makes each a missing one.
+internal fn Summary.take_strays(edit self, edit voltages: [u16?], cutoff_mv: u16) {
+  require voltages.size == @cells.size
+  claim voltages == trusted_of(old voltages, cutoff_mv)
   claim @cells.size == old @cells.size
   claim every cell, before in old @cells {
     @cells[cell].stray_readings
-        == before.stray_readings + Int(reads_stray(next.voltages_mv[cell], cutoff_mv))
+        == before.stray_readings + Int(reads_stray((old voltages)[cell], cutoff_mv))
       and CellSummary { ..@cells[cell], stray_readings: before.stray_readings } == before
   }
 
-  for cell, voltage in next.voltages_mv {
-    if is_stray(voltage, cutoff_mv) { @cells[cell].stray_readings += 1 }
+  for cell, edit voltage in voltages {
+    if is_stray(voltage, cutoff_mv) {
+      @cells[cell].stray_readings += 1
+      voltage = none
+    }
   }
 }

@@ -2,7 +2,6 @@
 // reads no bytes.
 
 import ./sample { Sample }
-import ./stray { drop_strays }
 import ./summary { Summary }
 import ./surveyed_ride { OpenRide, SurveyedRide, is_pause_after }
 
@@ -63,8 +62,7 @@ pub fn Surveyor.add(
   // The ride that has just ended was the old pack's, so this has to come after it.
   if next.voltages_mv.size != @summary.cells.size { @summary.start_pack(next.voltages_mv.size) }
 
-  @summary.count_strays(next, cutoff_mv)
-  drop_strays(edit next.voltages_mv, cutoff_mv)
+  @summary.take_strays(edit next.voltages_mv, cutoff_mv)
 
   is_loaded = next.current_ma >= @load_ma
   if is_loaded and @open is none { @start_ride(next, cutoff_mv) }
