@@ -86,6 +86,10 @@ pub fn round_voltages(
 // only moves voltages toward what was measured, so they stay within their limits.
 fn restore_lowest_trusted(cutoff_mv: u16, measured: [u16?], edit rounded: [u16?]) {
   require rounded.size == measured.size
+  proved require every cell, voltage in measured {
+    (rounded[cell] is none) == (voltage is none)
+      and reads_stray(rounded[cell], cutoff_mv) == reads_stray(voltage, cutoff_mv)
+  }
 
   lowest = find_lowest_trusted(measured, cutoff_mv) else return
   if find_lowest_trusted(rounded, cutoff_mv) == lowest { return }
@@ -167,6 +171,10 @@ pub proof fn exact_keeps_rules(settings: Settings, measured: Sample, logged: Sam
   claim keeps_rules(settings, measured, logged)
 
   prove names_lowest(measured.voltages_mv, find_lowest(measured.voltages_mv))
+  prove names_lowest(
+    trusted_of(measured.voltages_mv, settings.cutoff_mv),
+    find_lowest_trusted(measured.voltages_mv, settings.cutoff_mv),
+  )
 }
 
 // Whether `logged` has each of these samples once, in order, and keeps the rules for each.
