@@ -1,6 +1,8 @@
 // Laws about the calls that a logger and a repairer make. This file is only here for its proofs.
 
-import ./celllog { Reader, Ride, Sample, Settings, Survey, SurveyedRide, Writer }
+import ./celllog {
+  CellSummary, Reader, Ride, Sample, Settings, Summary, Survey, SurveyedRide, Writer,
+}
 import ./src/band { is_near }
 import ./src/model { Model, Shift }
 import ./src/page {
@@ -10,6 +12,7 @@ import ./src/reader { Past, is_break, no_past, page_joins, past_after, salvage_o
 import ./src/ride { describes, has_cell_below, same_answers_same_ride }
 import ./src/rounding { all_keep_rules, keeps_rules }
 import ./src/sample { names_lowest }
+import ./src/stray { trusted_of }
 import ./src/surveyor { Surveyor }
 import ./src/writer { next_mark }
 
@@ -462,6 +465,85 @@ pub fn compare_surveys(
 // A sample, with the log's cutoff and sags there.
 pub data Logged { sample: Sample, cutoff_mv: u16, sags: List<Int?> }
   where sags.size == sample.voltages_mv.size
+
+// Whatever a survey has seen so far, a stray reading does just what a missing one would, whatever
+// sag comes with it, except that it's counted.
+pub fn compare_with_missing(so_far: Surveyor, bounced: Logged, unplugged: Logged) -> Bool {
+  proved require unplugged.cutoff_mv == bounced.cutoff_mv
+    and unplugged.sample.time == bounced.sample.time
+    and unplugged.sample.current_ma == bounced.sample.current_ma
+    and unplugged.sample.voltages_mv == trusted_of(bounced.sample.voltages_mv, bounced.cutoff_mv)
+  proved require every cell, voltage in unplugged.sample.voltages_mv {
+    voltage is none or unplugged.sags[cell] == bounced.sags[cell]
+  }
+
+  claim result
+
+  var one = so_far, other = so_far
+  add_to(edit one, bounced) == add_to(edit other, unplugged)
+    and one.open == other.open
+    and uncounted(one.summary) == uncounted(other.summary)
+}
+
+fn uncounted(summary: Summary) -> Summary {
+  Summary { ..summary, cells: summary.cells.map(cell => CellSummary { ..cell, stray_readings: 0 }) }
+}
+
+// A cell whose readings are all stray or missing limits no ride, and is never the suspect.
+pub fn spare_bad_wire(load_ma: Int, pause: Int, events: [Event], bad: Size) -> Bool {
+  proved require every event in events {
+    if event is :given(logged) and logged.sample.voltages_mv.get(bad) is some(some(mv)) {
+      4 * mv < logged.cutoff_mv
+    }
+  }
+
+  claim result
+
+  var surveyor = Surveyor.new(load_ma, pause)
+  for event in events {
+    invariant is_blameless(surveyor, bad)
+
+    match event {
+      :given(logged) => if add_to(edit surveyor, logged)?.limiting_cell == bad { return false }
+      :lost(_) => {}
+      :report => surveyor.add_report()
+    }
+  }
+
+  surveyor.end_ride()?.limiting_cell != bad and surveyor.summary.suspect() != bad
+}
+
+spec fn is_blameless(surveyor: Surveyor, cell: Size) -> Bool {
+  (if surveyor.open is some(ride) {
+    ride.all.times_lowest(cell) == 0 and ride.loaded.times_lowest(cell) == 0
+  }) and (surveyor.summary.cells.get(cell)?.rides_limited else 0) == 0
+}
+
+// Voltages, stray or not, change neither where rides start and end, nor their loaded counts.
+pub fn compare_spans(load_ma: Int, pause: Int, one: [Logged], other: [Logged]) -> Bool {
+  proved require other.size == one.size and every at, logged in one {
+    (other[at].sample.time, other[at].sample.current_ma)
+        == (logged.sample.time, logged.sample.current_ma)
+      and (other[at].sags.size, other[at].cutoff_mv) == (logged.sags.size, logged.cutoff_mv)
+  }
+
+  claim result
+
+  var first = Surveyor.new(load_ma, pause), second = Surveyor.new(load_ma, pause)
+  for at, logged in one {
+    invariant first.keeps_pace_with(second)
+
+    if span_of(add_to(edit first, logged)) != span_of(add_to(edit second, other[at])) {
+      return false
+    }
+  }
+
+  span_of(first.end_ride()) == span_of(second.end_ride())
+}
+
+fn span_of(ride: SurveyedRide?) -> (Int, Int, Size)? {
+  ride.map(each => (each.first_time, each.last_time, each.loaded_count))
+}
 
 // A damaged log gives some of the whole log's samples, loses others, and has reports.
 pub type Event = given(Logged) | lost(Logged) | report

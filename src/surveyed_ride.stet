@@ -31,7 +31,7 @@ pub data CellInRide {
 
 // A ride that may still take more samples.
 pub type OpenRide {
-  first_time: Int,
+  pub readonly first_time: Int,
   pub readonly last_loaded_time: Int,
   // The time of its latest sample, loaded or not.
   pub readonly latest_time: Int,

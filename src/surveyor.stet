@@ -2,6 +2,7 @@
 // reads no bytes.
 
 import ./sample { Sample }
+import ./stray { reads_stray }
 import ./summary { Summary }
 import ./surveyed_ride { OpenRide, SurveyedRide, is_pause_after }
 
@@ -53,6 +54,14 @@ pub fn Surveyor.add(
     == if result is none { 0 } else { before?.loaded_count else 0 }
   claim (result?.loaded_count else 0) + (@open?.loaded_count else 0)
     == (before?.loaded_count else 0) + Int(next.current_ma >= @load_ma)
+
+  // Each stray reading is counted once, and the count starts afresh with another cell count.
+  claim @summary.cells.size == next.voltages_mv.size and every cell, voltage in next.voltages_mv {
+    earlier = old @summary.cells
+    @summary.cells[cell].stray_readings
+      == Int(reads_stray(voltage, cutoff_mv))
+        + if earlier.size == next.voltages_mv.size { earlier[cell].stray_readings } else { 0 }
+  }
 
   if @loss is :just_reported { @loss = :until(next.time) }
 
@@ -116,6 +125,15 @@ pub spec fn Surveyor.shadows(self, whole: Surveyor, now: Int) -> Bool {
       :until(time) =>
         end_together(@open, whole.open) or (whole.open?.last_loaded_time else time) <= time
     }
+}
+
+// Whether two surveyors' open rides have the same times and loaded counts, and will end together.
+pub spec fn Surveyor.keeps_pace_with(self, other: Surveyor) -> Bool {
+  (@load_ma, @pause) == (other.load_ma, other.pause)
+    and end_together(@open, other.open)
+    and @open?.first_time == other.open?.first_time
+    and @open?.latest_time == other.open?.latest_time
+    and @open?.loaded_count == other.open?.loaded_count
 }
 
 // Whether any later sample would end both of these rides, or neither.
