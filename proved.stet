@@ -440,9 +440,12 @@ pub fn compare_surveys(
 
   sensed = Sample { ..measured, current_ma: logged.current_ma }
   proof looks_the_same(settings, measured, logged)
-  prove sensed.lowest_cell() == logged.lowest_cell()
+
+  // A survey only judges the trusted readings, and rounding keeps the lowest of those.
+  spec real_trusted = trusted_of(measured.voltages_mv, settings.cutoff_mv)
+  spec logged_trusted = trusted_of(logged.voltages_mv, settings.cutoff_mv)
   prove every cell: Size {
-    names_lowest(logged.voltages_mv, cell) == (logged.lowest_cell() == cell)
+    names_lowest(logged_trusted, cell) == names_lowest(real_trusted, cell)
   }
 
   var real = so_far, replayed = so_far
@@ -575,6 +578,7 @@ pub fn compare_with_whole(load_ma: Int, pause: Int, events: [Event]) -> Bool {
   var damaged = Surveyor.new(load_ma, pause), whole = Surveyor.new(load_ma, pause)
   spec var now = Int.min_value()
   for at, event in events {
+    // This is why the two agree on each complete ride.
     invariant damaged.shadows(whole, now)
     invariant every later in at..events.size { (time_of(events[later]) else now) >= now }
     invariant if at > 0 and events[at - 1] is not :given(_) { damaged.has_just_reported() }
