@@ -7,7 +7,7 @@ pub type CurrentStep = u16 where it >= 1
 
 pub data Settings {
   cell_count: CellCount,
-  // No voltage moves across this one, onto it or off it.
+  // No voltage moves across this one, onto it or off it. Nor does one cross a quarter of it.
   cutoff_mv: u16,
   // No voltage moves further than this. With 0, the log keeps every voltage exactly.
   max_error_mv: u16 = 8,
