@@ -12,7 +12,7 @@ import ./src/reader { Past, is_break, no_past, page_joins, past_after, salvage_o
 import ./src/ride { describes, has_cell_below, same_answers_same_ride }
 import ./src/rounding { all_keep_rules, keeps_rules }
 import ./src/sample { names_lowest }
-import ./src/stray { trusted_of }
+import ./src/stray { reads_stray, trusted_of }
 import ./src/surveyor { Surveyor }
 import ./src/writer { next_mark }
 
@@ -439,14 +439,7 @@ pub fn compare_surveys(
   claim result
 
   sensed = Sample { ..measured, current_ma: logged.current_ma }
-  proof looks_the_same(settings, measured, logged)
-
-  // A survey only judges the trusted readings, and rounding keeps the lowest of those.
-  spec real_trusted = trusted_of(measured.voltages_mv, settings.cutoff_mv)
-  spec logged_trusted = trusted_of(logged.voltages_mv, settings.cutoff_mv)
-  prove every cell: Size {
-    names_lowest(logged_trusted, cell) == names_lowest(real_trusted, cell)
-  }
+  proof surveys_the_same(settings, measured, logged)
 
   var real = so_far, replayed = so_far
   real_ride = real.add(sensed, settings.cutoff_mv, cell => sags[cell])
@@ -463,6 +456,24 @@ pub fn compare_surveys(
   prove if real.open is some(a) and replayed.open is some(b) { a.was_missing == b.was_missing }
   prove if real.open is some(a) and replayed.open is some(b) { a.all == b.all }
   real_ride == replayed_ride and real == replayed
+}
+
+// A survey only judges the trusted readings, and rounding keeps all that it sees of those.
+proof fn surveys_the_same(settings: Settings, measured: Sample, logged: Sample) {
+  spec cutoff_mv = settings.cutoff_mv
+  spec real = trusted_of(measured.voltages_mv, cutoff_mv)
+  spec rounded = trusted_of(logged.voltages_mv, cutoff_mv)
+
+  require keeps_rules(settings, measured, logged)
+
+  claim logged.time == measured.time and logged.voltages_mv.size == measured.voltages_mv.size
+  claim every cell: Size { names_lowest(rounded, cell) == names_lowest(real, cell) }
+  claim every cell in 0..real.size {
+    reads_stray(logged.voltages_mv[cell], cutoff_mv)
+        == reads_stray(measured.voltages_mv[cell], cutoff_mv)
+      and (rounded[cell] is none) == (real[cell] is none)
+      and ((rounded[cell] else cutoff_mv) < cutoff_mv) == ((real[cell] else cutoff_mv) < cutoff_mv)
+  }
 }
 
 // A sample, with the log's cutoff and sags there.
