@@ -57,3 +57,57 @@ README.md or NOTES.md names or allows each of these, but they could mislead a re
   a restart. Each ride and cutoff then counts twice, with no report.
 - **Does the default page size suit 237 cells?** NOTES.md says so, but 600 samples took 614 KB, twice their
   size as plain numbers. With 200 cells they took 8 KB.
+
+## 2027-01-09, of 96f670e
+I looked where the review above didn't, by calling the package from another project.
+- 1,600 random logs from four earlier releases, of both versions, read as the same samples and fits. The
+  release before this one read 400 new logs the same, too.
+- On 100 random logs, a JavaScript build wrote the same bytes and gave the same answers as a native one.
+  Logging those replays again changed nothing in their surveys but sags.
+- With 3 to 255 cells, a survey took at most about four times as long as reading. 64 MB of junk, 500,000
+  torn pages and 200,000 restarts each took under 3 s. No disturbance kept a steady log growing fast.
+- I built rides from known sags, with missing and stuck sensors, a bad current sensor, nine shapes of
+  load, frequent flushes and coarse error limits.
+
+I found two bugs, both in sags. Neither loses a sample or changes the suspect, but README.md says to check
+the suspect by the sags. The settings and the cells are as above, and sags are in mV/A.
+
+### Bugs
+1. **A missing sample spoils every cell's sag, if a page happens to start there.** Take 13 cells that sag
+   by 12, except cell 1, by 18. Times 0 to 600 draw 2 A and 12 A in turn, and times 601 to 2399 draw 13 A.
+   Every sensor is disconnected at time 600 alone, as when a plug bounces. Flush after time 599.
+   - Right: 12.0, 17.2 and 12.0 for cells 0 to 2, as without the flush, or without the missing readings.
+     NOTES.md says that a missing reading doesn't teach sags, and README.md warns only of stray ones.
+   - Seen: the summary has 0.9, 6.2 and 0.9.
+   - It needs no flush. Move the missing sample to time 508, where the default page fills, and draw 13 A
+     from 509. The sags are again 0.9, 6.2 and 0.9.
+   - One missing cell can be enough. If just cell 0 is missing, and it rests 100 mV higher, it gets 9.7.
+   - In 60 rides like the demo's, I unplugged the sensors for 30 s. A flush in that time moved cell 0's sag
+     by over 2 in 12 of them, by as much as 12.6, and for as long as 397 samples.
+2. **A disconnected cell is given the other cells' sag.** Take two cells that sag by 12 and 40. Times 0 to
+   599 draw 2 A and 12 A in turn, and times 600 to 2399 draw 6 A. Cell 0 is missing until time 700.
+   - Right: no sag for cell 0, which was never seen while the load changed. If it's connected, it gets 12.7.
+   - Seen: the summary has 39.9 for both, so the healthy cell looks worn.
+   - A worn cell can look healthy, too. With 13 cells that sag by 12, except cell 1, by 40, and with cell 1
+     as the missing one, it gets 12.0 and not 39.3.
+   - A sag that was already learned is lost. Let the two sag by 12 and 18, and cell 1 by 40 from time 600.
+     Keep the load changing until time 1200, with cell 0 missing from 600 to 1299. Its sag goes from 12.8
+     to 35.2 while it has no readings.
+
+### For the owner to decide
+- **Should samples that `add` refused count as a hole?** A logger with little memory has to drop them. Log
+  [3500, 3600] at 2 A and 12 A in turn, with a cutoff at [3100, 2950] at times 1500 to 1502, and then rest
+  until 1999. Saves fail from time 100 to 1899, so 1,352 samples are refused. The ride ends at 547, is
+  complete, has no cutoff, and makes cell 0 the suspect, with no report. README.md's list of the losses
+  that go unreported leaves this one out, and here the writer knew.
+- **Should one stray reading of the current count as a ride?** Take three cells that sag by 12, 18 and 12,
+  with cell 2 resting 5 mV lower. Ride at 2 A and 12 A in turn for 600 samples, and then park. The current
+  sensor alone reads 12 A at times 1000, 2000, 3000, 4000 and 5000. There are then six rides, the suspect
+  is cell 2 and not cell 1, and the sags are 0.1, 0.6 and 0.1. One such reading takes 40% off them. Nor can
+  the current be marked as missing, though SPEC.md says that of disconnected sensors.
+- **Should two downloads that overlap count their rides twice?** NOTES.md allows it. Five rides have a page
+  each. Cell 0 has a cutoff in the second, and cell 1 has one in the fourth and limits the rest. Pages 1 to 3
+  followed by pages 2 to 5 give seven rides and one report, and the suspect changes from cell 1 to cell 0.
+- **Should README.md say that a discharge is positive?** Only a comment in src/sample.stet does. With the
+  other sign, a ride that ended in cell 1's cutoff was no ride, the charge after it was one, and cell 0 was
+  the suspect.
