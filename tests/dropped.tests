@@ -1,0 +1,109 @@
+// A writer refuses samples while its full page can't be saved. A logger may add them again later,
+// or drop them.
+
+import celllog { Cutoff, Sample, Writer, WrongCellCount }
+import ./flash { Save, TimedOut, answers, report, store, times, two_cells }
+import ./surveys { a, rides_in, summary_of }
+
+type Logger { writer: Writer, pages: List<List<u8>> = [] }
+
+fn Logger.new() -> Logger { Logger { writer: Writer.new(two_cells) } }
+
+// Returns whether the sample was accepted.
+fn Logger.add(edit self, sample: Sample, save: Save = :stores) -> Bool {
+  @writer.add(sample, page => store(edit @pages, page, save)) catch TimedOut(_) { return false }
+  true
+}
+
+fn Logger.flush(edit self) { @writer.flush(page => store(edit @pages, page, :stores)) }
+
+fn Logger.finish(edit self) -> List<List<u8>> {
+  @flush()
+  @pages
+}
+
+fn in_turn(time: Int, voltages_mv: [u16?] = a) -> Sample {
+  Sample { time, current_ma: if time % 2 == 0 { 2000 } else { 12_000 }, voltages_mv }
+}
+
+// A ride that ends in cell 1's cutoff, during half an hour in which no page can be saved.
+pub fn ride_in_outage(adds_again: Bool) -> List<List<u8>> {
+  var logger = Logger.new(), refused = List<Sample>()
+  for time in 0..2000 {
+    if time == 1900 and adds_again {
+      for sample in refused { expect logger.add(sample) }
+    }
+
+    var sample = in_turn(time)
+    if 1500 <= time <= 1502 { sample.voltages_mv = [3100, 2950] }
+    if time > 1502 { sample.current_ma = 0 }
+    if not logger.add(sample, if 100 <= time < 1900 { :refuses } else { :stores }) {
+      refused.push(sample)
+    }
+  }
+
+  logger.finish()
+}
+
+test "a ride whose cutoff was dropped is incomplete, and names no suspect" {
+  pages = ride_in_outage(adds_again: false)
+  log = pages.join([])
+  expect answers(log) == times(0, 547) + report(pages[0].size, 0) + times(1900, 1999)
+
+  [ride] = rides_in(log) else panic("there should be one ride")
+  expect ride.is_incomplete and ride.first_cutoff is none
+  expect summary_of(log).reports == 1 and summary_of(log).suspect() is none
+}
+
+test "a ride whose refused samples were added again is complete" {
+  log = ride_in_outage(adds_again: true).join([])
+  expect answers(log) == times(0, 1999)
+
+  [ride] = rides_in(log) else panic("there should be one ride")
+  expect not ride.is_incomplete and ride.first_cutoff == Cutoff { time: 1500, cell: 1 }
+  expect summary_of(log).suspect() == 1
+}
+
+// Adds samples from time 0 while saves fail, and returns the time of the first that's refused.
+fn Logger.fill(edit self) -> Int {
+  var time = 0
+  while @add(in_turn(time), :refuses) { time += 1 }
+  time
+}
+
+test "adding the first refused time again leaves no hole" {
+  var logger = Logger.new()
+  refused = logger.fill()
+  if each(false, true) { expect not logger.add(in_turn(refused + 1), :refuses) }
+  if each(false, true) { logger.flush() }
+  expect logger.add(in_turn(refused))
+  expect answers(logger.finish().join([])) == times(0, refused)
+}
+
+test "adding any other time leaves a hole just before it" {
+  var logger = Logger.new()
+  refused = logger.fill()
+  next = refused + each(1, -1)
+  if each(false, true) { expect not logger.add(in_turn(next), :refuses) }
+  if each(false, true) { logger.flush() }
+  expect logger.add(in_turn(next))
+  pages = logger.finish()
+  expect answers(pages.join([]))
+    == times(0, refused - 1) + report(pages[0].size, 0) + times(next, next)
+}
+
+test "samples that are dropped at the end of a log aren't reported" {
+  var logger = Logger.new()
+  refused = logger.fill()
+  expect answers(logger.finish().join([])) == times(0, refused - 1)
+}
+
+test "a sample with the wrong number of voltages neither makes a hole nor settles one" {
+  var logger = Logger.new()
+  expect logger.add(in_turn(-1, [3500])) fails WrongCellCount { .. }
+  refused = logger.fill()
+  (wrong, next) = each((refused, refused + 1), (refused + 1, refused))
+  expect logger.add(in_turn(wrong, [3500])) fails WrongCellCount { .. }
+  expect logger.add(in_turn(next))
+  expect summary_of(logger.finish().join([])).reports == next - refused
+}
