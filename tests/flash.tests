@@ -86,21 +86,32 @@ pub type Fate = kept | padded | flipped | torn | erased | left_out
 // A page in flash, with the times of its first and last samples, and of its writer's first.
 pub data Stored { bytes: List<u8>, first: Int, last: Int, restarted_at: Int, fate: Fate }
 
-// Makes these calls, in pages so small that they often fill. Each sample that's accepted has the
-// next time, so the times say what a page has without reading it. The fates are given out in turn.
-pub fn stored_by(calls: [Call], fates: [Fate]) -> List<Stored> {
-  var writer = Writer.new(two_cells, 64), time = 0, restarted_at = 0, stored = List<Stored>()
-  for call in calls {
-    (first, last) = (time - writer.unsaved, time - 1)
+// Makes these calls, in pages so small that they often fill. Each new sample has the next time, so
+// the times say what a page has without reading it. A refused sample is added again, unless `drops`
+// says to drop it. Those and the fates are given out in turn.
+pub fn stored_by(
+  calls: [Call],
+  fates: [Fate],
+  drops: [Bool] = [],
+  page_size: Int = 64,
+) -> List<Stored> {
+  var writer = Writer.new(two_cells, page_size), stored = List<Stored>()
+  var time = 0, accepted_at = -1, restarted_at = 0
+  for at, call in calls {
+    (first, last) = (accepted_at + 1 - writer.unsaved, accepted_at)
     var pages = List<List<u8>>()
     match call {
       :add(save) => {
         sample = Sample { time, current_ma: 5000, voltages_mv: [3500, u16(3490 + time * 7 % 20)] }
-        writer.add(sample, page => store(edit pages, page, save)) catch TimedOut(_) { time -= 1 }
-        time += 1
+        {
+          writer.add(sample, page => store(edit pages, page, save))
+          (accepted_at, time) = (time, time + 1)
+        } catch TimedOut(_) {
+          if not drops.is_empty() and drops[at % drops.size] { time += 1 }
+        }
       }
       :flush(save) => writer.flush(page => store(edit pages, page, save)) catch TimedOut(_) {}
-      :restart => (writer, restarted_at) = (Writer.new(two_cells, 64), time)
+      :restart => (writer, restarted_at) = (Writer.new(two_cells, page_size), time)
     }
 
     for bytes in pages {

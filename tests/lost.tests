@@ -101,3 +101,16 @@ test "each hole is reported once, with its bounds, and nothing else is" (
   stored = stored_by(calls + calls + calls + calls, fates)
   expect answers(stored.flat_map(page => page.remains())) == expected_answers(stored)
 }
+
+// A page of 54 bytes has room for just one sample.
+type TinyPage = Int where 54 <= it <= 60
+
+test "samples that a logger dropped are reported just as lost pages are, and no others" (
+  calls: List<Call>,
+  fates: List<Fate>,
+  drops: List<Bool>,
+  page_size: TinyPage,
+) {
+  stored = stored_by(calls + calls + calls + calls, each(fates, []), drops, page_size)
+  expect answers(stored.flat_map(page => page.remains())) == expected_answers(stored)
+}

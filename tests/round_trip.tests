@@ -1,6 +1,7 @@
 import celllog { Reader, Ride, Sample, Settings, Writer }
 import random
 import ./helpers { expect_faithful, jostling, log_of, pages_of, replay }
+import ./plain_survey { replay_of }
 
 const five_cells = Settings { cell_count: 5, cutoff_mv: 3000 }
 
@@ -109,24 +110,42 @@ test "a reader follows a change of pack" {
 
 data FlashBusy {}
 
-test "a failed save loses nothing that was accepted" (seed: Int) {
+test "a failed save loses nothing that was accepted, and what it refused is reported" (seed: Int) {
   var writer = Writer.new(five_cells, 120), rng = random.new(seed)
   var log = List<u8>(), accepted = List<Sample>()
   for sample in jostling(5, 150, seed) {
     is_busy = rng.below(2) == 0
-    {
-      if rng.below(20) == 0 {
-        writer.flush(page => if is_busy { fail FlashBusy {} } else { log.extend(page) })
-      }
+    if rng.below(20) == 0 {
+      writer.flush(page => if is_busy {
+        fail FlashBusy {}
+      } else {
+        log.extend(page)
+      }) catch FlashBusy(_) {}
+    }
 
-      writer.add(sample, page => if is_busy { fail FlashBusy {} } else { log.extend(page) })
-      accepted.push(sample)
-    } catch FlashBusy(_) {}
+    writer.add(sample, page => if is_busy {
+      fail FlashBusy {}
+    } else {
+      log.extend(page)
+    }) catch FlashBusy(_) {
+      continue
+    }
+
+    accepted.push(sample)
   }
 
-  expect replay(log).size + writer.unsaved == accepted.size
+  expect replay_of(log).rows.size + writer.unsaved == accepted.size
   writer.flush(page => log.extend(page))
-  expect_faithful(five_cells, accepted, replay(log))
+  given = replay_of(log)
+  expect_faithful(five_cells, accepted, given.rows.map(row => row.sample))
+
+  var holes = 0
+  for at, row in given.rows {
+    if at > 0 and row.sample.time > accepted[at - 1].time + 1 { holes += 1 }
+    expect row.reports == holes
+  }
+
+  expect given.reports == holes
 }
 
 test "a replayed ride blames the same cell as the sensors did" (seed: Int) {
