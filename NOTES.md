@@ -40,7 +40,8 @@ The owner should know of the first two. The spec is a brief, so all of these wer
 7. The logger's memory doesn't grow, however long it runs.
 8. A log that an earlier release wrote still reads as the same samples and fits.
 9. Given the log's own cutoff, a replayed ride blames the same cell as the sensors' readings would.
-10. A hole in the middle of a writer's log is always reported, and a whole log never is.
+10. A hole in the middle of a writer's log is always reported, and a whole log never is. If a logger
+    drops the refused samples and logs on, that's reported. If it adds them again, it isn't.
 11. Standing still doesn't change a cell's sag.
 12. Apart from sags, a survey says just what the sensors' own voltages would, with the logged currents.
 13. If times never go backward, a ride given as complete is just as it would be without the reported
@@ -55,7 +56,8 @@ The owner should know of the first two. The spec is a brief, so all of these wer
 - Times are kept exactly, in any unit, and may repeat or go backward.
 - A current halfway between two steps is rounded away from zero.
 - A page's first sample has its exact voltages. A page ends after 65,535 samples, even if it has room.
-- A sample with the wrong number of voltages is refused, and changes nothing.
+- A sample with the wrong number of voltages is refused, and changes nothing. It neither makes a hole
+  nor settles one.
 - A page whose `save` fails is offered again, with any samples that have joined it since.
 - The default page size suits up to 237 cells. A larger pack is refused until it's given a larger one.
 - Pages are replayed in the order that they're given, so a logger that overwrites its oldest has to

@@ -46,6 +46,7 @@ pub type Place = first | first_again | later
 pub data Mark {
   place: Place,
   // The number of the page's first sample. A writer numbers its samples in turn, and wraps around.
+  // It skips one number wherever samples were dropped.
   number: u32,
 }
 

@@ -37,8 +37,11 @@ pub unique type Writer {
   pub readonly unsaved: u16 = 0,
   // The mark that the open page will have when it's next offered.
   mark: Mark = Mark { place: :first, number: 0 },
-  // A sample that didn't fit has moved the track on, so not even a smaller one may join this page.
+  // Whether a sample has found no room in this page. It may have moved the track on, so not even a
+  // smaller one may join. Between calls, this means that it was refused.
   is_page_full: Bool = false,
+  // That sample's time, while the page is full.
+  overflow_time: Int = 0,
   // The unsaved samples, as a reader will get them.
   pub readonly logged: ProofOnly<List<Sample>> = proof_only([]),
 }
@@ -80,7 +83,8 @@ pub fn Writer.new(settings: Settings, page_size: Int = 1024) -> Writer fails Bad
 }
 
 // Adds a sample. If the page has no room for it, that page is first passed to `save`. If `save`
-// fails, the page is kept and the sample isn't added, so the call can be repeated.
+// fails, the page is kept and the sample is refused, so the call can be repeated. Unless the next
+// sample that's accepted has the time of the first one refused, the log has a hole just before it.
 pub fn Writer.add<E>(edit self, sample: Sample, save: fn([u8]) fails E) fails E | WrongCellCount {
   claim if sample.voltages_mv.size != @chosen_settings().cell_count {
     fails WrongCellCount { .. } and identical(self, old self)
@@ -105,6 +109,10 @@ pub fn Writer.add<E>(edit self, sample: Sample, save: fn([u8]) fails E) fails E 
 
   if @append(sample) { return }
   @flush(save)
+
+  // No sample joins a page after one is refused, so a hole is always between two pages. Skipping a
+  // number shows it to a reader, just as if a page had been lost there.
+  if @is_page_full and sample.time != @overflow_time { @mark.number = @mark.number +% 1 }
   @begin_page(sample)
 }
 
@@ -134,13 +142,18 @@ fn Writer.append(edit self, sample: Sample) -> Bool {
     @logged == old @logged
   }
 
-  if @unsaved == 0 or @unsaved == max_samples or @is_page_full { return false }
+  if @unsaved == 0 or @is_page_full { return false }
+  if @unsaved == max_samples {
+    (@is_page_full, @overflow_time) = (true, sample.time)
+    return false
+  }
+
   edit body = @buffer[header_size(@track.settings.cell_count)..@buffer.size - checksum_size]
   var encoder = @encoder
   @track.write(edit encoder, edit body, sample)
   proof page.start_alike(@buffer, old @buffer, @track.settings)
   if not encoder.fits(body.size) {
-    @is_page_full = true
+    (@is_page_full, @overflow_time) = (true, sample.time)
     return false
   }
 

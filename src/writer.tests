@@ -67,3 +67,17 @@ test "a sample for another pack is refused" {
   expect writer.add(other, _ => {}) fails WrongCellCount { expected: 2, given: 1 }
   expect writer.unsaved == 0
 }
+
+test "a sample that's dropped because the page's count is full skips a number too" {
+  var writer = Writer.new(two_cells)
+  for _ in 0..65_535 {
+    writer.add(resting, _ => {})
+  }
+
+  number = writer.mark.number
+  expect writer.add(resting, _ => { fail TimedOut {} }) fails TimedOut {}
+
+  dropped = each(0, 1)
+  writer.add(Sample { ..resting, time: resting.time + dropped }, _ => {})
+  expect writer.mark.number == number +% u32(65_535 + dropped)
+}
