@@ -8,13 +8,15 @@ import ./src/model { Model, Shift }
 import ./src/page {
   Mark, count_in, holds, mark_in, min_size, samples_of_page, settings_in, size_of_page,
 }
-import ./src/reader { Past, is_break, no_past, page_joins, past_after, salvage_of, samples_in }
+import ./src/reader {
+  Past, is_all_pages, is_break, no_past, page_joins, past_after, salvage_of, samples_in,
+}
 import ./src/ride { describes, has_cell_below, same_answers_same_ride }
 import ./src/rounding { all_keep_rules, keeps_rules }
 import ./src/sample { names_lowest }
 import ./src/stray { reads_stray, trusted_of }
 import ./src/surveyor { Surveyor }
-import ./src/writer { next_mark }
+import ./src/writer { first_refused, next_mark }
 
 // What a logger does with a writer. Its save may fail, whether or not it has stored the page, and
 // may leave erased bytes after a page.
@@ -41,7 +43,8 @@ pub fn log_in_fixed_memory(edit writer: Writer, calls: [Call]) {
   }
 }
 
-// A page that was passed to `save`. It has the accepted samples from `first` up to `end`.
+// A page that was passed to `save`. It has the samples from `first` up to `end`, counting those
+// that were accepted, and one for each run that was dropped.
 pub data Offered { bytes: List<u8>, first: Int, end: Int }
 
 pub data Outcome {
@@ -49,17 +52,25 @@ pub data Outcome {
   unsaved: u16,
   // How many of the accepted samples reached the flash.
   stored: Int,
+  // The first accepted sample that followed refused ones, and didn't have the time of the first.
+  first_hole: Int?,
   pages: List<Offered>,
   replayed: List<Sample>,
+  has_report: Bool,
 }
 
-// Whatever a logger does, and wherever it stops, its flash replays with no damage. That gives each
-// sample that reached the flash once, in order and within the rules.
+// Whatever a logger does, and wherever it stops, its flash replays each sample that reached it
+// once, in order and within the rules.
 pub fn log_and_replay(settings: Settings, page_size: Int, calls: [Call]) -> Outcome {
   claim succeeds == (min_size(settings.cell_count) <= page_size <= 65_536)
   claim if succeeds {
     0 <= result.accepted.size - result.unsaved <= result.stored <= result.accepted.size
       and all_keep_rules(settings, result.accepted[..result.stored], result.replayed)
+  }
+
+  // There's a report just if the logger dropped samples, and a later one reached the flash.
+  claim if succeeds {
+    result.has_report == (result.first_hole is some(at) and at < result.stored)
   }
 
   // Only a save that stores its page and fails can put one of the last `unsaved` there.
@@ -83,7 +94,7 @@ pub fn log_and_replay(settings: Settings, page_size: Int, calls: [Call]) -> Outc
 
   // If no save fails, every sample for this pack is accepted, and a last flush leaves none unsaved.
   claim if succeeds and calls.all(call => call.save == :stores) {
-    result.accepted == calls.flat_map(call => offered(call, settings))
+    result.accepted == calls.flat_map(call => offered(call, settings)) and not result.has_report
   }
 
   claim if succeeds
@@ -99,6 +110,8 @@ pub fn log_and_replay(settings: Settings, page_size: Int, calls: [Call]) -> Outc
     invariant if calls[..at].all(each => each.save != :stores_and_fails) { logger.copied() == 0 }
     invariant if calls[..at].all(each => each.save == :stores) {
       logger.accepted == calls[..at].flat_map(each => offered(each, settings))
+        and logger.refused is none
+        and logger.first_hole is none
     }
 
     invariant if at > 0 and calls[at - 1].action is :flush and calls[at - 1].save == :stores {
@@ -111,12 +124,16 @@ pub fn log_and_replay(settings: Settings, page_size: Int, calls: [Call]) -> Outc
     }
   }
 
+  var has_report = false
+  _ = replay(logger.flash.bytes) catch _ { has_report = true }
   Outcome {
     accepted: logger.accepted,
     unsaved: logger.writer.unsaved,
     stored: logger.flash.stored,
+    first_hole: logger.first_hole,
     pages: logger.flash.offered,
-    replayed: replay(logger.flash.bytes),
+    replayed: salvage(logger.flash.bytes),
+    has_report,
   }
 }
 
@@ -188,20 +205,41 @@ type Logger {
   writer: Writer,
   flash: Flash = Flash {},
   accepted: List<Sample> = [],
+  // The time of the first sample that has been refused since one was last accepted.
+  refused: Int? = none,
+  // How many holes there have been, and the accepted samples that followed the first and the
+  // latest.
+  holes: Size = 0,
+  first_hole: Int? = none,
+  latest_hole: Int? = none,
 }
   claim @writer.chosen_settings() == @settings and @writer.page_size() == @page_size
   claim all_suit(@flash.offered, @settings, @page_size)
   claim all_numbered(
     @flash.offered,
-    u32.wrap(next_mark(@writer).number - (@accepted.size - @writer.unsaved)),
+    u32.wrap(next_mark(@writer).number - (@accepted.size - @writer.unsaved + @holes)),
   )
   claim if next_mark(@writer).place == :first { @flash.offered.size == 0 }
-  claim next_mark(@writer).place == :later or @accepted.size == @writer.unsaved
+  claim next_mark(@writer).place == :later or (@accepted.size == @writer.unsaved and @holes == 0)
+  claim @refused == first_refused(@writer) and (@refused is none or @accepted.size > 0)
   claim 0 <= @accepted.size - @writer.unsaved <= @flash.stored <= @accepted.size
-  claim samples_in(@flash.bytes) is some(saved)
+  claim @holes <= @accepted.size and (@first_hole is none) == (@latest_hole is none)
+  claim if @first_hole is some(first) and @latest_hole is some(latest) {
+    (first == latest or first < @flash.stored)
+      and first <= latest <= @accepted.size - @writer.unsaved
+      and latest < @accepted.size
+  }
+  claim is_all_pages(@flash.bytes)
+  claim (samples_in(@flash.bytes) is none) == (@first_hole is some(at) and at < @flash.stored)
+  claim salvage_of(@flash.bytes) is some(saved)
     and saved.size == @flash.stored
     and all_keep_rules(@settings, @accepted, saved + @writer.logged[@copied()..])
-  claim awaits(past_after(no_past(), @flash.bytes), next_mark(@writer), @writer.logged[..@copied()])
+  claim awaits(
+    past_after(no_past(), @flash.bytes),
+    next_mark(@writer),
+    @writer.logged[..@copied()],
+    @latest_hole == @flash.stored,
+  )
 
 // How many of the open page's samples a failed save has stored.
 spec fn Logger.copied(self) -> Int { @flash.stored - (@accepted.size - @writer.unsaved) }
@@ -214,15 +252,19 @@ data Flash {
 }
 
 // Whether a log is ready for a page with this mark, and already has these of its samples.
-spec fn awaits(past: Past, mark: Mark, copied: [Sample]) -> Bool {
+spec fn awaits(past: Past, mark: Mark, copied: [Sample], is_at_hole: Bool) -> Bool {
   if copied.size > 0 {
-    mark.place != :first
+    not is_at_hole
+      and mark.place != :first
       and mark_in(past.latest)?.number == mark.number
       and samples_of_page(past.latest) == some(copied)
   } else if mark.place == :later {
-    count_in(past.latest) > 0 and mark_in(past.latest)?.next(count_in(past.latest)) == mark
+    not past.allows_break
+      and count_in(past.latest) > 0
+      and mark_in(past.latest) is some(earlier)
+      and mark.number == u32.wrap(earlier.number + count_in(past.latest) + Int(is_at_hole))
   } else {
-    past.latest.size == 0
+    not is_at_hole and past.latest.size == 0
   }
 }
 
@@ -233,10 +275,38 @@ fn Logger.add(edit self, reading: Sample, call: Call) {
     @accepted == old @accepted + [reading]
   }
 
+  claim if call.save == :stores and old @refused is none {
+    @refused is none and @first_hole == old @first_hole
+  }
+
   claim if (old self).copied() == 0 and call.save != :stores_and_fails { @copied() == 0 }
 
   offer = @offer()
-  @writer.add(reading, bytes => @flash.save(bytes, call, offer)) catch _ { return }
+  @writer.add(reading, bytes => @flash.save(bytes, call, offer)) catch _ {
+    if reading.voltages_mv.size == @settings.cell_count and @refused is none {
+      @refused = reading.time
+    }
+
+    return
+  }
+
+  // The flash and the open page have what they had between them, and then this sample.
+  spec before = (salvage_of(old @flash.bytes) else []) + (old @writer.logged)[(old self).copied()..]
+  spec latest = @writer.logged[@writer.logged.size - 1]
+  prove salvage_of(@flash.bytes) is some(saved)
+    and saved.size == @flash.stored
+    and saved + @writer.logged[@flash.stored - (@accepted.size + 1 - @writer.unsaved)..]
+      == before + [latest]
+  prove all_keep_rules(@settings, @accepted + [reading], before + [latest])
+
+  // Any new hole is ahead of what the flash has, so it's only an earlier one that can be reported.
+  prove (samples_in(@flash.bytes) is none) == (@first_hole is some(at) and at < @flash.stored)
+  if @refused is some(time) and time != reading.time {
+    @holes += 1
+    (@first_hole, @latest_hole) = (@first_hole else @accepted.size, @accepted.size)
+  }
+
+  @refused = none
   @accepted.push(reading)
 }
 
@@ -250,21 +320,35 @@ fn Logger.flush(edit self, call: Call) {
 }
 
 // What the open page has. It's the accepted samples from `first` up to `end`.
-data Offer { first: Int, end: Int, mark: ProofOnly<Mark>, samples: ProofOnly<List<Sample>> }
+data Offer {
+  first: Size,
+  end: Size,
+  holes_before: Size,
+  // Whether there's a hole between it and what the flash has.
+  is_at_hole: Bool,
+  mark: ProofOnly<Mark>,
+  samples: ProofOnly<List<Sample>>,
+}
 
 fn Logger.offer(self) -> Offer {
   Offer {
     first: @accepted.size - @writer.unsaved,
     end: @accepted.size,
+    holes_before: @holes,
+    is_at_hole: @latest_hole == @flash.stored,
     mark: proof_only(next_mark(@writer)),
     samples: @writer.logged,
   }
 }
 
+fn Offer.of(self, page: [u8]) -> Offered {
+  Offered { bytes: page, first: @first + @holes_before, end: @end + @holes_before }
+}
+
 fn Flash.save(edit self, page: [u8], call: Call, offer: Offer) {
   spec copied = old @stored - offer.first
 
-  claim @offered == old @offered + [Offered { bytes: page, first: offer.first, end: offer.end }]
+  claim @offered == old @offered + [offer.of(page)]
   claim fails == (call.save != :stores)
   claim if call.save == :refuses {
     @bytes == old @bytes and @stored == old @stored
@@ -275,16 +359,24 @@ fn Flash.save(edit self, page: [u8], call: Call, offer: Offer) {
   claim if call.save != :refuses
       and holds(page, offer.mark, offer.samples)
       and 0 <= copied <= offer.samples.size
-      and awaits(past_after(no_past(), old @bytes), offer.mark, offer.samples[..copied])
-      and samples_in(old @bytes) is some(saved) {
-    samples_in(@bytes) == some(saved + offer.samples[copied..])
-      and past_after(no_past(), @bytes).latest == page
+      and awaits(
+        past_after(no_past(), old @bytes),
+        offer.mark,
+        offer.samples[..copied],
+        offer.is_at_hole,
+      )
+      and is_all_pages(old @bytes)
+      and salvage_of(old @bytes) is some(saved) {
+    is_all_pages(@bytes)
+      and salvage_of(@bytes) == some(saved + offer.samples[copied..])
+      and (samples_in(@bytes) is none) == (samples_in(old @bytes) is none or offer.is_at_hole)
+      and past_after(no_past(), @bytes) == Past { latest: page, allows_break: false }
   }
 
-  @offered.push(Offered { bytes: page, first: offer.first, end: offer.end })
+  @offered.push(offer.of(page))
   if call.save != :refuses {
     padding = List.filled(call.padding, u8(0xff))
-    proof if size_of_page(page) == page.size and samples_in(@bytes) is not none {
+    proof if size_of_page(page) == page.size and is_all_pages(@bytes) {
       page_joins(@bytes, page, padding)
     }
 

@@ -70,6 +70,11 @@ pub spec fn Writer.chosen_settings(self) -> Settings { @track.settings }
 pub spec fn Writer.page_size(self) -> Int { @buffer.size }
 pub spec fn next_mark(of: Writer) -> Mark { of.mark }
 
+// The time of the first sample that a writer has refused since it last accepted one.
+pub spec fn first_refused(of: Writer) -> Int? {
+  if of.is_page_full { of.overflow_time } else { none }
+}
+
 // The writer holds one page in memory. Larger pages make a smaller log, and put more samples at
 // risk if the power fails.
 pub fn Writer.new(settings: Settings, page_size: Int = 1024) -> Writer fails BadPageSize {
@@ -101,6 +106,12 @@ pub fn Writer.add<E>(edit self, sample: Sample, save: fn([u8]) fails E) fails E 
       } else {
         @logged == old @logged + [latest]
       }
+  }
+
+  // Once a page has been offered, each sample takes the next number, or skips one after a hole.
+  claim if succeeds and @mark.place != :first {
+    skipped = Int(first_refused(old self) is some(time) and time != sample.time)
+    u32.wrap(@mark.number + @unsaved) == u32.wrap(old @mark.number + old @unsaved + 1 + skipped)
   }
 
   expected = @track.settings.cell_count

@@ -199,25 +199,90 @@ proof fn logs_join(past: Past, first: [u8], second: [u8]) {
   }
 }
 
-// The same, for one page and its padding.
+// Whether a log has nothing but good pages and erased bytes. It may still have breaks.
+pub spec fn is_all_pages(log: [u8]) -> Bool {
+  decreases log.size
+
+  if log.size == 0 { return true }
+  if log[0] == erased { return is_all_pages(log[1..]) }
+  size_of_page(log) is some(size) and is_all_pages(log[size..])
+}
+
+// Two such logs make another. It has the samples of both, and any break that the first has.
+proof fn pages_join(past: Past, first: [u8], second: [u8]) {
+  require is_all_pages(first), is_all_pages(second)
+  decreases first.size
+  claim is_all_pages(first + second)
+  claim past_after(past, first + second) == past_after(past_after(past, first), second)
+  claim if samples_after(past, first) is none { samples_after(past, first + second) is none }
+  claim if salvage_after(past.latest, first) is some(samples) {
+    salvage_after(past.latest, first + second)
+      == joined(samples, salvage_after(past_after(past, first).latest, second))
+  }
+
+  if first.size == 0 { return }
+  if first[0] == erased {
+    pages_join(past, first[1..], second)
+  } else if size_of_page(first) is some(size) {
+    page.ignores_what_follows(first, second)
+    pages_join(Past { latest: first[..size], allows_break: false }, first[size..], second)
+    shares_nothing(first, size)
+    shares_nothing(first + second, size)
+  }
+}
+
+proof fn shares_nothing(log: [u8], end: Int) {
+  require checksum_size <= end <= log.size, is_all_pages(log[end..])
+  claim shared_size(log[end - checksum_size..]) == 0
+
+  has_no_damage(log[end..])
+}
+
+proof fn has_no_damage(log: [u8]) {
+  require is_all_pages(log)
+  decreases log.size
+  claim not comes_to_damage(log)
+
+  if log.size > 0 and log[0] == erased { has_no_damage(log[1..]) }
+}
+
+proof fn padding_is_all_pages(padding: [u8]) {
+  require every byte in padding { byte == erased }
+  decreases padding.size
+  claim is_all_pages(padding)
+
+  if padding.size > 0 { padding_is_all_pages(padding[1..]) }
+}
+
+// What one more page and its padding do to such a log.
 pub proof fn page_joins(log: [u8], bytes: [u8], padding: [u8]) {
   spec past = past_after(no_past(), log)
   spec next = Past { latest: bytes, allows_break: false }
 
-  require samples_in(log) is not none, size_of_page(bytes) == bytes.size
+  require is_all_pages(log), size_of_page(bytes) == bytes.size
   require every byte in padding { byte == erased }
 
+  claim is_all_pages(log + (bytes + padding))
   claim past_after(no_past(), log + (bytes + padding)) == next
   claim samples_in(log + (bytes + padding))
-    == if not past.allows_break and is_break(past.latest, bytes) {
-      none
-    } else {
-      joined(samples_in(log) else never, added_by(past.latest, bytes))
-    }
+    == if samples_in(log) is some(samples)
+        and (past.allows_break or not is_break(past.latest, bytes)) {
+          joined(samples, added_by(past.latest, bytes))
+        } else {
+          none
+        }
 
-  logs_join(no_past(), log, bytes + padding)
+  claim if salvage_of(log) is some(samples) {
+    salvage_of(log + (bytes + padding)) == joined(samples, added_by(past.latest, bytes))
+  }
+
   page.ignores_what_follows(bytes, padding)
+  padding_is_all_pages(padding)
+  pages_join(no_past(), log, bytes + padding)
+  if samples_in(log) is not none { logs_join(no_past(), log, bytes + padding) }
   skips_erased(next, padding, 0, padding.size)
+  shares_nothing(bytes + padding, bytes.size)
+  skips_to(bytes, padding, 0, padding.size)
 }
 
 // A log with a break is never read as whole, whatever is before and after it.
