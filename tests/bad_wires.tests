@@ -1,0 +1,60 @@
+// Missing and stray readings say nothing about any cell's sag. Sags here are in mV/A.
+
+import celllog { Sample, Settings, Writer }
+import ./surveys { summary_of }
+
+// Returns 13 cells that sag by 12, except cell 1.
+fn pack(worn_sag: Int = 18) -> List<Int> {
+  List.filled_by(13, cell => if cell == 1 { worn_sag } else { 12 })
+}
+
+fn reading(time: Int, amps: Int, sags: [Int]) -> Sample {
+  voltages_mv = List<u16?>.filled_by(sags.size, cell => u16(3900 - sags[cell] * amps))
+  Sample { time, current_ma: i32(1000 * amps), voltages_mv }
+}
+
+// Times 0 to 2399 draw 2 A and 12 A in turn, and then a steady load.
+fn ride(sags: [Int], steady_from: Int, steady_amps: Int) -> List<Sample> {
+  List.filled_by(2400, time => {
+    reading(time, if time >= steady_from { steady_amps } else { 2 + time % 2 * 10 }, sags)
+  })
+}
+
+fn log_of(samples: [Sample], flushes: [Int] = []) -> List<u8> {
+  settings = Settings { cell_count: samples[0].voltages_mv.size, cutoff_mv: 3000 }
+  var writer = Writer.new(settings), log = List<u8>()
+  for sample in samples {
+    writer.add(sample, page => log.extend(page))
+    if flushes.has(sample.time) { writer.flush(page => log.extend(page)) }
+  }
+
+  writer.flush(page => log.extend(page))
+  log
+}
+
+// Expects the summary to have each sag to within 2 mV/A, or none where it's given none.
+fn expect_sags(log: [u8], real: [Int?]) {
+  for cell, figures in summary_of(log).cells {
+    if real[cell] is some(sag) {
+      expect ((try figures.sag_micro_ohms) - 1000 * sag).abs() <= 2000
+    } else {
+      expect figures.sag_micro_ohms is none
+    }
+  }
+}
+
+fn all_of(sags: [Int]) -> List<Int?> { sags.map(sag => some(sag)) }
+
+test "two stray readings as the load changes spoil no sag" {
+  var samples = ride(pack(), 600, 6)
+  for cell in [0, 2] { samples[600].voltages_mv[cell] = 0 }
+  expect_sags(log_of(samples), all_of(pack()))
+}
+
+test "one stray reading spoils no sag, even in a pack of two" {
+  (cell_count, amps) = each((13, 15), (2, 13))
+  sags = copy pack()[..cell_count]
+  var samples = ride(sags, 600, amps)
+  samples[600].voltages_mv[0] = 0
+  expect_sags(log_of(samples), all_of(sags))
+}
