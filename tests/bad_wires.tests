@@ -58,3 +58,28 @@ test "one stray reading spoils no sag, even in a pack of two" {
   samples[600].voltages_mv[0] = 0
   expect_sags(log_of(samples), all_of(sags))
 }
+
+const lost_readings: [u16?; 2] = [none, 0]
+
+test "a sample with no good reading spoils no sag, if a page starts with it" {
+  var samples = ride(pack(), 601, 13)
+  samples[600].voltages_mv.fill(each(lost_readings))
+  expect_sags(log_of(samples, flushes: [599]), all_of(pack()))
+}
+
+test "a cell that's missing as a page starts keeps its sag, wherever it rests" {
+  var samples = ride(pack(), 601, 13)
+  for edit sample in samples {
+    sample.voltages_mv[0] = sample.voltages_mv[0].map(mv => mv + 100)
+  }
+
+  samples[600].voltages_mv[0] = none
+  expect_sags(log_of(samples, flushes: [599]), all_of(pack()))
+}
+
+test "a sample with no reading spoils no sag, even just where a page fills" {
+  time = each(490..=530)
+  var samples = ride(pack(), time + 1, 13)
+  samples[time].voltages_mv.fill(none)
+  expect_sags(log_of(samples), all_of(pack()))
+}
