@@ -1,6 +1,6 @@
 // Missing and stray readings say nothing about any cell's sag. Sags here are in mV/A.
 
-import celllog { Sample, Settings, Writer }
+import celllog { Reader, Sample, Settings, Writer }
 import ./surveys { summary_of }
 
 // Returns 13 cells that sag by 12, except cell 1.
@@ -82,4 +82,30 @@ test "a sample with no reading spoils no sag, even just where a page fills" {
   var samples = ride(pack(), time + 1, 13)
   samples[time].voltages_mv.fill(none)
   expect_sags(log_of(samples), all_of(pack()))
+}
+
+test "a cell that was never seen while the load changed has no sag" {
+  (sags, bad) = each((copy pack(40)[..2], 0), (pack(40), 1))
+  lost = each(lost_readings)
+  var samples = ride(sags, 600, 6), expected = all_of(sags)
+  for time in 0..700 { samples[time].voltages_mv[bad] = lost }
+  expected[bad] = none
+  expect_sags(log_of(samples), expected)
+}
+
+// Returns a cell's sag at each sample, in microohms, or none where it's missing.
+fn sags_of(log: [u8], cell: Size) -> List<Int?> {
+  var reader = Reader.new(log), sags = List<Int?>()
+  while reader.next() is not none { sags.push(reader.fit(cell)?.sag_micro_ohms) }
+  sags
+}
+
+test "a cell keeps its sag while it has no good readings, though another's changes" {
+  lost = each(lost_readings)
+  var samples = copy ride([12, 18], 1200, 6)[..600] + ride([12, 40], 1200, 6)[600..]
+  for time in 600..1300 { samples[time].voltages_mv[0] = lost }
+  log = log_of(samples, flushes: if each(false, true) { [900] } else { [] })
+  sags = sags_of(log, 0)
+  expect sags[1300] == sags[599]
+  expect_sags(log, [12, 40])
 }
