@@ -1,6 +1,7 @@
 // Missing and stray readings say nothing about any cell's sag. Sags here are in mV/A.
 
 import celllog { Reader, Sample, Settings, Writer }
+import random
 import ./surveys { summary_of }
 
 // Returns 13 cells that sag by 12, except cell 1.
@@ -20,9 +21,14 @@ fn ride(sags: [Int], steady_from: Int, steady_amps: Int) -> List<Sample> {
   })
 }
 
-fn log_of(samples: [Sample], flushes: [Int] = []) -> List<u8> {
-  settings = Settings { cell_count: samples[0].voltages_mv.size, cutoff_mv: 3000 }
-  var writer = Writer.new(settings), log = List<u8>()
+fn log_of(
+  samples: [Sample],
+  flushes: [Int] = [],
+  page_size: Int = 1024,
+  max_error_mv: u16 = 8,
+) -> List<u8> {
+  settings = Settings { cell_count: samples[0].voltages_mv.size, cutoff_mv: 3000, max_error_mv }
+  var writer = Writer.new(settings, page_size), log = List<u8>()
   for sample in samples {
     writer.add(sample, page => log.extend(page))
     if flushes.has(sample.time) { writer.flush(page => log.extend(page)) }
@@ -108,4 +114,100 @@ test "a cell keeps its sag while it has no good readings, though another's chang
   sags = sags_of(log, 0)
   expect sags[1300] == sags[599]
   expect_sags(log, [12, 40])
+}
+
+type SmallPack = Int where 1 <= it <= 6
+
+// Sixty samples at changing loads, in which one wire or all of them keep going bad and mending.
+fn rough_road(edit rng: random.Rng, first_time: Int, sags: [Int]) -> List<Sample> {
+  var is_bad = List.filled_by(sags.size, _ => rng.below(3) == 0), amps = 0
+  List.filled_by(60, at => {
+    match rng.below(8) {
+      0 => is_bad.fill(rng.below(2) == 0)
+      1 | 2 | 3 => is_bad[rng.below(sags.size)] = rng.below(2) == 0
+      else => {}
+    }
+
+    if rng.below(3) > 0 { amps = rng.between(1, 15) }
+    var sample = reading(first_time + at, amps, sags)
+    for cell, edit voltage in sample.voltages_mv {
+      if is_bad[cell] { voltage = [none, none, some(u16(0)), 40, 749][rng.below(5)] }
+    }
+
+    sample
+  })
+}
+
+fn is_good(sample: Sample, cell: Size) -> Bool { (sample.voltages_mv[cell] else 0) >= 750 }
+
+fn some_times(edit rng: random.Rng, samples: [Sample]) -> List<Int> {
+  samples.map(sample => sample.time).filter(_ => rng.below(8) == 0)
+}
+
+test "a sag starts at zero, and changes only between two good readings at different loads" (
+  seed: Int,
+  cell_count: SmallPack,
+  max_error_mv: u16,
+  spare_bytes: u8,
+) {
+  var rng = random.new(seed)
+  samples = rough_road(edit rng, 0, List.filled_by(cell_count, _ => rng.between(5, 50)))
+  log = log_of(samples, some_times(edit rng, samples), 70 + Int(spare_bytes), max_error_mv)
+  for cell in 0..cell_count {
+    var known = 0
+    for at, given in sags_of(log, cell) {
+      sag = given else continue
+      may_change = at > 0
+        and is_good(samples[at - 1], cell)
+        and is_good(samples[at], cell)
+        and samples[at - 1].current_ma != samples[at].current_ma
+      expect may_change or sag == known
+      known = sag
+    }
+  }
+}
+
+// The voltages are exact, and only flushes end pages, so that the two logs can be just alike.
+test "no sag depends on what a bad wire reads, or on where its cell is when it mends" (
+  seed: Int,
+  cell_count: SmallPack,
+) {
+  var rng = random.new(seed)
+  samples = rough_road(edit rng, 0, List.filled_by(cell_count, _ => rng.between(5, 50)))
+  var unplugged = copy samples, moved_mv = List.filled(cell_count, 0)
+  for at, edit sample in unplugged {
+    for cell, edit voltage in sample.voltages_mv {
+      if is_good(samples[at], cell) {
+        voltage = voltage.map(mv => u16(mv + moved_mv[cell]))
+      } else {
+        (voltage, moved_mv[cell]) = (none, rng.between(-500, 500))
+      }
+    }
+  }
+
+  flushes = some_times(edit rng, samples)
+  (one, other) = (log_of(samples, flushes, 65_536, 0), log_of(unplugged, flushes, 65_536, 0))
+  for cell in 0..cell_count {
+    expected = sags_of(other, cell)
+    for at, sag in sags_of(one, cell) {
+      expect not is_good(samples[at], cell) or sag == expected[at]
+    }
+  }
+}
+
+test "sags that have been learned stay right along a rough road, wherever pages end" (
+  seed: Int,
+  cell_count: SmallPack,
+  spare_bytes: u8,
+) {
+  var rng = random.new(seed)
+  sags = List.filled_by(cell_count, _ => rng.between(5, 50))
+  smooth = List.filled_by(200, time => reading(time, rng.between(1, 15), sags))
+  rough = rough_road(edit rng, 200, sags)
+  log = log_of(smooth + rough, some_times(edit rng, rough), 70 + Int(spare_bytes))
+  for cell, real in sags {
+    for sag in sags_of(log, cell)[200..] {
+      if sag is some(given) { expect (given - 1000 * real).abs() <= 2000 }
+    }
+  }
 }
