@@ -1,6 +1,6 @@
-// A second reader of one page, written for plainness and with none of the package's own code. It's
-// also the shortest full description of a page of version 2. It skips the mark, which is the five
-// bytes before the body, and only says how the page stands to others.
+// A second reader of whole pages, written for plainness and with none of the package's own code.
+// It's also the shortest full description of a page of version 2. It skips the mark, which is the
+// five bytes before the body, and only says how the page stands to others.
 
 import celllog { Sample, Settings }
 import ../demo/bike { Bike }
@@ -72,7 +72,19 @@ fn sample_of(time: Int, ma: Int, cells: [Cell]) -> Sample {
   Sample { time, current_ma: i32(ma), voltages_mv: cells.map(cell => cell.mv.map(mv => u16(mv))) }
 }
 
-fn read_plainly(page: [u8]) -> List<Sample> {
+pub fn read_plainly(log: [u8]) -> List<Sample> {
+  var samples = List<Sample>(), start = 0
+  while start < log.size {
+    count = Int(log[start + 3])
+    size = 32 + 4 * count + count.ceil_div(8) + 5 + log.load_le16(start + 4) + 4
+    samples += read_page(log[start..start + size])
+    start += size
+  }
+
+  samples
+}
+
+fn read_page(page: [u8]) -> List<Sample> {
   count = Int(page[3])
   fields = List.filled_by(8, i => Int(page.load_le16(4 + 2 * i)))
   [body_size, sample_count, cutoff, coarse, asked_fine, near, contest, step] = fields else never

@@ -7,6 +7,7 @@ import celllog { Reader, Sample, Survey }
 import crc
 import ./flash { answers, report, three_pages, times }
 import ./helpers { replay }
+import ./plain_reader { read_plainly }
 import ./plain_survey { plain_survey, replay_of }
 import ./surveys { rides_in }
 
@@ -33,6 +34,9 @@ const limits_v2: [u8] = embed "stored/v2_limits.bin"
 
 // Ramps, stops and noise in the current, on either side of each limit in src/band.stet.
 const gentle_v2: [u8] = embed "stored/v2_gentle.bin"
+
+// Five cells under a changing load, whose readings are often missing or stray.
+const wires_v2: [u8] = embed "stored/v2_wires.bin"
 
 // Two writers that each log times 0 to 7. The first stores two pages twice, and the second loses
 // one.
@@ -61,6 +65,11 @@ fn checksum_of_fits(log: [u8]) -> u32 {
   }
 
   checksum
+}
+
+test "the plain reader agrees on stored logs of version 2" {
+  log = each(ride_v2, jostling_v2, gentle_v2, wires_v2)
+  expect read_plainly(log) == replay(log)
 }
 
 test "a short stored log reads as it always has" {
@@ -104,12 +113,13 @@ test "stored logs of version 2 read as they always have" {
   expect_holds(extremes_v2, 300, "-9223372036854775808 -8192: 3000 65526 3000", 0x9d0a_c72d)
   expect_holds(limits_v2, 108, "1607 -19991973: 17960 42040 29840", 0x2640_b3ac)
   expect_holds(gentle_v2, 1500, "1499 -1644: 3918 3924 3916", 0x0172_e6ed)
+  expect_holds(wires_v2, 800, "799 6531: - 3450 3603 3643 3569", 0x5c66_f14c)
 }
 
 test "stored logs of version 2 give the fits that they always have" {
-  logs = [short_v2, ride_v2, jostling_v2, extremes_v2, limits_v2, gentle_v2]
+  logs = [short_v2, ride_v2, jostling_v2, extremes_v2, limits_v2, gentle_v2, wires_v2]
   expect logs.map(log => checksum_of_fits(log))
-    == [0x2ab0_f36e, 0x95ea_b273, 0x9864_32ba, 0x57c6_51a3, 0x51f2_f074, 0x5d18_bfc3]
+    == [0x2ab0_f36e, 0x95ea_b273, 0x9864_32ba, 0x57c6_51a3, 0x51f2_f074, 0x5d18_bfc3, 0x218e_00d9]
 }
 
 test "a stored log with copies, a restart and a hole reads as it always has" {
