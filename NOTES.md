@@ -1,14 +1,11 @@
 # Notes
 
 ## Open questions
-The owner should know of the first two. The spec is a brief, so all of these were decided here.
+The owner should know of the first. The spec is a brief, so all of these were decided here.
 - **Can rules 12 and 16 hold for stray readings in old logs?** Not always. Rounding used to be free to
   move a reading across a quarter of the cutoff, and to change which cell is lowest apart from the stray
   ones. The writer now keeps both, in the same format. An older log has lost them for good, so it's
   judged by its logged voltages.
-- **Does a stray reading still teach sags?** Yes, though a missing one doesn't. The reader learns sags as
-  the writer did, so to stop that would take a new version of the format, and wouldn't help old logs.
-  Sags play no part in blame.
 - **Is a quarter of the cutoff rounded?** No. With a cutoff of 3000 mV, 750 isn't stray, and with 3001 it is.
 - **Which cell wins a tie?** The one with the smallest index. A missing cell is never the lowest.
 - **Is a voltage that equals the cutoff across it?** Controllers differ, so the log keeps all three
@@ -51,6 +48,8 @@ The owner should know of the first two. The spec is a brief, so all of these wer
 16. A survey never blames a cell for a stray reading, which is one below a quarter of the cutoff that it
     was logged with. It treats that as missing, and counts it. A replay and a Ride take it as a voltage.
 17. Stray readings change neither where rides start and end, nor how many loaded samples they have.
+18. A cell's sag never changes while its readings are missing or stray. Losing readings, or getting them
+    back, is never taken for any cell's sag. This holds from version 3, until the logger restarts.
 
 ## Other rules
 - Times are kept exactly, in any unit, and may repeat or go backward.
@@ -71,6 +70,8 @@ The owner should know of the first two. The spec is a brief, so all of these wer
 - Offsets and sags are estimates. A sag starts at zero with each new writer, is learned as the
   current changes, and stops at 1 ohm. A page's first sample teaches nothing, so a logger that
   flushes after every sample learns no sags. From version 2, a sag is given to the nearest 31 microohms.
+- A cell is "seen while the load changes" if it has a good reading both before and after the change.
+- `reader.fit` gives a stray cell the sag that it had, and the offset that it reads.
 - A sample that's refused because a full page couldn't be saved may still have taught the sags, if it
   shows a change of load.
 - For a Ride, a cell that's exactly at the cutoff hasn't fallen below it. If two cells were lowest

@@ -64,6 +64,7 @@ pub type Track {
     and last.voltages_mv.size == settings.cell_count
     and predicted.size == settings.cell_count
     and cell_odds.size == settings.cell_count
+  claim @model.cutoff_mv == @settings.cutoff_mv
 
 pub fn Track.new(settings: Settings, version: Version = latest_version) -> Track {
   claim result.settings == settings and result.model.version == version
@@ -71,7 +72,7 @@ pub fn Track.new(settings: Settings, version: Version = latest_version) -> Track
   count = settings.cell_count
   Track {
     settings,
-    model: Model.new(count, version),
+    model: Model.new(count, settings.cutoff_mv, version),
     last: Sample { time: 0, current_ma: 0, voltages_mv: List<u16?>.filled(count, none) },
     predicted: List.filled(count, u16(0)),
     cell_odds: List.filled(count, CellOdds {}),

@@ -9,11 +9,11 @@ test "a page of one sample, worked by hand" {
   expect saved.is_empty() and writer.unsaved == 1
   writer.flush(bytes => saved.extend(bytes))
 
-  expect saved[..8] == ['C', 'L', 2, 2, 4, 0, 1, 0]
+  expect saved[..8] == ['C', 'L', 3, 2, 4, 0, 1, 0]
   expect saved[8..20] == [0xb8, 0x0b, 8, 0, 2, 0, 100, 0, 5, 0, 1, 0]
   expect saved[20..32] == [5, 0, 0, 0, 0, 0, 0, 0, 0xfe, 0xff, 0xff, 0xff]
   expect saved[32..41] == [0, 0, 0, 0, 0x74, 0x0e, 0, 0, 0b10]
-  expect saved[41..50] == [0, 0x88, 0x23, 0x50, 0xfb, 0, 0, 0, 0]
+  expect saved[41..50] == [0, 0xea, 0x1b, 0x78, 0xd1, 0, 0, 0, 0]
   expect saved.size == 54 and Page.at_start_of(saved)?.settings == two_cells
 }
 

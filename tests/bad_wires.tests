@@ -119,7 +119,7 @@ test "a cell keeps its sag while it has no good readings, though another's chang
 type SmallPack = Int where 1 <= it <= 6
 
 // Sixty samples at changing loads, in which one wire or all of them keep going bad and mending.
-fn rough_road(edit rng: random.Rng, first_time: Int, sags: [Int]) -> List<Sample> {
+pub fn rough_road(edit rng: random.Rng, first_time: Int, sags: [Int]) -> List<Sample> {
   var is_bad = List.filled_by(sags.size, _ => rng.below(3) == 0), amps = 0
   List.filled_by(60, at => {
     match rng.below(8) {

@@ -132,7 +132,7 @@ test "something that isn't a log is reported" {
 
 test "a page of a later version is reported, and not misread" {
   var page = copy three_pages()[0]
-  page[2] = 3
+  page[2] = 4
   reseal(edit page)
   expect salvage(page) == Salvage { samples: [], damage: [Damaged { start: 0, end: page.size }] }
 }

@@ -1,10 +1,12 @@
 // A second reader of whole pages, written for plainness and with none of the package's own code.
-// It's also the shortest full description of a page of version 2. It skips the mark, which is the
-// five bytes before the body, and only says how the page stands to others.
+// It's also the shortest full description of a page of version 2 or 3. It skips the mark, which is
+// the five bytes before the body, and only says how the page stands to others.
 
 import celllog { Sample, Settings }
+import random
 import ../demo/bike { Bike }
-import ./helpers { jostling, pages_of, replay }
+import ./bad_wires { rough_road }
+import ./helpers { jostling, log_of, pages_of, replay }
 
 // The range coder. Each question has a name, under which its odds are learned.
 type Answers {
@@ -68,6 +70,8 @@ fn Cell.turn(edit self, lesson: Int, about_ma: Int) {
   @sag = turned
 }
 
+fn is_good(reading: Int?, cutoff: Int) -> Bool { reading is some(mv) and 4 * mv >= cutoff }
+
 fn sample_of(time: Int, ma: Int, cells: [Cell]) -> Sample {
   Sample { time, current_ma: i32(ma), voltages_mv: cells.map(cell => cell.mv.map(mv => u16(mv))) }
 }
@@ -85,7 +89,7 @@ pub fn read_plainly(log: [u8]) -> List<Sample> {
 }
 
 fn read_page(page: [u8]) -> List<Sample> {
-  count = Int(page[3])
+  (version, count) = (page[2], Int(page[3]))
   fields = List.filled_by(8, i => Int(page.load_le16(4 + 2 * i)))
   [body_size, sample_count, cutoff, coarse, asked_fine, near, contest, step] = fields else never
   fine = min(asked_fine, coarse)
@@ -104,6 +108,7 @@ fn read_page(page: [u8]) -> List<Sample> {
   var samples: List<Sample> = [sample_of(time, ma, cells)]
   var gap = 0, motion = "steady", lowest = 0, usual_ma = ma, low_ma = ma, high_ma = ma
   for _ in 1..sample_count {
+    before = samples[samples.size - 1].voltages_mv.map(mv => mv.map(each => Int(each)))
     gap += answers.number("gap change")
     time += gap
     change = step * answers.number("current change when {motion}")
@@ -126,17 +131,20 @@ fn read_page(page: [u8]) -> List<Sample> {
 
     shift = answers.number("shift when {motion}")
     level += 256 * shift
-    predicted = cells.map(cell => {
-      (level + cell.offset - lost_to_sag(cell.sag, ma) + 128).floor_div(256).clamp(0, 65_535)
+    predicted = List.filled_by(count, i => {
+      // From version 3, a stray reading is expected again.
+      if version >= 3 and before[i] is some(mv) and not is_good(mv, cutoff) { return mv }
+      at_load = level + cells[i].offset - lost_to_sag(cells[i].sag, ma)
+      (at_load + 128).floor_div(256).clamp(0, 65_535)
     })
 
     connected = List.filled_by(count, i => i).filter(i => cells[i].mv is not none)
     if not connected.is_empty() {
       if not (connected.has(lowest) and answers.ask("{lowest} stays lowest?")) {
-        before = lowest
+        was_lowest = lowest
         for i in connected {
           lowest = i
-          if i != before and answers.ask("{i} becomes lowest?") { break }
+          if i != was_lowest and answers.ask("{i} becomes lowest?") { break }
         }
       }
 
@@ -160,6 +168,13 @@ fn read_page(page: [u8]) -> List<Sample> {
     high_ma = min(max(high_ma - 8, ma), ma + 500)
 
     for i, edit cell in cells {
+      // From version 3, it takes two good readings in a row to teach a cell anything. Any other
+      // reading just says where it is.
+      if version >= 3 and not (is_good(before[i], cutoff) and is_good(cell.mv, cutoff)) {
+        if cell.mv is some(mv) { cell.offset = 256 * mv + lost_to_sag(cell.sag, ma) - level }
+        continue
+      }
+
       miss = (cell.mv else predicted[i]) - predicted[i]
       lesson = miss.clamp(-64, 64)
       cell.offset += 256 * (miss - lesson) + 64 * lesson
@@ -188,4 +203,11 @@ test "the plain reader agrees on a ride" {
   for page in pages_of(settings, List.filled_by(2000, _ => sensors.next())) {
     expect read_plainly(page) == replay(page)
   }
+}
+
+test "the plain reader agrees on a rough road" (seed: Int) {
+  var rng = random.new(seed)
+  samples = rough_road(edit rng, 0, [12, 40, 18, 25])
+  log = log_of(Settings { cell_count: 4, cutoff_mv: 3000 }, samples, 150)
+  expect read_plainly(log) == replay(log)
 }

@@ -48,7 +48,7 @@ pub spec fn Start.parser(self, from: Decoder) -> Parser {
   Parser {
     from,
     settings: @settings,
-    model: Model.starting(@version, current_ma, @voltages_mv, @sags),
+    model: Model.starting(@version, @settings.cutoff_mv, current_ma, @voltages_mv, @sags),
     time: @time,
     gap: 0,
     current_ma,
