@@ -5,6 +5,7 @@
 
 import celllog { Reader, Sample, Survey }
 import crc
+import ./dropped { ride_in_outage }
 import ./flash { answers, report, three_pages, times }
 import ./helpers { replay }
 import ./plain_reader { read_plainly }
@@ -42,6 +43,18 @@ const wires_v2: [u8] = embed "stored/v2_wires.bin"
 // one.
 const marks_v2: [u8] = embed "stored/v2_marks.bin"
 
+// The samples of version 2's logs, logged again by version 3.
+const short_v3: [u8] = embed "stored/v3_short.bin"
+const ride_v3: [u8] = embed "stored/v3_ride.bin"
+const jostling_v3: [u8] = embed "stored/v3_jostling.bin"
+const extremes_v3: [u8] = embed "stored/v3_extremes.bin"
+const limits_v3: [u8] = embed "stored/v3_limits.bin"
+const gentle_v3: [u8] = embed "stored/v3_gentle.bin"
+const wires_v3: [u8] = embed "stored/v3_wires.bin"
+
+// A writer that stores two pages more than once. It adds time 1 again, and drops times 4 and 5.
+const marks_v3: [u8] = embed "stored/v3_marks.bin"
+
 fn line_of(sample: Sample) -> Text {
   voltages = sample.voltages_mv.map(voltage => if voltage is some(mv) { "{mv}" } else { "-" })
   "{sample.time} {sample.current_ma}: {voltages.join(" ")}"
@@ -67,8 +80,8 @@ fn checksum_of_fits(log: [u8]) -> u32 {
   checksum
 }
 
-test "the plain reader agrees on stored logs of version 2" {
-  log = each(ride_v2, jostling_v2, gentle_v2, wires_v2)
+test "the plain reader agrees on stored logs of versions 2 and 3" {
+  log = each(ride_v2, jostling_v2, gentle_v2, wires_v2, ride_v3, jostling_v3, gentle_v3, wires_v3)
   expect read_plainly(log) == replay(log)
 }
 
@@ -126,6 +139,40 @@ test "a stored log with copies, a restart and a hole reads as it always has" {
   expect answers(marks_v2) == times(0, 7) + times(0, 3) + report(330, 0) + times(6, 7)
 }
 
+test "stored logs of version 3 read as they always have" {
+  expect_holds(short_v3, 6, "90 -2000: - - -", 0x6a57_c565)
+  last_line = "31199 0: 3900 3886 3899 3892 3891 3899 3895 3893 3877 3898 3891 3889 3893"
+  expect_holds(ride_v3, 3000, last_line, 0x05c2_60c9)
+  expect_holds(jostling_v3, 400, "3992 -49: - - - 3028 3032 3045 3040 - 3046", 0x7bd1_bdeb)
+  expect_holds(extremes_v3, 300, "-9223372036854775808 -8192: 3000 65518 3000", 0xf35a_3ede)
+  expect_holds(limits_v3, 108, "1607 -19991973: 17960 42040 29840", 0x2640_b3ac)
+  expect_holds(gentle_v3, 1500, "1499 -1644: 3918 3925 3916", 0xb8d3_83ca)
+  expect_holds(wires_v3, 800, "799 6531: - 3448 3601 3646 3571", 0x57bc_5045)
+}
+
+test "stored logs of version 3 give the fits that they always have" {
+  logs = [short_v3, ride_v3, jostling_v3, extremes_v3, limits_v3, gentle_v3, wires_v3]
+  expect logs.map(log => checksum_of_fits(log))
+    == [0x3868_2dbe, 0x6039_e676, 0xee5f_5874, 0x3beb_55ec, 0x51f2_f074, 0xb9b5_712c, 0xd50c_af31]
+}
+
+test "a stored log with copies and dropped samples reads as it always has" {
+  expect answers(marks_v3) == times(0, 3) + report(378, 0) + times(6, 7)
+}
+
+test "a new log that follows an older one adds just its own samples and report" {
+  older = each(
+    short, ride, jostling, extremes, limits, short_v2, ride_v2, jostling_v2, extremes_v2, limits_v2,
+    gentle_v2, wires_v2, marks_v2,
+  )
+
+  pages = ride_in_outage(adds_again: false)
+  log = older + pages.join([])
+  expect answers(log)
+    == answers(older) + times(0, 547) + report(older.size + pages[0].size, 0) + times(1900, 1999)
+  expect replay_of(log).rows.starts_with(replay_of(older).rows)
+}
+
 test "pages of version 1 are never taken for copies or holes" {
   new = three_pages().join([])
   expect replay(short + new) == replay(short) + replay(new)
@@ -138,13 +185,16 @@ test "a new writer's lost first page is reported after pages of version 1 too" {
   expect answers(short + middle) == answers(short) + report(short.size, 0) + times(3, 5)
 }
 
-test "stored logs of both versions can be surveyed" {
-  log = each(short, ride, jostling, extremes, limits, ride_v2, extremes_v2, limits_v2, marks_v2)
+test "stored logs of each version can be surveyed" {
+  log = each(
+    short, ride, jostling, extremes, limits, ride_v2, extremes_v2, limits_v2, marks_v2, wires_v2,
+    extremes_v3, wires_v3, marks_v3,
+  )
   expected = plain_survey(replay_of(log), 1000, 300)
   expect rides_in(log) == expected.rides and Survey.new(log).summary() == expected.summary
 }
 
-test "a stored ride of either version names the worn cell" {
-  summary = Survey.new(each(ride, ride_v2)).summary()
+test "a stored ride of any version names the worn cell" {
+  summary = Survey.new(each(ride, ride_v2, ride_v3)).summary()
   expect summary.rides == 1 and summary.suspect() == 8
 }
