@@ -14,7 +14,7 @@ import ./src/reader {
 import ./src/ride { describes, has_cell_below, same_answers_same_ride }
 import ./src/rounding { all_keep_rules, keeps_rules }
 import ./src/sample { names_lowest }
-import ./src/stray { reads_stray, trusted_of }
+import ./src/stray { reads_stray, reads_trusted, trusted_of }
 import ./src/surveyor { Surveyor }
 import ./src/writer { first_refused, next_mark }
 
@@ -438,6 +438,38 @@ spec fn all_steady(samples: [Seen], steady_ma: Int, cell_count: Int) -> Bool {
       and seen.sample.voltages_mv.size == cell_count
       and seen.predicted.size == cell_count
   }
+}
+
+// A cell's sag never changes while its readings are missing or stray, nor with the reading that
+// comes next, whatever the load and the other cells do and wherever pages end.
+pub fn lose_readings(take model: Model, samples: [Seen], cell: Size) -> Bool {
+  proved require model.version > 2 and cell < model.cells.size <= 255
+  proved require every seen in samples {
+    seen.sample.voltages_mv.size == model.cells.size and seen.predicted.size == model.cells.size
+  }
+
+  // Of any two readings in a row, one is missing or stray. So is the first.
+  proved require every at, seen in samples {
+    if reads_trusted(seen.sample.voltages_mv[cell], model.cutoff_mv) {
+      at > 0 and not reads_trusted(samples[at - 1].sample.voltages_mv[cell], model.cutoff_mv)
+    }
+  }
+
+  claim result
+
+  connected = List<u16?>.filled(model.cells.size, 0)
+  before = model
+  for at, seen in samples {
+    invariant model.stored_sag(cell) == before.stored_sag(cell)
+    invariant if at > 0 {
+      model.has_trusted(cell)
+        == reads_trusted(samples[at - 1].sample.voltages_mv[cell], model.cutoff_mv)
+    }
+
+    see(edit model, seen)
+  }
+
+  model.fit(cell, connected)?.sag_micro_ohms == before.fit(cell, connected)?.sag_micro_ohms
 }
 
 fn see(edit model: Model, seen: Seen) {

@@ -12,7 +12,7 @@
 
 import ./band { Band, is_near }
 import ./sample { Sample }
-import ./stray { is_stray }
+import ./stray { is_stray, reads_trusted }
 import ./version { Version, latest_version }
 
 must not panic
@@ -101,6 +101,11 @@ pub inline fn Model.restart(edit self, first: Sample, stored_sag: fn(Size) -> i1
   )
   claim @cells.size == old @cells.size
   claim every cell in 0..@cells.size { @stored_sag(cell) == stored_sag(cell) }
+  claim if @version > 2 {
+    every cell, voltage in first.voltages_mv {
+      @has_trusted(cell) == reads_trusted(voltage, @cutoff_mv)
+    }
+  }
 
   (@level, @usual_ma, @last_ma) = (0, first.current_ma, first.current_ma)
   @recent = Band.at(first.current_ma)
@@ -234,6 +239,11 @@ pub spec fn Model.is_jump_to(self, current_ma: i32) -> Bool {
   (Int(current_ma) - @last_ma).abs() > 500
 }
 
+// Whether a cell's latest reading was trusted.
+pub spec fn Model.has_trusted(self, cell: Int) -> Bool {
+  0 <= cell < @cells.size and @cells[cell].had(:trusted)
+}
+
 // Moves on past a sample. Its voltages are the rounded ones, which the reader has too.
 pub fn Model.learn(edit self, current_ma: i32, shift: Shift, predicted: [u16], logged: [u16?]) {
   require predicted.size == @cells.size, logged.size == @cells.size
@@ -245,6 +255,15 @@ pub fn Model.learn(edit self, current_ma: i32, shift: Shift, predicted: [u16], l
   claim every steady_ma: Int {
     if @version > 1 and is_near(current_ma, steady_ma) and (old self).settling(steady_ma) == 0 {
       every cell in 0..@cells.size { @cells[cell].sag() == (old @cells)[cell].sag() }
+    }
+  }
+
+  // A sag changes only from one trusted reading to the next.
+  claim if @version > 2 {
+    every cell, voltage in logged {
+      @has_trusted(cell) == reads_trusted(voltage, @cutoff_mv)
+        and (@cells[cell].sag() == (old @cells)[cell].sag()
+          or (@has_trusted(cell) and (old self).has_trusted(cell)))
     }
   }
 

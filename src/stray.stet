@@ -29,6 +29,10 @@ pub spec fn reads_stray(voltage: u16?, cutoff_mv: u16) -> Bool {
   voltage is some(mv) and 4 * mv < cutoff_mv
 }
 
+pub spec fn reads_trusted(voltage: u16?, cutoff_mv: u16) -> Bool {
+  voltage is not none and not reads_stray(voltage, cutoff_mv)
+}
+
 // These voltages, with each stray one missing.
 pub spec fn trusted_of(voltages: [u16?], cutoff_mv: u16) -> [u16?] {
   voltages.map(voltage => if reads_stray(voltage, cutoff_mv) { none } else { voltage })
