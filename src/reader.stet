@@ -164,6 +164,9 @@ fn OpenPage.as_copy(before: Page, found: Page, start: Size) -> OpenPage? {
     not is_copy(before.bytes, found.bytes)
   }
 
+  // An exact copy costs nothing for each sample that it holds.
+  claim if found.bytes == before.bytes { Track.read never called }
+
   mark = try found.mark()
   if mark.place == :first or mark.number != (try before.mark()).number { return none }
 

@@ -57,4 +57,8 @@ fn check_log(title: Str, log: [u8], reports: Size) {
 fn main() {
   copies = record()
   check_log("the copies", copies.join([]), reports: 0)
+  check_log("padded copies", copies.join(List.filled(100, u8(0xff))), reports: 0)
+
+  torn = copy copies[0][..100]
+  check_log("copies with torn ones between them", copies.join(torn), reports: refused)
 }

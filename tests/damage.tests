@@ -144,6 +144,19 @@ test "a page whose count of samples is forged is reported" {
   expect salvage(page).damage == [Damaged { start: 0, end: page.size }]
 }
 
+test "each exact copy of a forged page is reported too" {
+  var page = copy three_pages()[1]
+  page.store_le16(6, each(u16(2), 65_535))
+  reseal(edit page)
+
+  (once, between) = (salvage(page), List.filled(each(0, 3), u8(0xff)))
+  second = page.size + between.size
+  expect salvage(page + between + page) == Salvage {
+    samples: once.samples + once.samples,
+    damage: once.damage + [Damaged { start: second, end: second + page.size }],
+  }
+}
+
 test "a forged page can't crash the reader, or harm the next page" (seed: Int) {
   [first, middle, _] = three_pages()
   var forged = first, rng = random.new(seed)
