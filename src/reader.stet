@@ -34,9 +34,11 @@ pub type Reader {
   next_page_at: Size = 0,
   // This is none after a report, until the next good page.
   open: OpenPage? = none,
-  // The latest good page, which the next one should follow or be a copy of.
+  // The latest good page, which the next one should follow or be a copy of. It's forgotten if it
+  // turns out to have impossible contents.
   latest: Page? = none,
 } where next_page_at <= log.size
+  claim if @open is none and @latest is some(found) { samples_of_page(found.bytes) is not none }
   claim if @open is some(current) {
     current.start + checksum_size < @next_page_at
       and size_of_page(@log[current.start..]) == @next_page_at - current.start
@@ -122,7 +124,7 @@ fn Reader.step(edit self) -> Step fails Damaged {
   if edit @open is some(current) and current.samples_left > 0 {
     start = current.start
     current.advance() catch _ {
-      @open = none
+      (@open, @latest) = (none, none)
       fail Damaged { start, end: @next_page_at }
     }
 
@@ -152,7 +154,9 @@ fn OpenPage.new(found: Page, start: Size) -> OpenPage {
 
 // Opens a page at the last sample that it shares with the page before, or returns none if it isn't
 // a copy of that one. Two writers' pages can have the same number, so the samples are compared too.
+// An exact copy has nothing to give, so it's left with no samples, and its track isn't moved on.
 fn OpenPage.as_copy(before: Page, found: Page, start: Size) -> OpenPage? {
+  proved require samples_of_page(before.bytes) is not none
   claim terminates
   claim if result is some(again) {
     again.start == start
@@ -169,6 +173,9 @@ fn OpenPage.as_copy(before: Page, found: Page, start: Size) -> OpenPage? {
 
   mark = try found.mark()
   if mark.place == :first or mark.number != (try before.mark()).number { return none }
+  if found.bytes == before.bytes {
+    return OpenPage { ..OpenPage.new(found, start), samples_left: 0 }
+  }
 
   var original = OpenPage.new(before, 0), again = OpenPage.new(found, start)
   spec var shared: [Sample] = []
@@ -205,6 +212,8 @@ fn OpenPage.advance(edit self) fails Impossible {
 fn Reader.open_next_page(edit self) -> Step fails Damaged {
   spec ahead = samples_after((old self).past(), (old @log)[old @next_page_at..])
   spec salvage_ahead = salvage_after((old self).past().latest, (old @log)[old @next_page_at..])
+
+  proved require if @open is some(finished) { finished.samples_left == 0 }
 
   claim @log == old @log and @next_page_at >= old @next_page_at
   claim if @open is not none or (fails and old @open is none) { @next_page_at > old @next_page_at }
