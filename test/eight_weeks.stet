@@ -6,7 +6,7 @@ import ../demo/bike { Bike, cutoff_mv, seconds_a_day }
 
 const samples = 56 * seconds_a_day
 
-// Version 1 took 324,448 bytes, and version 2 is allowed 3% more.
+// Version 1 took 324,448 bytes, and later versions are allowed 3% more.
 const largest_log = 334_181
 
 fn agrees(real: Sample, logged: Sample) -> Bool {

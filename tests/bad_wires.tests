@@ -1,7 +1,9 @@
 // Missing and stray readings say nothing about any cell's sag. Sags here are in mV/A.
 
 import celllog { Reader, Sample, Settings, Writer }
+import crc
 import random
+import ./plain_survey { replay_of }
 import ./surveys { summary_of }
 
 // Returns 13 cells that sag by 12, except cell 1.
@@ -210,4 +212,19 @@ test "sags that have been learned stay right along a rough road, wherever pages 
       if sag is some(given) { expect (given - 1000 * real).abs() <= 2000 }
     }
   }
+}
+
+test "a ride with sound wires teaches just what it did in version 2" (
+  seed: Int,
+  cell_count: SmallPack,
+) {
+  var rng = random.new(seed)
+  sags = List.filled_by(cell_count, _ => rng.between(5, 50))
+  page = log_of(List.filled_by(60, time => reading(time, rng.between(0, 15), sags)))
+
+  var older = copy page
+  end = page.size - 4
+  older[2] = 2
+  older.store_le32(end, crc.crc32(0, older[..end]))
+  expect replay_of(older) == replay_of(page)
 }
