@@ -1,4 +1,6 @@
 # Reviews
+Both reviews below have been dealt with. Their bugs in sags and in reading copies are fixed, and dropped
+samples are reported. README.md gives each of their other points as a limit.
 
 ## 2027-01-09, of 0d4cc34
 I called the package from another project, and compared it with a separate model on 32,000 random logs.

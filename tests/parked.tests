@@ -150,3 +150,17 @@ test "a ride teaches as well as it did in version 1, even if its current changes
 
   expect error_after(riding) <= error_in_version_1 + 100
 }
+
+test "a load that creeps by 7 mA a sample soon teaches nothing, and one of 8 may go on" {
+  creep_ma = each(1..=8)
+  var rng = random.new(1)
+  samples = List.filled_by(1520, time => {
+    current_ma = 1000 + 100 * min(time, 19) + creep_ma * max(time - 19, 0)
+    reading(edit rng, time, current_ma, noise_ma: 0)
+  })
+
+  log = log_of(Settings { cell_count: 3, cutoff_mv: 3000 }, samples, 65_536)
+  var reader = Reader.new(log)
+  taught = sags_after(edit reader, 20 + 8)
+  expect (sags_after(edit reader, samples.size - 28) == taught) == (creep_ma < 8)
+}
