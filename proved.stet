@@ -215,10 +215,7 @@ type Logger {
 }
   claim @writer.chosen_settings() == @settings and @writer.page_size() == @page_size
   claim all_suit(@flash.offered, @settings, @page_size)
-  claim all_numbered(
-    @flash.offered,
-    u32.wrap(next_mark(@writer).number - (@accepted.size - @writer.unsaved + @holes)),
-  )
+  claim all_numbered(@flash.offered, @origin())
   claim if next_mark(@writer).place == :first { @flash.offered.size == 0 }
   claim next_mark(@writer).place == :later or (@accepted.size == @writer.unsaved and @holes == 0)
   claim @refused == first_refused(@writer) and (@refused is none or @accepted.size > 0)
@@ -240,6 +237,11 @@ type Logger {
     @writer.logged[..@copied()],
     @latest_hole == @flash.stored,
   )
+
+// The number of the writer's first sample.
+spec fn Logger.origin(self) -> u32 {
+  u32.wrap(next_mark(@writer).number - (@accepted.size - @writer.unsaved + @holes))
+}
 
 // How many of the open page's samples a failed save has stored.
 spec fn Logger.copied(self) -> Int { @flash.stored - (@accepted.size - @writer.unsaved) }
@@ -290,6 +292,17 @@ fn Logger.add(edit self, reading: Sample, call: Call) {
     return
   }
 
+  // The sample either joins the open page, or starts one with all before it in the flash.
+  is_hole = @refused is some(time) and time != reading.time
+  prove if @writer.unsaved == 1 {
+    @flash.stored == @accepted.size
+      and awaits(past_after(no_past(), @flash.bytes), next_mark(@writer), [], is_hole)
+  } else {
+    not is_hole and @flash == old @flash and next_mark(@writer) == next_mark(old @writer)
+  }
+
+  prove all_numbered(@flash.offered, (old self).origin())
+
   // The flash and the open page have what they had between them, and then this sample.
   spec before = (salvage_of(old @flash.bytes) else []) + (old @writer.logged)[(old self).copied()..]
   spec latest = @writer.logged[@writer.logged.size - 1]
@@ -300,14 +313,19 @@ fn Logger.add(edit self, reading: Sample, call: Call) {
   prove all_keep_rules(@settings, @accepted + [reading], before + [latest])
 
   // Any new hole is ahead of what the flash has, so it's only an earlier one that can be reported.
+  prove (@flash.bytes == old @flash.bytes and @flash.stored == old @flash.stored)
+    or (@flash.stored == @accepted.size
+      and (samples_in(@flash.bytes) is none)
+        == (samples_in(old @flash.bytes) is none or offer.is_at_hole))
   prove (samples_in(@flash.bytes) is none) == (@first_hole is some(at) and at < @flash.stored)
-  if @refused is some(time) and time != reading.time {
+  if is_hole {
     @holes += 1
     (@first_hole, @latest_hole) = (@first_hole else @accepted.size, @accepted.size)
   }
 
   @refused = none
   @accepted.push(reading)
+  prove @flash.offered.size == 0 or @origin() == (old self).origin()
 }
 
 fn Logger.flush(edit self, call: Call) {
