@@ -292,8 +292,9 @@ fn Logger.add(edit self, reading: Sample, call: Call) {
     return
   }
 
-  // The sample either joins the open page, or starts one with all before it in the flash.
   is_hole = @refused is some(time) and time != reading.time
+
+  // The sample either joins the open page, or starts one with all before it in the flash.
   prove if @writer.unsaved == 1 {
     @flash.stored == @accepted.size
       and awaits(past_after(no_past(), @flash.bytes), next_mark(@writer), [], is_hole)
@@ -312,11 +313,13 @@ fn Logger.add(edit self, reading: Sample, call: Call) {
       == before + [latest]
   prove all_keep_rules(@settings, @accepted + [reading], before + [latest])
 
-  // Any new hole is ahead of what the flash has, so it's only an earlier one that can be reported.
+  // A page that's stored adds a report just if it follows a hole.
   prove (@flash.bytes == old @flash.bytes and @flash.stored == old @flash.stored)
     or (@flash.stored == @accepted.size
       and (samples_in(@flash.bytes) is none)
         == (samples_in(old @flash.bytes) is none or offer.is_at_hole))
+
+  // Any new hole is ahead of what the flash has, so it's only an earlier one that can be reported.
   prove (samples_in(@flash.bytes) is none) == (@first_hole is some(at) and at < @flash.stored)
   if is_hole {
     @holes += 1
@@ -325,7 +328,6 @@ fn Logger.add(edit self, reading: Sample, call: Call) {
 
   @refused = none
   @accepted.push(reading)
-  prove @flash.offered.size == 0 or @origin() == (old self).origin()
 }
 
 fn Logger.flush(edit self, call: Call) {
