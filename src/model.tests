@@ -47,9 +47,10 @@ test "one shift explains a move that every cell makes" {
   expect model.see(sample_at(3700, 5000)) <= 2
 }
 
+// A reading of 0 is left out for being stray, and the others only for being extreme.
 test "one wild sensor doesn't shift the pack" {
   var wild = sample_at(4000, 0)
-  wild.voltages_mv[1] = 0
+  wild.voltages_mv[1] = each(u16(0), 750, 9000)
   expect trained().shared_shift(0, wild.voltages_mv).abs() <= 1
 }
 
