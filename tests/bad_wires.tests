@@ -3,23 +3,19 @@
 import celllog { Reader, Sample, Settings, Writer }
 import crc
 import random
+import ./helpers/samples { rough_road, sagging }
+import ./helpers/surveys { summary_of }
 import ./plain_survey { replay_of }
-import ./surveys { summary_of }
 
 // Returns 13 cells that sag by 12, except cell 1.
 fn pack(worn_sag: Int = 18) -> List<Int> {
   List.filled_by(13, cell => if cell == 1 { worn_sag } else { 12 })
 }
 
-fn reading(time: Int, amps: Int, sags: [Int]) -> Sample {
-  voltages_mv = List<u16?>.filled_by(sags.size, cell => u16(3900 - sags[cell] * amps))
-  Sample { time, current_ma: i32(1000 * amps), voltages_mv }
-}
-
 // Times 0 to 2399 draw 2 A and 12 A in turn, and then a steady load.
 fn ride(sags: [Int], steady_from: Int, steady_amps: Int) -> List<Sample> {
   List.filled_by(2400, time => {
-    reading(time, if time >= steady_from { steady_amps } else { 2 + time % 2 * 10 }, sags)
+    sagging(time, if time >= steady_from { steady_amps } else { 2 + time % 2 * 10 }, sags)
   })
 }
 
@@ -120,26 +116,6 @@ test "a cell keeps its sag while it has no good readings, though another's chang
 
 type SmallPack = Int where 1 <= it <= 6
 
-// Sixty samples at changing loads, in which one wire or all of them keep going bad and mending.
-pub fn rough_road(edit rng: random.Rng, first_time: Int, sags: [Int]) -> List<Sample> {
-  var is_bad = List.filled_by(sags.size, _ => rng.below(3) == 0), amps = 0
-  List.filled_by(60, at => {
-    match rng.below(8) {
-      0 => is_bad.fill(rng.below(2) == 0)
-      1 | 2 | 3 => is_bad[rng.below(sags.size)] = rng.below(2) == 0
-      else => {}
-    }
-
-    if rng.below(3) > 0 { amps = rng.between(1, 15) }
-    var sample = reading(first_time + at, amps, sags)
-    for cell, edit voltage in sample.voltages_mv {
-      if is_bad[cell] { voltage = [none, none, some(u16(0)), 40, 749][rng.below(5)] }
-    }
-
-    sample
-  })
-}
-
 fn is_good(sample: Sample, cell: Size) -> Bool { (sample.voltages_mv[cell] else 0) >= 750 }
 
 fn some_times(edit rng: random.Rng, samples: [Sample]) -> List<Int> {
@@ -204,7 +180,7 @@ test "sags that have been learned stay right along a rough road, wherever pages 
 ) {
   var rng = random.new(seed)
   sags = List.filled_by(cell_count, _ => rng.between(5, 50))
-  smooth = List.filled_by(200, time => reading(time, rng.between(1, 15), sags))
+  smooth = List.filled_by(200, time => sagging(time, rng.between(1, 15), sags))
   rough = rough_road(edit rng, 200, sags)
   log = log_of(smooth + rough, some_times(edit rng, rough), 70 + Int(spare_bytes))
   for cell, real in sags {
@@ -220,7 +196,7 @@ test "a ride with sound wires teaches just what it did in version 2" (
 ) {
   var rng = random.new(seed)
   sags = List.filled_by(cell_count, _ => rng.between(5, 50))
-  page = log_of(List.filled_by(60, time => reading(time, rng.between(0, 15), sags)))
+  page = log_of(List.filled_by(60, time => sagging(time, rng.between(0, 15), sags)))
 
   var older = copy page
   end = page.size - 4

@@ -1,7 +1,9 @@
 import celllog { Reader, Settings }
 import random
 import ../demo/bike { Bike }
-import ./helpers { expect_faithful, log_of, replay }
+import ./helpers/faithful { expect_faithful }
+import ./helpers/logger { log_of }
+import ./helpers/reading { replay }
 
 const commuter = Settings { cell_count: 13, cutoff_mv: 3000, current_step_ma: 50 }
 

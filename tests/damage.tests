@@ -1,7 +1,9 @@
 import celllog { Damaged, Reader, Sample, Settings }
 import crc
 import random
-import ./helpers { jostling, log_of, pages_of, replay }
+import ./helpers/logger { log_of, pages_of }
+import ./helpers/reading { replay }
+import ./helpers/samples { jostling }
 
 data Salvage { samples: List<Sample>, damage: List<Damaged> }
 

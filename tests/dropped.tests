@@ -2,8 +2,10 @@
 // or drop them.
 
 import celllog { Cutoff, Sample, Writer, WrongCellCount }
-import ./flash { Save, TimedOut, answers, report, store, times, two_cells }
-import ./surveys { a, rides_in, summary_of }
+import ./helpers/logger { Save, TimedOut, store }
+import ./helpers/reading { answers, report, times }
+import ./helpers/samples { in_turn, two_cells }
+import ./helpers/surveys { rides_in, summary_of }
 
 type Logger { writer: Writer, pages: List<List<u8>> = [] }
 
@@ -20,10 +22,6 @@ fn Logger.flush(edit self) { @writer.flush(page => store(edit @pages, page, :sto
 fn Logger.finish(edit self) -> List<List<u8>> {
   @flush()
   @pages
-}
-
-fn in_turn(time: Int, voltages_mv: [u16?] = a) -> Sample {
-  Sample { time, current_ma: if time % 2 == 0 { 2000 } else { 12_000 }, voltages_mv }
 }
 
 // A ride that ends in cell 1's cutoff, during half an hour in which no page can be saved.

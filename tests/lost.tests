@@ -1,10 +1,9 @@
 // A page may be wholly erased or left out, and then leaves no damaged bytes behind.
 
 import celllog { Damaged }
-import ./flash {
-  Answer, Call, Fate, Logger, Stored, answers, erased, flipped, report, stored_by, three_pages,
-  times,
-}
+import ./helpers/flash { Call, Fate, Stored, erased, flipped, stored_by }
+import ./helpers/logger { Logger, three_pages }
+import ./helpers/reading { Answer, answers, report, times }
 
 test "a page that's erased, left out or damaged is reported once" {
   [first, middle, last] = three_pages()

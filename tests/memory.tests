@@ -1,6 +1,6 @@
 import bytes
 import celllog { Settings, Writer }
-import ./helpers { jostling }
+import ./helpers/samples { jostling }
 
 test "a writer needs its page, under 1,500 bytes, and 30 for each cell, however long it runs" {
   settings = Settings { cell_count: each(1, 13, 255), cutoff_mv: 3000 }

@@ -1,6 +1,6 @@
 import celllog { Reader, Sample, Settings, Writer }
 import random
-import ./helpers { log_of }
+import ./helpers/logger { log_of }
 
 type Limit = u16 where it <= 8
 type Interval = Int where 2 <= it <= 500

@@ -5,8 +5,9 @@
 import celllog { Sample, Settings }
 import random
 import ../demo/bike { Bike }
-import ./bad_wires { rough_road }
-import ./helpers { jostling, log_of, pages_of, replay }
+import ./helpers/logger { log_of, pages_of }
+import ./helpers/reading { replay }
+import ./helpers/samples { jostling, rough_road }
 
 // The range coder. Each question has a name, under which its odds are learned.
 type Answers {

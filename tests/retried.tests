@@ -1,10 +1,10 @@
 // A `save` may store a page and still fail, and the page is then stored again.
 
 import celllog { Reader, Ride, Sample, Writer }
-import ./flash {
-  Call, Fate, Logger, answers, erased, flipped, report, store, stored_by, times, two_cells,
-}
-import ./helpers { jostling, replay }
+import ./helpers/flash { Call, Fate, erased, flipped, stored_by }
+import ./helpers/logger { Logger, store }
+import ./helpers/reading { answers, replay, report, times }
+import ./helpers/samples { jostling, two_cells }
 
 // Returns a logger whose flash has stored times 0 to 2, and said that it hadn't.
 fn timed_out() -> Logger {

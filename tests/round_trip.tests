@@ -1,6 +1,9 @@
 import celllog { Reader, Ride, Sample, Settings, Writer }
 import random
-import ./helpers { expect_faithful, jostling, log_of, pages_of, replay }
+import ./helpers/faithful { expect_faithful }
+import ./helpers/logger { log_of, pages_of }
+import ./helpers/reading { replay }
+import ./helpers/samples { jostling }
 import ./plain_survey { replay_of }
 
 const five_cells = Settings { cell_count: 5, cutoff_mv: 3000 }

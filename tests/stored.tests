@@ -6,11 +6,11 @@
 import celllog { Reader, Sample, Survey }
 import crc
 import ./dropped { ride_in_outage }
-import ./flash { answers, report, three_pages, times }
-import ./helpers { replay }
+import ./helpers/logger { three_pages }
+import ./helpers/reading { answers, replay, report, times }
+import ./helpers/surveys { rides_in }
 import ./plain_reader { read_plainly }
 import ./plain_survey { plain_survey, replay_of }
-import ./surveys { rides_in }
 
 const short: [u8] = embed "stored/v1_short.bin"
 

@@ -1,9 +1,10 @@
 // Which of a survey's rides are marked as incomplete.
 
 import celllog { Cutoff, Settings }
-import ./flash { Logger, flipped, two_cells }
-import ./helpers { log_of }
-import ./surveys { a, five_groups, loaded, paged, resting, rides_in, spans, without }
+import ./helpers/flash { flipped, without }
+import ./helpers/logger { Logger, log_of, paged }
+import ./helpers/samples { a, loaded, resting, two_cells }
+import ./helpers/surveys { five_groups, rides_in, spans }
 
 fn incomplete(log: [u8]) -> List<Bool> { rides_in(log).map(ride => ride.is_incomplete) }
 

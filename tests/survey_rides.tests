@@ -1,11 +1,10 @@
 // Where a survey's rides start and end, and what each says.
 
 import celllog { Cutoff, Ride, Settings, Survey }
-import ./flash { two_cells }
-import ./helpers { log_of }
-import ./surveys {
-  a, b, late_cutoff, loaded, loose_sensors, mostly_coasting, restarted, resting, rides_in, spans,
-  times_lowest,
+import ./helpers/logger { log_of }
+import ./helpers/samples { a, b, loaded, resting, two_cells }
+import ./helpers/surveys {
+  late_cutoff, loose_sensors, mostly_coasting, restarted, rides_in, spans, times_lowest,
 }
 
 fn loaded_at(times: [Int]) -> List<u8> {

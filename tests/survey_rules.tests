@@ -3,10 +3,10 @@
 import celllog { Sample, Settings, Survey, Writer }
 import crc
 import random
-import ./flash { Save, TimedOut, erased, flipped, store }
-import ./helpers { log_of }
+import ./helpers/flash { erased, flipped }
+import ./helpers/logger { Save, TimedOut, log_of, store }
+import ./helpers/surveys { rides_in, spans }
 import ./plain_survey { Findings, plain_survey, replay_of }
-import ./surveys { rides_in, spans }
 
 // Times move in small steps, so with a short pause they often land on either side of it.
 const pause = 6

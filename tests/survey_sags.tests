@@ -2,8 +2,9 @@
 
 import celllog { Reader, Sample, Settings, SurveyedRide }
 import random
-import ./helpers { log_of }
-import ./surveys { loaded, loose_sensors, resting, rides_in, spans, summary_of }
+import ./helpers/logger { log_of }
+import ./helpers/samples { loaded, resting }
+import ./helpers/surveys { loose_sensors, rides_in, spans, summary_of }
 
 // Sags are learned from the logged voltages, so exact ones let these tests expect exact sags.
 const three_cells = Settings { cell_count: 3, cutoff_mv: 3000, max_error_mv: 0 }

@@ -1,8 +1,10 @@
 // What a survey makes of readings below a quarter of the cutoff.
 
 import celllog { Cutoff, Ride, Settings, SurveyedRide }
-import ./helpers { log_of, replay }
-import ./surveys { loaded, resting, rides_in, spans, summary_of, times_lowest }
+import ./helpers/logger { log_of }
+import ./helpers/reading { replay }
+import ./helpers/samples { loaded, resting }
+import ./helpers/surveys { rides_in, spans, summary_of, times_lowest }
 
 const three_cells = Settings { cell_count: 3, cutoff_mv: 3000 }
 const c: List<u16?> = [3600, 3500, 3700]

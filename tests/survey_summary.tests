@@ -1,11 +1,11 @@
 // What a survey says of a whole log, and which cell it suspects.
 
 import celllog { CellSummary, Settings, Summary, Survey }
-import ./flash { flipped, two_cells }
-import ./helpers { log_of }
-import ./surveys {
-  a, b, five_groups, late_cutoff, loaded, loose_sensors, mostly_coasting, paged, restarted, resting,
-  summary_of, without,
+import ./helpers/flash { flipped, without }
+import ./helpers/logger { log_of, paged }
+import ./helpers/samples { a, b, loaded, resting, two_cells }
+import ./helpers/surveys {
+  five_groups, late_cutoff, loose_sensors, mostly_coasting, restarted, summary_of,
 }
 
 fn totals(summary: Summary) -> (Size, Size, Size) {

@@ -1,35 +1,4 @@
-import celllog { Reader, Sample, Settings, Writer }
-import random
-
-pub fn pages_of(settings: Settings, samples: [Sample], page_size: Int = 1024) -> List<List<u8>> {
-  var writer = Writer.new(settings, page_size), pages = List<List<u8>>()
-  for sample in samples { writer.add(sample, page => pages.push(copy page)) }
-  writer.flush(page => pages.push(copy page))
-  expect pages.all(page => page.size <= page_size)
-  pages
-}
-
-pub fn log_of(settings: Settings, samples: [Sample], page_size: Int = 1024) -> List<u8> {
-  pages_of(settings, samples, page_size).join([])
-}
-
-pub fn replay(log: [u8]) -> List<Sample> {
-  var reader = Reader.new(log), samples = List<Sample>()
-  while reader.next() is some(sample) { samples.push(sample) }
-  samples
-}
-
-// Cells that jostle around a cutoff of 3000 mV, on sensors that come and go.
-pub fn jostling(cell_count: Size, sample_count: Size, seed: Int = 1) -> List<Sample> {
-  var rng = random.new(seed)
-  List.filled_by(sample_count, time => Sample {
-    time,
-    current_ma: i32(rng.between(-500, 500)),
-    voltages_mv: List<u16?>.filled_by(cell_count, _ => {
-      if rng.below(10) == 0 { none } else { u16(rng.between(2994, 3012)) }
-    }),
-  })
-}
+import celllog { Sample, Settings }
 
 // Checks the rules of NOTES.md in the plainest way, with none of the package's own code.
 pub fn expect_faithful(settings: Settings, measured: [Sample], logged: [Sample]) {

@@ -1,50 +1,8 @@
-// Helpers for tests of flash that fails, and of what a reader then says.
+// What may become of pages in flash.
 
-import celllog { Damaged, Reader, Sample, Settings, Writer }
-
-pub const two_cells = Settings { cell_count: 2, cutoff_mv: 3000 }
-
-pub type Save = stores | refuses | stores_and_fails
-
-pub data TimedOut {}
-
-// A writer, and each page that has reached its flash.
-pub type Logger { pub writer: Writer, pub pages: List<List<u8>> = [] }
-
-pub fn Logger.new() -> Logger { Logger { writer: Writer.new(two_cells) } }
-
-// Adds a sample at each time from `first` to `last`.
-pub fn Logger.add(edit self, first: Int, last: Int, voltages_mv: [u16?]) {
-  for time in first..=last {
-    sample = Sample { time, current_ma: 5000, voltages_mv }
-    @writer.add(sample, page => @pages.push(copy page))
-  }
-}
-
-pub fn Logger.add_all(edit self, samples: [Sample]) {
-  for sample in samples { @writer.add(sample, page => @pages.push(copy page)) }
-}
-
-pub fn Logger.flush(edit self, save: Save = :stores) {
-  @writer.flush(page => store(edit @pages, page, save)) catch TimedOut(_) {}
-}
-
-pub fn store(edit pages: List<List<u8>>, page: [u8], save: Save) {
-  if save != :refuses { pages.push(copy page) }
-  if save != :stores { fail TimedOut {} }
-}
-
-// Returns the pages of times 0 to 2, 3 to 5 and 6 to 8. The middle one has the ride's cutoff.
-pub fn three_pages() -> [List<u8>; 3] {
-  var logger = Logger.new()
-  logger.add(0, 2, [3500, 3600])
-  logger.flush()
-  logger.add(3, 5, [3100, 2950])
-  logger.flush()
-  logger.add(6, 8, [3500, 3600])
-  logger.flush()
-  [logger.pages[0], logger.pages[1], logger.pages[2]]
-}
+import celllog { Sample, Writer }
+import ./logger { Save, TimedOut, store }
+import ./samples { two_cells }
 
 pub fn flipped(page: [u8]) -> List<u8> {
   var damaged = copy page
@@ -54,28 +12,14 @@ pub fn flipped(page: [u8]) -> List<u8> {
 
 pub fn erased(size: Size) -> List<u8> { List.filled(size, u8(0xff)) }
 
-// One answer from `reader.next`: a sample's time, or a report.
-pub type Answer = time(Int) | report(Damaged)
-
-pub fn answers(log: [u8]) -> List<Answer> {
-  var reader = Reader.new(log), given = List<Answer>()
-  loop {
-    next = reader.next() catch damage {
-      expect reader.settings() is none
-      given.push(:report(damage))
-      continue
-    }
-
-    given.push(:time(next?.time else return given))
+// Returns a log of these pages, with the chosen ones erased.
+pub fn without(pages: [List<u8>], lost: [Int]) -> List<u8> {
+  var log = List<u8>()
+  for at, page in pages {
+    log.extend(if lost.has(at) { erased(page.size) } else { page })
   }
-}
 
-pub fn times(first: Int, last: Int) -> List<Answer> {
-  List<Answer>.filled_by(last + 1 - first, at => :time(first + at))
-}
-
-pub fn report(start: Size, size: Size) -> List<Answer> {
-  [:report(Damaged { start, end: start + size })]
+  log
 }
 
 pub type Call = add(Save) | flush(Save) | restart

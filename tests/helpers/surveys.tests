@@ -1,25 +1,8 @@
-// Helpers for tests of surveys.
+// Logs to survey, and what a survey says of them.
 
 import celllog { Sample, Settings, Summary, Survey, SurveyedRide }
-import ./flash { Logger, erased, two_cells }
-import ./helpers { log_of }
-
-// Two readings of two cells. The first cell is the lower in A, and the second in B.
-pub const a: List<u16?> = [3500, 3600]
-pub const b: List<u16?> = [3600, 3500]
-
-// Returns a sample for each time from `first` to `last`.
-pub fn drawing(current_ma: i32, first: Int, last: Int, voltages_mv: [u16?]) -> List<Sample> {
-  List.filled_by(last - first + 1, at => Sample { time: first + at, current_ma, voltages_mv })
-}
-
-pub fn loaded(first: Int, last: Int, voltages_mv: [u16?]) -> List<Sample> {
-  drawing(5000, first, last, voltages_mv)
-}
-
-pub fn resting(first: Int, last: Int, voltages_mv: [u16?]) -> List<Sample> {
-  drawing(0, first, last, voltages_mv)
-}
+import ./logger { log_of }
+import ./samples { a, b, drawing, loaded, resting, two_cells }
 
 // Cell 1 is the lower under load, and cell 0 while the bike stands, coasts and brakes.
 pub fn mostly_coasting() -> List<Sample> {
@@ -49,17 +32,6 @@ pub fn loose_sensors() -> List<u8> {
   log_of(Settings { ..two_cells, cell_count: 3 }, first + loaded(1000, 1000, [none, none, none]))
 }
 
-// Logs each of these in a page of its own.
-pub fn paged(groups: [List<Sample>]) -> List<List<u8>> {
-  var logger = Logger.new()
-  for samples in groups {
-    logger.add_all(samples)
-    logger.flush()
-  }
-
-  logger.pages
-}
-
 // Two rides and a rest between them. The second of these has the first ride's cutoff.
 pub fn five_groups(rest_time: Int = 700) -> List<List<Sample>> {
   [
@@ -69,16 +41,6 @@ pub fn five_groups(rest_time: Int = 700) -> List<List<Sample>> {
     resting(rest_time, rest_time, a),
     loaded(1000, 1002, b),
   ]
-}
-
-// Returns a log of these pages, with the chosen ones erased.
-pub fn without(pages: [List<u8>], lost: [Int]) -> List<u8> {
-  var log = List<u8>()
-  for at, page in pages {
-    log.extend(if lost.has(at) { erased(page.size) } else { page })
-  }
-
-  log
 }
 
 pub fn rides_in(log: [u8], load_ma: Int = 1000, pause: Int = 300) -> List<SurveyedRide> {
