@@ -1,8 +1,9 @@
 // Missing and stray readings say nothing about any cell's sag. Sags here are in mV/A.
 
-import celllog { Reader, Sample, Settings, Writer }
+import celllog { Reader, Sample, Settings }
 import crc
 import random
+import ./helpers/logger { log_of }
 import ./helpers/samples { rough_road, sagging }
 import ./helpers/surveys { summary_of }
 import ./plain_survey { replay_of }
@@ -19,22 +20,7 @@ fn ride(sags: [Int], steady_from: Int, steady_amps: Int) -> List<Sample> {
   })
 }
 
-fn log_of(
-  samples: [Sample],
-  flushes: [Int] = [],
-  page_size: Int = 1024,
-  max_error_mv: u16 = 8,
-) -> List<u8> {
-  settings = Settings { cell_count: samples[0].voltages_mv.size, cutoff_mv: 3000, max_error_mv }
-  var writer = Writer.new(settings, page_size), log = List<u8>()
-  for sample in samples {
-    writer.add(sample, page => log.extend(page))
-    if flushes.has(sample.time) { writer.flush(page => log.extend(page)) }
-  }
-
-  writer.flush(page => log.extend(page))
-  log
-}
+fn settings_for(cell_count: Size) -> Settings { Settings { cell_count, cutoff_mv: 3000 } }
 
 // Expects the summary to have each sag to within 2 mV/A, or none where it's given none.
 fn expect_sags(log: [u8], real: [Int?]) {
@@ -52,7 +38,7 @@ fn all_of(sags: [Int]) -> List<Int?> { sags.map(sag => some(sag)) }
 test "two stray readings as the load changes spoil no sag" {
   var samples = ride(pack(), 600, 6)
   for cell in [0, 2] { samples[600].voltages_mv[cell] = 0 }
-  expect_sags(log_of(samples), all_of(pack()))
+  expect_sags(log_of(settings_for(13), samples), all_of(pack()))
 }
 
 test "one stray reading spoils no sag, even in a pack of two" {
@@ -60,7 +46,7 @@ test "one stray reading spoils no sag, even in a pack of two" {
   sags = copy pack()[..cell_count]
   var samples = ride(sags, 600, amps)
   samples[600].voltages_mv[0] = 0
-  expect_sags(log_of(samples), all_of(sags))
+  expect_sags(log_of(settings_for(sags.size), samples), all_of(sags))
 }
 
 const lost_readings: [u16?; 2] = [none, 0]
@@ -68,7 +54,7 @@ const lost_readings: [u16?; 2] = [none, 0]
 test "a sample with no good reading spoils no sag, if a page starts with it" {
   var samples = ride(pack(), 601, 13)
   samples[600].voltages_mv.fill(each(lost_readings))
-  expect_sags(log_of(samples, flushes: [599]), all_of(pack()))
+  expect_sags(log_of(settings_for(13), samples, flushes: [599]), all_of(pack()))
 }
 
 test "a cell that's missing as a page starts keeps its sag, wherever it rests" {
@@ -78,14 +64,14 @@ test "a cell that's missing as a page starts keeps its sag, wherever it rests" {
   }
 
   samples[600].voltages_mv[0] = none
-  expect_sags(log_of(samples, flushes: [599]), all_of(pack()))
+  expect_sags(log_of(settings_for(13), samples, flushes: [599]), all_of(pack()))
 }
 
 test "a sample with no reading spoils no sag, even just where a page fills" {
   time = each(490..=530)
   var samples = ride(pack(), time + 1, 13)
   samples[time].voltages_mv.fill(none)
-  expect_sags(log_of(samples), all_of(pack()))
+  expect_sags(log_of(settings_for(13), samples), all_of(pack()))
 }
 
 test "a cell that was never seen while the load changed has no sag" {
@@ -94,7 +80,7 @@ test "a cell that was never seen while the load changed has no sag" {
   var samples = ride(sags, 600, 6), expected = all_of(sags)
   for time in 0..700 { samples[time].voltages_mv[bad] = lost }
   expected[bad] = none
-  expect_sags(log_of(samples), expected)
+  expect_sags(log_of(settings_for(sags.size), samples), expected)
 }
 
 // Returns a cell's sag at each sample, in microohms, or none where it's missing.
@@ -108,7 +94,7 @@ test "a cell keeps its sag while it has no good readings, though another's chang
   lost = each(lost_readings)
   var samples = copy ride([12, 18], 1200, 6)[..600] + ride([12, 40], 1200, 6)[600..]
   for time in 600..1300 { samples[time].voltages_mv[0] = lost }
-  log = log_of(samples, flushes: if each(false, true) { [900] } else { [] })
+  log = log_of(settings_for(2), samples, flushes: if each(false, true) { [900] } else { [] })
   sags = sags_of(log, 0)
   expect sags[1300] == sags[599]
   expect_sags(log, [12, 40])
@@ -130,7 +116,8 @@ test "a sag starts at zero, and changes only between two good readings at differ
 ) {
   var rng = random.new(seed)
   samples = rough_road(edit rng, 0, List.filled_by(cell_count, _ => rng.between(5, 50)))
-  log = log_of(samples, some_times(edit rng, samples), 70 + Int(spare_bytes), max_error_mv)
+  settings = Settings { ..settings_for(cell_count), max_error_mv }
+  log = log_of(settings, samples, 70 + Int(spare_bytes), some_times(edit rng, samples))
   for cell in 0..cell_count {
     var known = 0
     for at, given in sags_of(log, cell) {
@@ -164,7 +151,9 @@ test "no sag depends on what a bad wire reads, or on where its cell is when it m
   }
 
   flushes = some_times(edit rng, samples)
-  (one, other) = (log_of(samples, flushes, 65_536, 0), log_of(unplugged, flushes, 65_536, 0))
+  exact = Settings { ..settings_for(cell_count), max_error_mv: 0 }
+  one = log_of(exact, samples, 65_536, flushes)
+  other = log_of(exact, unplugged, 65_536, flushes)
   for cell in 0..cell_count {
     expected = sags_of(other, cell)
     for at, sag in sags_of(one, cell) {
@@ -182,7 +171,8 @@ test "sags that have been learned stay right along a rough road, wherever pages 
   sags = List.filled_by(cell_count, _ => rng.between(5, 50))
   smooth = List.filled_by(200, time => sagging(time, rng.between(1, 15), sags))
   rough = rough_road(edit rng, 200, sags)
-  log = log_of(smooth + rough, some_times(edit rng, rough), 70 + Int(spare_bytes))
+  flushes = some_times(edit rng, rough)
+  log = log_of(settings_for(cell_count), smooth + rough, 70 + Int(spare_bytes), flushes)
   for cell, real in sags {
     for sag in sags_of(log, cell)[200..] {
       if sag is some(given) { expect (given - 1000 * real).abs() <= 2000 }
@@ -196,7 +186,8 @@ test "a ride with sound wires teaches just what it did in version 2" (
 ) {
   var rng = random.new(seed)
   sags = List.filled_by(cell_count, _ => rng.between(5, 50))
-  page = log_of(List.filled_by(60, time => sagging(time, rng.between(0, 15), sags)))
+  samples = List.filled_by(60, time => sagging(time, rng.between(0, 15), sags))
+  page = log_of(settings_for(cell_count), samples)
 
   var older = copy page
   end = page.size - 4

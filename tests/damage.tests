@@ -19,7 +19,7 @@ fn salvage(log: [u8]) -> Salvage {
   }
 }
 
-fn three_pages() -> [List<u8>; 3] {
+fn jostling_pages() -> [List<u8>; 3] {
   pages = pages_of(Settings { cell_count: 3, cutoff_mv: 3000 }, jostling(3, 100), 100)
   [pages[0], pages[1], pages[2]]
 }
@@ -56,7 +56,7 @@ fn with_checksum(page: [u8], checksum: u32) -> List<u8> {
 }
 
 test "any flipped bit is reported, and costs only its own page" {
-  [first, middle, last] = three_pages()
+  [first, middle, last] = jostling_pages()
   samples = replay(first) + replay(last)
   for bit in 0..middle.size * 8 {
     var flipped = middle
@@ -67,7 +67,7 @@ test "any flipped bit is reported, and costs only its own page" {
 }
 
 test "a page that a power cut tore is reported, wherever it stopped" {
-  [first, middle, last] = three_pages()
+  [first, middle, last] = jostling_pages()
   for size in 1..middle.size {
     torn = first + middle[..size]
     at_end = Damaged { start: first.size, end: torn.size }
@@ -122,7 +122,7 @@ test "losing the bytes on either side of a join is reported, and costs no other 
 }
 
 test "erased flash around pages isn't damage" {
-  [first, middle, _] = three_pages()
+  [first, middle, _] = jostling_pages()
   erased = List.filled(37, u8(0xff))
   expect replay(erased + first + erased + middle + erased) == replay(first + middle)
 }
@@ -133,21 +133,21 @@ test "something that isn't a log is reported" {
 }
 
 test "a page of a later version is reported, and not misread" {
-  var page = copy three_pages()[0]
+  var page = copy jostling_pages()[0]
   page[2] = 4
   reseal(edit page)
   expect salvage(page) == Salvage { samples: [], damage: [Damaged { start: 0, end: page.size }] }
 }
 
 test "a page whose count of samples is forged is reported" {
-  var page = copy three_pages()[0]
+  var page = copy jostling_pages()[0]
   page.store_le16(6, each(u16(0), 1, 2, 65_535))
   reseal(edit page)
   expect salvage(page).damage == [Damaged { start: 0, end: page.size }]
 }
 
 test "each exact copy of a forged page is reported too" {
-  var page = copy three_pages()[1]
+  var page = copy jostling_pages()[1]
   page.store_le16(6, each(u16(2), 65_535))
   reseal(edit page)
 
@@ -160,7 +160,7 @@ test "each exact copy of a forged page is reported too" {
 }
 
 test "a forged page can't crash the reader, or harm the next page" (seed: Int) {
-  [first, middle, _] = three_pages()
+  [first, middle, _] = jostling_pages()
   var forged = first, rng = random.new(seed)
   for _ in 0..rng.between(1, 8) { forged[rng.between(6, first.size - 5)] = u8(rng.below(256)) }
   reseal(edit forged)

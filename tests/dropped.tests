@@ -1,47 +1,11 @@
 // A writer refuses samples while its full page can't be saved. A logger may add them again later,
 // or drop them.
 
-import celllog { Cutoff, Sample, Writer, WrongCellCount }
-import ./helpers/logger { Save, TimedOut, store }
+import celllog { Cutoff, WrongCellCount }
+import ./helpers/logger { Logger, ride_in_outage }
 import ./helpers/reading { answers, report, times }
-import ./helpers/samples { in_turn, two_cells }
+import ./helpers/samples { in_turn }
 import ./helpers/surveys { rides_in, summary_of }
-
-type Logger { writer: Writer, pages: List<List<u8>> = [] }
-
-fn Logger.new() -> Logger { Logger { writer: Writer.new(two_cells) } }
-
-// Returns whether the sample was accepted.
-fn Logger.add(edit self, sample: Sample, save: Save = :stores) -> Bool {
-  @writer.add(sample, page => store(edit @pages, page, save)) catch TimedOut(_) { return false }
-  true
-}
-
-fn Logger.flush(edit self) { @writer.flush(page => store(edit @pages, page, :stores)) }
-
-fn Logger.finish(edit self) -> List<List<u8>> {
-  @flush()
-  @pages
-}
-
-// A ride that ends in cell 1's cutoff, during half an hour in which no page can be saved.
-pub fn ride_in_outage(adds_again: Bool) -> List<List<u8>> {
-  var logger = Logger.new(), refused = List<Sample>()
-  for time in 0..2000 {
-    if time == 1900 and adds_again {
-      for sample in refused { expect logger.add(sample) }
-    }
-
-    var sample = in_turn(time)
-    if 1500 <= time <= 1502 { sample.voltages_mv = [3100, 2950] }
-    if time > 1502 { sample.current_ma = 0 }
-    if not logger.add(sample, if 100 <= time < 1900 { :refuses } else { :stores }) {
-      refused.push(sample)
-    }
-  }
-
-  logger.finish()
-}
 
 test "a ride whose cutoff was dropped is incomplete, and names no suspect" {
   pages = ride_in_outage(adds_again: false)
@@ -75,7 +39,7 @@ test "adding the first refused time again leaves no hole" {
   if each(false, true) { expect not logger.add(in_turn(refused + 1), :refuses) }
   if each(false, true) { logger.flush() }
   expect logger.add(in_turn(refused))
-  expect answers(logger.finish().join([])) == times(0, refused)
+  expect answers(logger.finish()) == times(0, refused)
 }
 
 test "adding any other time leaves a hole just before it" {
@@ -85,15 +49,14 @@ test "adding any other time leaves a hole just before it" {
   if each(false, true) { expect not logger.add(in_turn(next), :refuses) }
   if each(false, true) { logger.flush() }
   expect logger.add(in_turn(next))
-  pages = logger.finish()
-  expect answers(pages.join([]))
-    == times(0, refused - 1) + report(pages[0].size, 0) + times(next, next)
+  log = logger.finish()
+  expect answers(log) == times(0, refused - 1) + report(logger.pages[0].size, 0) + times(next, next)
 }
 
 test "samples that are dropped at the end of a log aren't reported" {
   var logger = Logger.new()
   refused = logger.fill()
-  expect answers(logger.finish().join([])) == times(0, refused - 1)
+  expect answers(logger.finish()) == times(0, refused - 1)
 }
 
 test "a sample with the wrong number of voltages neither makes a hole nor settles one" {
@@ -103,5 +66,5 @@ test "a sample with the wrong number of voltages neither makes a hole nor settle
   (wrong, next) = each((refused, refused + 1), (refused + 1, refused))
   expect logger.add(in_turn(wrong, [3500])) fails WrongCellCount { .. }
   expect logger.add(in_turn(next))
-  expect summary_of(logger.finish().join([])).reports == next - refused
+  expect summary_of(logger.finish()).reports == next - refused
 }

@@ -4,6 +4,7 @@ import celllog { Damaged }
 import ./helpers/flash { Call, Fate, Stored, erased, flipped, stored_by }
 import ./helpers/logger { Logger, three_pages }
 import ./helpers/reading { Answer, answers, report, times }
+import ./helpers/samples { a, b, loaded }
 
 test "a page that's erased, left out or damaged is reported once" {
   [first, middle, last] = three_pages()
@@ -37,11 +38,11 @@ test "pages that are out of order are replayed as given, with a report at each b
 
 test "losing the longer copy of a page is reported" {
   var logger = Logger.new()
-  logger.add(0, 2, [3500, 3600])
+  logger.add_all(loaded(0, 2, a))
   logger.flush(:stores_and_fails)
-  logger.add(3, 6, [3600, 3500])
+  logger.add_all(loaded(3, 6, b))
   logger.flush()
-  logger.add(7, 7, [3600, 3500])
+  logger.add_all(loaded(7, 7, b))
   logger.flush()
 
   [first, second, later] = logger.pages else panic("three pages were stored")
@@ -52,7 +53,7 @@ test "losing the longer copy of a page is reported" {
 test "a jump in the times isn't a loss" {
   var logger = Logger.new()
   for first in [0, 1000, -50] {
-    logger.add(first, first + 2, [3500, 3600])
+    logger.add_all(loaded(first, first + 2, a))
     logger.flush()
   }
 
@@ -61,7 +62,7 @@ test "a jump in the times isn't a loss" {
 
 test "a new writer's lost first page is reported, even if it was as long as the old writer's log" {
   var earlier = Logger.new()
-  earlier.add(0, 2, [3500, 3601])
+  earlier.add_all(loaded(0, 2, [3500, 3601]))
   earlier.flush()
 
   [_, middle, _] = three_pages()

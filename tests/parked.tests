@@ -1,6 +1,6 @@
-import celllog { Reader, Sample, Settings, Writer }
+import celllog { Reader, Sample, Settings }
 import random
-import ./helpers/logger { log_of }
+import ./helpers/logger { Logger, log_of }
 
 type Limit = u16 where it <= 8
 type Interval = Int where 2 <= it <= 500
@@ -32,14 +32,14 @@ test "a parked bike keeps its sags, however often its pages end" (
 ) {
   (riding, settling, parked) = (300, 200, 2000)
   settings = Settings { cell_count: 3, cutoff_mv: 3000, max_error_mv }
-  var writer = Writer.new(settings, 64 + Int(spare_bytes)), log = List<u8>(), rng = random.new(seed)
+  var logger = Logger.new(settings, 64 + Int(spare_bytes)), rng = random.new(seed)
   for time in 0..riding + settling + parked {
     current_ma = if time < riding { rng.between(0, 15_000) } else { 0 }
-    writer.add(reading(edit rng, time, current_ma), page => log.extend(page))
-    if time % flush_every == 0 { writer.flush(page => log.extend(page)) }
+    expect logger.add(reading(edit rng, time, current_ma))
+    if time % flush_every == 0 { logger.flush() }
   }
 
-  writer.flush(page => log.extend(page))
+  log = logger.finish()
   var reader = Reader.new(log)
   taught = sags_after(edit reader, riding + settling)
   for cell, sag in sags_after(edit reader, parked) {
@@ -78,7 +78,7 @@ test "standing still changes no sag, whatever the voltages do and wherever pages
   more: List<Still>,
 ) {
   settings = Settings { cell_count: 3, cutoff_mv: 3000, max_error_mv, fine_error_mv }
-  var writer = Writer.new(settings, 58 + Int(spare_bytes)), log = List<u8>(), rng = random.new(seed)
+  var logger = Logger.new(settings, 58 + Int(spare_bytes)), rng = random.new(seed)
 
   // A sudden stop is seen at once. A gentle one takes 64 samples to tell from a change of speed.
   (slowing_ma, settling) = each((5000, 1), (-700, 1), (100, 64), (-20, 64))
@@ -86,7 +86,7 @@ test "standing still changes no sag, whatever the voltages do and wherever pages
   for left in reverse 1..=6 { ride.push(steady_ma + first.noise_ma + left * slowing_ma) }
   for current_ma in ride {
     sample = Sample { ..reading(edit rng, 0, current_ma), current_ma: i32(current_ma) }
-    writer.add(sample, page => log.extend(page))
+    expect logger.add(sample)
   }
 
   (stills, parked) = ([first] + more, 200)
@@ -94,11 +94,11 @@ test "standing still changes no sag, whatever the voltages do and wherever pages
     still = stills[at % stills.size]
     current_ma = i32(steady_ma + still.noise_ma)
     sample = Sample { time: at, current_ma, voltages_mv: still.voltages_mv.map(mv => mv) }
-    writer.add(sample, page => log.extend(page))
-    if still.ends_page { writer.flush(page => log.extend(page)) }
+    expect logger.add(sample)
+    if still.ends_page { logger.flush() }
   }
 
-  writer.flush(page => log.extend(page))
+  log = logger.finish()
   var reader = Reader.new(log)
   taught = sags_after(edit reader, ride.size + settling)
   for _ in settling..parked { expect sags_after(edit reader, 1) == taught }

@@ -1,15 +1,15 @@
 // A `save` may store a page and still fail, and the page is then stored again.
 
-import celllog { Reader, Ride, Sample, Writer }
+import celllog { Reader, Ride, Sample }
 import ./helpers/flash { Call, Fate, erased, flipped, stored_by }
-import ./helpers/logger { Logger, store }
+import ./helpers/logger { Logger }
 import ./helpers/reading { answers, replay, report, times }
-import ./helpers/samples { jostling, two_cells }
+import ./helpers/samples { a, b, jostling, loaded, two_cells }
 
 // Returns a logger whose flash has stored times 0 to 2, and said that it hadn't.
 fn timed_out() -> Logger {
   var logger = Logger.new()
-  logger.add(0, 2, [3500, 3600])
+  logger.add_all(loaded(0, 2, a))
   logger.flush(:stores_and_fails)
   logger
 }
@@ -24,7 +24,7 @@ fn expect_whole_ride(log: [u8]) {
 test "a page that's stored twice is replayed once, and either copy will do" {
   var logger = timed_out()
   logger.flush()
-  logger.add(3, 6, [3600, 3500])
+  logger.add_all(loaded(3, 6, b))
   logger.flush()
 
   [first, second, later] = logger.pages else panic("three pages were stored")
@@ -35,7 +35,7 @@ test "a page that's stored twice is replayed once, and either copy will do" {
 
 test "a copy that more samples have joined gives just those" {
   var logger = timed_out()
-  logger.add(3, 6, [3600, 3500])
+  logger.add_all(loaded(3, 6, b))
   logger.flush()
 
   [first, second] = logger.pages else panic("two pages were stored")
@@ -46,41 +46,39 @@ test "a copy that more samples have joined gives just those" {
 
 test "a new writer's samples are kept, even if they're the same" {
   var logger = Logger.new()
-  logger.add(0, 2, [3500, 3600])
+  logger.add_all(loaded(0, 2, a))
   logger.flush()
 
   var restarted = Logger.new()
-  restarted.add(0, 2, [3500, 3600])
+  restarted.add_all(loaded(0, 2, a))
   restarted.flush()
   expect answers((logger.pages + restarted.pages).join([])) == times(0, 2) + times(0, 2)
 }
 
 test "a new writer's retry is a copy only if it begins with all of the page before" {
   var logger = Logger.new()
-  logger.add(0, 2, [3500, 3600])
+  logger.add_all(loaded(0, 2, a))
   logger.flush()
 
   // These begin with the same sample, so they have the same number.
   var restarted = Logger.new()
-  restarted.add(0, 1, [3500, 3600])
+  restarted.add_all(loaded(0, 1, a))
   rest = each(0, 1, 2)
-  restarted.add(2, 1 + rest, [3500, 3400])
+  restarted.add_all(loaded(2, 1 + rest, [3500, 3400]))
   restarted.flush(:refuses)
   restarted.flush()
   expect answers((logger.pages + restarted.pages).join([])) == times(0, 2) + times(0, 1 + rest)
 }
 
 test "a copy gives the fits that its page would have alone" {
-  var writer = Writer.new(two_cells), pages = List<List<u8>>()
+  var logger = Logger.new()
   for at, sample in jostling(2, 40) {
-    writer.add(Sample { ..sample, current_ma: i32(at % 5 * 3000) }, _ => {})
-    if at % 10 == 9 {
-      writer.flush(page => store(edit pages, page, :stores_and_fails)) catch _ {}
-    }
+    expect logger.add(Sample { ..sample, current_ma: i32(at % 5 * 3000) })
+    if at % 10 == 9 { logger.flush(:stores_and_fails) }
   }
 
-  log = pages.join([])
-  var copies = Reader.new(log), alone = Reader.new(pages[3])
+  log = logger.pages.join([])
+  var copies = Reader.new(log), alone = Reader.new(logger.pages[3])
   for _ in 0..=40 {
     expect copies.next() == alone.next()
     expect copies.fit(0) == alone.fit(0) and copies.settings() == alone.settings()
@@ -90,7 +88,7 @@ test "a copy gives the fits that its page would have alone" {
 test "a sample that really repeats is kept" {
   var logger = Logger.new()
   for _ in 0..3 {
-    logger.add(0, 0, [3500, 3600])
+    logger.add_all(loaded(0, 0, a))
     logger.flush()
   }
 

@@ -1,7 +1,7 @@
-import celllog { Reader, Ride, Sample, Settings, Writer }
+import celllog { Reader, Ride, Sample, Settings }
 import random
 import ./helpers/faithful { expect_faithful }
-import ./helpers/logger { log_of, pages_of }
+import ./helpers/logger { Logger, Save, log_of, pages_of }
 import ./helpers/reading { replay }
 import ./helpers/samples { jostling }
 import ./plain_survey { replay_of }
@@ -111,35 +111,16 @@ test "a reader follows a change of pack" {
   expect reader.next() is none and reader.next() is none
 }
 
-data FlashBusy {}
-
 test "a failed save loses nothing that was accepted, and what it refused is reported" (seed: Int) {
-  var writer = Writer.new(five_cells, 120), rng = random.new(seed)
-  var log = List<u8>(), accepted = List<Sample>()
+  var logger = Logger.new(five_cells, 120), rng = random.new(seed), accepted = List<Sample>()
   for sample in jostling(5, 150, seed) {
-    is_busy = rng.below(2) == 0
-    if rng.below(20) == 0 {
-      writer.flush(page => if is_busy {
-        fail FlashBusy {}
-      } else {
-        log.extend(page)
-      }) catch FlashBusy(_) {}
-    }
-
-    writer.add(sample, page => if is_busy {
-      fail FlashBusy {}
-    } else {
-      log.extend(page)
-    }) catch FlashBusy(_) {
-      continue
-    }
-
-    accepted.push(sample)
+    save = if rng.below(2) == 0 { Save.refuses } else { :stores }
+    if rng.below(20) == 0 { logger.flush(save) }
+    if logger.add(sample, save) { accepted.push(sample) }
   }
 
-  expect replay_of(log).rows.size + writer.unsaved == accepted.size
-  writer.flush(page => log.extend(page))
-  given = replay_of(log)
+  expect replay_of(logger.pages.join([])).rows.size + logger.writer.unsaved == accepted.size
+  given = replay_of(logger.finish())
   expect_faithful(five_cells, accepted, given.rows.map(row => row.sample))
 
   var holes = 0

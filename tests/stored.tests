@@ -5,8 +5,7 @@
 
 import celllog { Reader, Sample, Survey }
 import crc
-import ./dropped { ride_in_outage }
-import ./helpers/logger { three_pages }
+import ./helpers/logger { ride_in_outage, three_pages }
 import ./helpers/reading { answers, replay, report, times }
 import ./helpers/surveys { rides_in }
 import ./plain_reader { read_plainly }

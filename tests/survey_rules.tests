@@ -1,10 +1,10 @@
 // The rules that every survey keeps, tried on made-up histories of several writers.
 
-import celllog { Sample, Settings, Survey, Writer }
+import celllog { Sample, Settings, Survey }
 import crc
 import random
 import ./helpers/flash { erased, flipped }
-import ./helpers/logger { Save, TimedOut, log_of, store }
+import ./helpers/logger { Logger, Save, log_of }
 import ./helpers/surveys { rides_in, spans }
 import ./plain_survey { Findings, plain_survey, replay_of }
 
@@ -24,7 +24,7 @@ fn history(edit rng: random.Rng, may_go_back: Bool) -> History {
       current_step_ma: u16(pick(edit rng, [1, 50])),
     }
 
-    var writer = Writer.new(settings), pages = List<List<u8>>()
+    var logger = Logger.new(settings)
     for _ in 0..rng.between(1, 60) {
       time += if may_go_back and rng.below(15) == 0 {
         -2
@@ -33,16 +33,13 @@ fn history(edit rng: random.Rng, may_go_back: Bool) -> History {
       }
 
       sample = reading(edit rng, time, settings.cell_count)
-      writer.add(sample, page => pages.push(copy page))
+      expect logger.add(sample)
       made.measured.push(sample)
-      if rng.below(4) == 0 {
-        save = Save.all[pick(edit rng, [0, 0, 0, 1, 2])]
-        writer.flush(page => store(edit pages, page, save)) catch TimedOut(_) {}
-      }
+      if rng.below(4) == 0 { logger.flush(Save.all[pick(edit rng, [0, 0, 0, 1, 2])]) }
     }
 
-    writer.flush(page => pages.push(copy page))
-    made.writers.push(pages)
+    logger.flush()
+    made.writers.push(logger.pages)
   }
 
   made

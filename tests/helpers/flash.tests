@@ -1,7 +1,7 @@
 // What may become of pages in flash.
 
-import celllog { Sample, Writer }
-import ./logger { Save, TimedOut, store }
+import celllog { Sample }
+import ./logger { Logger, Save }
 import ./samples { two_cells }
 
 pub fn flipped(page: [u8]) -> List<u8> {
@@ -39,26 +39,24 @@ pub fn stored_by(
   drops: [Bool] = [],
   page_size: Int = 64,
 ) -> List<Stored> {
-  var writer = Writer.new(two_cells, page_size), stored = List<Stored>()
+  var logger = Logger.new(two_cells, page_size), stored = List<Stored>()
   var time = 0, accepted_at = -1, restarted_at = 0
   for at, call in calls {
-    (first, last) = (accepted_at + 1 - writer.unsaved, accepted_at)
-    var pages = List<List<u8>>()
+    (first, last) = (accepted_at + 1 - logger.writer.unsaved, accepted_at)
     match call {
       :add(save) => {
         sample = Sample { time, current_ma: 5000, voltages_mv: [3500, u16(3490 + time * 7 % 20)] }
-        {
-          writer.add(sample, page => store(edit pages, page, save))
+        if logger.add(sample, save) {
           (accepted_at, time) = (time, time + 1)
-        } catch TimedOut(_) {
-          if not drops.is_empty() and drops[at % drops.size] { time += 1 }
+        } else if not drops.is_empty() and drops[at % drops.size] {
+          time += 1
         }
       }
-      :flush(save) => writer.flush(page => store(edit pages, page, save)) catch TimedOut(_) {}
-      :restart => (writer, restarted_at) = (Writer.new(two_cells, page_size), time)
+      :flush(save) => logger.flush(save)
+      :restart => (logger, restarted_at) = (Logger.new(two_cells, page_size), time)
     }
 
-    for bytes in pages {
+    for bytes in replace(edit logger.pages, []) {
       fate = if fates.is_empty() { Fate.kept } else { fates[stored.size % fates.size] }
       stored.push(Stored { bytes, first, last, restarted_at, fate })
     }
