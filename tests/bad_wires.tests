@@ -1,12 +1,12 @@
 // Missing and stray readings say nothing about any cell's sag. Sags here are in mV/A.
 
 import celllog { Reader, Sample, Settings }
-import crc
 import random
+import ./helpers/flash { reseal }
 import ./helpers/logger { log_of }
+import ./helpers/reading { replay_of }
 import ./helpers/samples { rough_road, sagging }
 import ./helpers/surveys { summary_of }
-import ./plain_survey { replay_of }
 
 // Returns 13 cells that sag by 12, except cell 1.
 fn pack(worn_sag: Int = 18) -> List<Int> {
@@ -190,8 +190,7 @@ test "a ride with sound wires teaches just what it did in version 2" (
   page = log_of(settings_for(cell_count), samples)
 
   var older = copy page
-  end = page.size - 4
   older[2] = 2
-  older.store_le32(end, crc.crc32(0, older[..end]))
+  reseal(edit older)
   expect replay_of(older) == replay_of(page)
 }

@@ -1,33 +1,14 @@
-import celllog { Damaged, Reader, Sample, Settings }
+import celllog { Damaged, Settings }
 import crc
 import random
+import ./helpers/flash { reseal }
 import ./helpers/logger { log_of, pages_of }
-import ./helpers/reading { replay }
+import ./helpers/reading { Salvage, replay, salvage }
 import ./helpers/samples { jostling }
-
-data Salvage { samples: List<Sample>, damage: List<Damaged> }
-
-fn salvage(log: [u8]) -> Salvage {
-  var reader = Reader.new(log), found = Salvage { samples: [], damage: [] }
-  loop {
-    next = reader.next() catch damage {
-      found.damage.push(damage)
-      continue
-    }
-
-    found.samples.push(next else return found)
-  }
-}
 
 fn jostling_pages() -> [List<u8>; 3] {
   pages = pages_of(Settings { cell_count: 3, cutoff_mv: 3000 }, jostling(3, 100), 100)
   [pages[0], pages[1], pages[2]]
-}
-
-// Makes a page's checksum right again, as only a forger would.
-fn reseal(edit page: [u8]) {
-  end = page.size - 4
-  page.store_le32(end, crc.crc32(0, page[..end]))
 }
 
 // Returns the page that a logger whose clock was set differently would write, with this checksum.

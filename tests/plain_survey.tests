@@ -1,27 +1,8 @@
-// A survey as the ticket words it, in the plainest way. It holds the whole log, looks ahead and
+// A survey as README.md describes it, in the plainest way. It holds the whole log, looks ahead and
 // back in it, and shares no code with the real one.
 
-import celllog { CellInRide, CellSummary, Cutoff, Reader, Sample, Summary, SurveyedRide }
-
-// A sample, with what a reader said at it, and how many reports had come by then.
-pub data Row { sample: Sample, cutoff_mv: u16, sags: List<Int?>, reports: Size }
-
-pub data Replay { rows: List<Row> = [], reports: Size = 0 }
-
-pub fn replay_of(log: [u8]) -> Replay {
-  var reader = Reader.new(log), found = Replay {}
-  loop {
-    next = reader.next() catch _ {
-      found.reports += 1
-      continue
-    }
-
-    sample = next else return found
-    cutoff_mv = reader.settings()?.cutoff_mv else panic("the reader has just given a sample")
-    sags = List.filled_by(sample.voltages_mv.size, cell => reader.fit(cell)?.sag_micro_ohms)
-    found.rows.push(Row { sample, cutoff_mv, sags, reports: found.reports })
-  }
-}
+import celllog { CellInRide, CellSummary, Cutoff, Summary, SurveyedRide }
+import ./helpers/reading { Replay, Row }
 
 pub data Findings { rides: List<SurveyedRide>, summary: Summary, suspect: Size? }
 

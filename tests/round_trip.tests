@@ -2,9 +2,8 @@ import celllog { Reader, Ride, Sample, Settings }
 import random
 import ./helpers/faithful { expect_faithful }
 import ./helpers/logger { Logger, Save, log_of, pages_of }
-import ./helpers/reading { replay }
+import ./helpers/reading { replay, replay_of }
 import ./helpers/samples { jostling }
-import ./plain_survey { replay_of }
 
 const five_cells = Settings { cell_count: 5, cutoff_mv: 3000 }
 

@@ -6,10 +6,10 @@
 import celllog { Reader, Sample, Survey }
 import crc
 import ./helpers/logger { ride_in_outage, three_pages }
-import ./helpers/reading { answers, replay, report, times }
+import ./helpers/reading { answers, replay, replay_of, report, times }
 import ./helpers/surveys { rides_in }
 import ./plain_reader { read_plainly }
-import ./plain_survey { plain_survey, replay_of }
+import ./plain_survey { plain_survey }
 
 const short: [u8] = embed "stored/v1_short.bin"
 

@@ -1,12 +1,12 @@
 // The rules that every survey keeps, tried on made-up histories of several writers.
 
 import celllog { Sample, Settings, Survey }
-import crc
 import random
-import ./helpers/flash { erased, flipped }
+import ./helpers/flash { erased, flipped, reseal }
 import ./helpers/logger { Logger, Save, log_of }
+import ./helpers/reading { replay_of }
 import ./helpers/surveys { rides_in, spans }
-import ./plain_survey { Findings, plain_survey, replay_of }
+import ./plain_survey { Findings, plain_survey }
 
 // Times move in small steps, so with a short pause they often land on either side of it.
 const pause = 6
@@ -147,9 +147,8 @@ test "forged pages in any order can't crash a survey, or lose a loaded sample" (
   var rng = random.new(seed)
   var pages = history(edit rng, may_go_back: true).writers.join([])
   for edit page in pages {
-    end = page.size - 4
-    page[rng.below(end)] = u8(rng.below(256))
-    page.store_le32(end, crc.crc32(0, page[..end]))
+    page[rng.below(page.size - 4)] = u8(rng.below(256))
+    reseal(edit page)
   }
 
   rng.shuffle(edit pages)

@@ -1,6 +1,7 @@
 // What may become of pages in flash.
 
 import celllog { Sample }
+import crc
 import ./logger { Logger, Save }
 import ./samples { two_cells }
 
@@ -11,6 +12,12 @@ pub fn flipped(page: [u8]) -> List<u8> {
 }
 
 pub fn erased(size: Size) -> List<u8> { List.filled(size, u8(0xff)) }
+
+// Makes a page's checksum right again, as only a forger would.
+pub fn reseal(edit page: [u8]) {
+  end = page.size - 4
+  page.store_le32(end, crc.crc32(0, page[..end]))
+}
 
 // Returns a log of these pages, with the chosen ones erased.
 pub fn without(pages: [List<u8>], lost: [Int]) -> List<u8> {

@@ -2,26 +2,40 @@
 
 import celllog { Damaged, Reader, Sample }
 
+// Returns a log's samples, or fails at its first report.
 pub fn replay(log: [u8]) -> List<Sample> {
   var reader = Reader.new(log), samples = List<Sample>()
   while reader.next() is some(sample) { samples.push(sample) }
   samples
 }
 
+type Event = sample(Sample) | report(Damaged)
+
+// Reads a log to its end, past any damage. The functions below each keep a part of what this sees.
+fn read_on(log: [u8], see: fn(Reader, Event)) {
+  var reader = Reader.new(log)
+  loop {
+    next = reader.next() catch damage {
+      expect reader.settings() is none
+      see(reader, :report(damage))
+      continue
+    }
+
+    see(reader, :sample(next else return))
+  }
+}
+
 // One answer from `reader.next`: a sample's time, or a report.
 pub type Answer = time(Int) | report(Damaged)
 
 pub fn answers(log: [u8]) -> List<Answer> {
-  var reader = Reader.new(log), given = List<Answer>()
-  loop {
-    next = reader.next() catch damage {
-      expect reader.settings() is none
-      given.push(:report(damage))
-      continue
-    }
+  var given = List<Answer>()
+  read_on(log, (_, event) => match event {
+    :sample(sample) => given.push(:time(sample.time))
+    :report(damage) => given.push(:report(damage))
+  })
 
-    given.push(:time(next?.time else return given))
-  }
+  given
 }
 
 pub fn times(first: Int, last: Int) -> List<Answer> {
@@ -30,4 +44,35 @@ pub fn times(first: Int, last: Int) -> List<Answer> {
 
 pub fn report(start: Size, size: Size) -> List<Answer> {
   [:report(Damaged { start, end: start + size })]
+}
+
+pub data Salvage { samples: List<Sample>, damage: List<Damaged> }
+
+pub fn salvage(log: [u8]) -> Salvage {
+  var found = Salvage { samples: [], damage: [] }
+  read_on(log, (_, event) => match event {
+    :sample(sample) => found.samples.push(sample)
+    :report(damage) => found.damage.push(damage)
+  })
+
+  found
+}
+
+// A sample, with what a reader said at it, and how many reports had come by then.
+pub data Row { sample: Sample, cutoff_mv: u16, sags: List<Int?>, reports: Size }
+
+pub data Replay { rows: List<Row> = [], reports: Size = 0 }
+
+pub fn replay_of(log: [u8]) -> Replay {
+  var found = Replay {}
+  read_on(log, (reader, event) => match event {
+    :sample(sample) => {
+      cutoff_mv = reader.settings()?.cutoff_mv else panic("the reader has just given a sample")
+      sags = List.filled_by(sample.voltages_mv.size, cell => reader.fit(cell)?.sag_micro_ohms)
+      found.rows.push(Row { sample, cutoff_mv, sags, reports: found.reports })
+    }
+    :report(_) => found.reports += 1
+  })
+
+  found
 }
