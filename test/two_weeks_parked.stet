@@ -3,6 +3,7 @@
 
 import celllog { Reader, Sample, Settings, Writer }
 import random
+import ../tests/helpers/sags { sags_after }
 
 const sags_milli_ohms = [12, 18, 11]
 const ten_minutes = 600
@@ -23,12 +24,6 @@ fn record(settings: Settings, steady_ma: Int, flushes_each_minute: Bool) -> List
 
   writer.flush(page => log.extend(page))
   log
-}
-
-// Returns each cell's sag at the end of the next `count` samples.
-fn sags_after(edit reader: Reader, count: Size) -> List<Int> {
-  for _ in 0..count { _ = reader.next() }
-  List.filled_by(3, cell => reader.fit(cell)?.sag_micro_ohms else panic("no sensor is loose"))
 }
 
 fn check_sags(

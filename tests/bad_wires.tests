@@ -1,10 +1,10 @@
 // Missing and stray readings say nothing about any cell's sag. Sags here are in mV/A.
 
-import celllog { Reader, Sample, Settings }
+import celllog { Sample, Settings }
 import random
 import ./helpers/flash { reseal }
 import ./helpers/logger { log_of }
-import ./helpers/reading { replay_of }
+import ./helpers/reading { replay_of, rows_of }
 import ./helpers/samples { rough_road, sagging }
 import ./helpers/surveys { summary_of }
 
@@ -83,20 +83,13 @@ test "a cell that was never seen while the load changed has no sag" {
   expect_sags(log_of(settings_for(sags.size), samples), expected)
 }
 
-// Returns a cell's sag at each sample, in microohms, or none where it's missing.
-fn sags_of(log: [u8], cell: Size) -> List<Int?> {
-  var reader = Reader.new(log), sags = List<Int?>()
-  while reader.next() is not none { sags.push(reader.fit(cell)?.sag_micro_ohms) }
-  sags
-}
-
 test "a cell keeps its sag while it has no good readings, though another's changes" {
   lost = each(lost_readings)
   var samples = copy ride([12, 18], 1200, 6)[..600] + ride([12, 40], 1200, 6)[600..]
   for time in 600..1300 { samples[time].voltages_mv[0] = lost }
   log = log_of(settings_for(2), samples, flushes: if each(false, true) { [900] } else { [] })
-  sags = sags_of(log, 0)
-  expect sags[1300] == sags[599]
+  rows = rows_of(log)
+  expect rows[1300].sags[0] == rows[599].sags[0]
   expect_sags(log, [12, 40])
 }
 
@@ -117,11 +110,11 @@ test "a sag starts at zero, and changes only between two good readings at differ
   var rng = random.new(seed)
   samples = rough_road(edit rng, 0, List.filled_by(cell_count, _ => rng.between(5, 50)))
   settings = Settings { ..settings_for(cell_count), max_error_mv }
-  log = log_of(settings, samples, 70 + Int(spare_bytes), some_times(edit rng, samples))
+  rows = rows_of(log_of(settings, samples, 70 + Int(spare_bytes), some_times(edit rng, samples)))
   for cell in 0..cell_count {
     var known = 0
-    for at, given in sags_of(log, cell) {
-      sag = given else continue
+    for at, row in rows {
+      sag = row.sags[cell] else continue
       may_change = at > 0
         and is_good(samples[at - 1], cell)
         and is_good(samples[at], cell)
@@ -152,12 +145,10 @@ test "no sag depends on what a bad wire reads, or on where its cell is when it m
 
   flushes = some_times(edit rng, samples)
   exact = Settings { ..settings_for(cell_count), max_error_mv: 0 }
-  one = log_of(exact, samples, 65_536, flushes)
-  other = log_of(exact, unplugged, 65_536, flushes)
-  for cell in 0..cell_count {
-    expected = sags_of(other, cell)
-    for at, sag in sags_of(one, cell) {
-      expect not is_good(samples[at], cell) or sag == expected[at]
+  expected = rows_of(log_of(exact, unplugged, 65_536, flushes))
+  for at, row in rows_of(log_of(exact, samples, 65_536, flushes)) {
+    for cell in 0..cell_count {
+      expect not is_good(samples[at], cell) or row.sags[cell] == expected[at].sags[cell]
     }
   }
 }
@@ -173,9 +164,9 @@ test "sags that have been learned stay right along a rough road, wherever pages 
   rough = rough_road(edit rng, 200, sags)
   flushes = some_times(edit rng, rough)
   log = log_of(settings_for(cell_count), smooth + rough, 70 + Int(spare_bytes), flushes)
-  for cell, real in sags {
-    for sag in sags_of(log, cell)[200..] {
-      if sag is some(given) { expect (given - 1000 * real).abs() <= 2000 }
+  for row in rows_of(log)[200..] {
+    for cell, real in sags {
+      if row.sags[cell] is some(given) { expect (given - 1000 * real).abs() <= 2000 }
     }
   }
 }

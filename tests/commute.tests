@@ -1,14 +1,15 @@
-import celllog { Reader, Settings }
+import celllog { Reader, Sample, Settings }
 import random
 import ../demo/bike { Bike }
 import ./helpers/faithful { expect_faithful }
 import ./helpers/logger { log_of }
 import ./helpers/reading { replay }
+import ./helpers/sags { sags_after }
 
 const commuter = Settings { cell_count: 13, cutoff_mv: 3000, current_step_ma: 50 }
 
 // Returns the half hour of the bike's first ride.
-fn first_ride(edit sensors: Bike) -> List<celllog.Sample> {
+fn first_ride(edit sensors: Bike) -> List<Sample> {
   for _ in 0..8 * 3600 { _ = sensors.next() }
   List.filled_by(1800, _ => sensors.next())
 }
@@ -25,9 +26,9 @@ test "one ride is enough to learn each cell's sag to within 1 mV/A" {
   var sensors = Bike.new(2)
   log = log_of(commuter, first_ride(edit sensors))
   var reader = Reader.new(log)
-  for _ in 0..1800 { _ = reader.next() }
+  sags = sags_after(edit reader, 1800)
   for cell in 0..13 {
-    expect ((try reader.fit(cell)).sag_micro_ohms - sensors.sag_micro_ohms(cell)).abs() < 1000
+    expect (sags[cell] - sensors.sag_micro_ohms(cell)).abs() < 1000
   }
 }
 
@@ -37,7 +38,7 @@ test "a day in the shed doesn't change the sag that a ride taught" {
   for _ in 0..600 { samples.push(sensors.next()) }
   resting = sensors.next()
   for second in 0..86_400 {
-    samples.push(celllog.Sample {
+    samples.push(Sample {
       time: resting.time + second,
       current_ma: i32(rng.between(-10, 10)),
       voltages_mv: resting.voltages_mv.map(cell => cell.map(mv => u16(mv + rng.between(-1, 1)))),
@@ -46,15 +47,6 @@ test "a day in the shed doesn't change the sag that a ride taught" {
 
   log = log_of(Settings { cell_count: 13, cutoff_mv: 3000, max_error_mv: 1 }, samples)
   var reader = Reader.new(log)
-  for _ in 0..2400 { _ = reader.next() }
-  taught = sags_of(reader)
-  for _ in 0..86_400 { _ = reader.next() }
-  for cell, sag in sags_of(reader) { expect (sag - taught[cell]).abs() < 100 }
-}
-
-fn sags_of(reader: Reader) -> List<Int> {
-  List.filled_by(
-    13,
-    cell => reader.fit(cell)?.sag_micro_ohms else panic("every sensor is connected"),
-  )
+  taught = sags_after(edit reader, 2400)
+  for cell, sag in sags_after(edit reader, 86_400) { expect (sag - taught[cell]).abs() < 100 }
 }

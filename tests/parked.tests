@@ -1,6 +1,7 @@
 import celllog { Reader, Sample, Settings }
 import random
 import ./helpers/logger { Logger, log_of }
+import ./helpers/sags { sags_after }
 
 type Limit = u16 where it <= 8
 type Interval = Int where 2 <= it <= 500
@@ -16,12 +17,6 @@ fn reading(edit rng: random.Rng, time: Int, current_ma: Int, noise_ma: Int = 10)
       u16(3900 - sags_milli_ohms[cell] * current_ma / 1000 + rng.between(-1, 1))
     }),
   }
-}
-
-// Returns each cell's sag at the end of the next `count` samples.
-fn sags_after(edit reader: Reader, count: Size) -> List<Int> {
-  for _ in 0..count { _ = reader.next() }
-  List.filled_by(3, cell => reader.fit(cell)?.sag_micro_ohms else panic("no sensor is loose"))
 }
 
 test "a parked bike keeps its sags, however often its pages end" (

@@ -1,8 +1,9 @@
 // The sags that a survey gives for each ride.
 
-import celllog { Reader, Sample, Settings, SurveyedRide }
+import celllog { Sample, Settings, SurveyedRide }
 import random
 import ./helpers/logger { log_of }
+import ./helpers/reading { rows_of }
 import ./helpers/samples { loaded, resting }
 import ./helpers/surveys { loose_sensors, rides_in, spans, summary_of }
 
@@ -24,20 +25,14 @@ fn rounded_sags(ride: SurveyedRide) -> List<Int?> {
   ride.cells.map(cell => cell.sag_micro_ohms.map(sag => (sag + 500) / 1000))
 }
 
-fn fitted_sags(reader: Reader) -> List<Int?> {
-  List.filled_by(3, cell => reader.fit(cell)?.sag_micro_ohms)
-}
-
 test "a ride's sags are those of its last loaded sample, whatever is learned as it stops" {
   log = log_of(three_cells, riding(0, [12, 24, 12]) + resting(300, 310, [3800, 3800, none]))
   ride = rides_in(log)[0]
   expect rounded_sags(ride) == [12, 24, 12]
 
-  var reader = Reader.new(log)
-  for _ in 0..300 { _ = reader.next() }
-  expect ride.cells.map(cell => cell.sag_micro_ohms) == fitted_sags(reader)
-  _ = reader.next()
-  expect ride.cells[0].sag_micro_ohms != fitted_sags(reader)[0]
+  rows = rows_of(log)
+  expect ride.cells.map(cell => cell.sag_micro_ohms) == rows[299].sags
+  expect ride.cells[0].sag_micro_ohms != rows[300].sags[0]
 }
 
 test "a cell has no sag if it's missing at the last loaded sample, but may be missing before" {

@@ -1,6 +1,7 @@
 // Reads logs, and keeps what the reader says.
 
 import celllog { Damaged, Reader, Sample }
+import ./sags { sags_now }
 
 // Returns a log's samples, or fails at its first report.
 pub fn replay(log: [u8]) -> List<Sample> {
@@ -68,11 +69,17 @@ pub fn replay_of(log: [u8]) -> Replay {
   read_on(log, (reader, event) => match event {
     :sample(sample) => {
       cutoff_mv = reader.settings()?.cutoff_mv else panic("the reader has just given a sample")
-      sags = List.filled_by(sample.voltages_mv.size, cell => reader.fit(cell)?.sag_micro_ohms)
-      found.rows.push(Row { sample, cutoff_mv, sags, reports: found.reports })
+      found.rows.push(Row { sample, cutoff_mv, sags: sags_now(reader), reports: found.reports })
     }
     :report(_) => found.reports += 1
   })
 
   found
+}
+
+// Returns the same rows, for a log that should have no report.
+pub fn rows_of(log: [u8]) -> List<Row> {
+  found = replay_of(log)
+  expect found.reports == 0
+  found.rows
 }
