@@ -61,6 +61,18 @@ test "a page size has to suit the pack" {
   expect Writer.new(two_cells, 65_536) succeeds
 }
 
+test "the default page size holds one sample of 237 cells, and none of 238" {
+  var writer = Writer.new(Settings { ..two_cells, cell_count: 237 }), saved = List<u8>()
+  sample = Sample { time: 0, current_ma: 5000, voltages_mv: List<u16?>.filled(237, 3500) }
+  writer.add(sample, bytes => saved.extend(bytes))
+  writer.flush(bytes => saved.extend(bytes))
+  expect saved.size == 1023
+
+  var refusal = ""
+  _ = Writer.new(Settings { ..two_cells, cell_count: 238 }) catch e { refusal = "{e}" }
+  expect refusal == "page_size has to be from 1027 to 65536 bytes for this pack"
+}
+
 test "a sample for another pack is refused" {
   var writer = Writer.new(two_cells)
   other = Sample { ..resting, voltages_mv: [3700] }

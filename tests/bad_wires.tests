@@ -1,11 +1,12 @@
 // Missing and stray readings say nothing about any cell's sag. Sags here are in mV/A.
 
-import celllog { Sample, Settings }
+import celllog { Reader, Sample, Settings }
 import random
 import ./helpers/flash { reseal }
 import ./helpers/logger { log_of }
 import ./helpers/reading { replay_of, rows_of }
-import ./helpers/samples { rough_road, sagging }
+import ./helpers/sags { sags_after }
+import ./helpers/samples { rough_road, sagging, two_cells }
 import ./helpers/surveys { summary_of }
 
 // Returns 13 cells that sag by 12, except cell 1.
@@ -87,10 +88,30 @@ test "a cell keeps its sag while it has no good readings, though another's chang
   lost = each(lost_readings)
   var samples = copy ride([12, 18], 1200, 6)[..600] + ride([12, 40], 1200, 6)[600..]
   for time in 600..1300 { samples[time].voltages_mv[0] = lost }
-  log = log_of(settings_for(2), samples, flushes: if each(false, true) { [900] } else { [] })
+  log = log_of(two_cells, samples, flushes: if each(false, true) { [900] } else { [] })
   rows = rows_of(log)
   expect rows[1300].sags[0] == rows[599].sags[0]
   expect_sags(log, [12, 40])
+}
+
+test "a stray reading moves its cell's offset and the average, but no sag" {
+  var samples = ride([12, 18], 600, 0)
+  samples[610].voltages_mv[0] = 0
+  log = log_of(Settings { ..two_cells, max_error_mv: 0 }, samples[..611])
+  var reader = Reader.new(log)
+  before = sags_after(edit reader, 610)
+  expect sags_after(edit reader, 1) == before
+  expect reader.fit(0)?.offset_mv == -1950 and reader.fit(1)?.offset_mv == 1950
+}
+
+test "a cell that's connected late starts with no sag, and both are right after 15 jumps" {
+  var samples = copy ride([12, 40], 700, 0)[..700]
+  for time in 0..600 { samples[time].voltages_mv[1] = none }
+  rows = rows_of(log_of(two_cells, samples))
+  expect rows[600].sags == [try rows[599].sags[0], 0]
+  for row in rows[615..] {
+    for cell, real in [12, 40] { expect ((try row.sags[cell]) - 1000 * real).abs() <= 2000 }
+  }
 }
 
 type SmallPack = Int where 1 <= it <= 6

@@ -2,9 +2,9 @@
 // or drop them.
 
 import celllog { Cutoff, WrongCellCount }
-import ./helpers/logger { Logger, ride_in_outage }
+import ./helpers/logger { Logger, log_of, ride_in_outage }
 import ./helpers/reading { answers, report, times }
-import ./helpers/samples { in_turn }
+import ./helpers/samples { a, in_turn, loaded, two_cells }
 import ./helpers/surveys { rides_in, summary_of }
 
 test "a ride whose cutoff was dropped is incomplete, and names no suspect" {
@@ -67,4 +67,30 @@ test "a sample with the wrong number of voltages neither makes a hole nor settle
   expect logger.add(in_turn(wrong, [3500])) fails WrongCellCount { .. }
   expect logger.add(in_turn(next))
   expect summary_of(logger.finish()).reports == next - refused
+}
+
+// Returns a logger that has time 0 in a page with room for no more, and has refused times 1 to 3.
+fn stuck() -> Logger {
+  var logger = Logger.new(two_cells, 54)
+  logger.add_all(loaded(0, 0, a))
+  for sample in loaded(1, 3, a) { expect not logger.add(sample, :refuses) }
+  logger
+}
+
+test "adding just the first refused sample again hides that the rest were dropped" {
+  var logger = stuck()
+  logger.add_all(loaded(1, 1, a) + loaded(4, 4, a))
+  expect answers(logger.finish()) == times(0, 1) + times(4, 4)
+}
+
+test "adding the refused samples again in another order is reported, though none is lost" {
+  var logger = stuck()
+  logger.add_all([2, 1, 3].flat_map(time => loaded(time, time, a)))
+  expect answers(logger.finish()) == times(0, 0) + report(54, 0) + [:time(2), :time(1), :time(3)]
+}
+
+test "samples that are dropped just before a restart aren't reported" {
+  var logger = stuck()
+  log = logger.finish() + log_of(two_cells, loaded(4, 4, a), 54)
+  expect answers(log) == times(0, 0) + times(4, 4)
 }

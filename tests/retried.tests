@@ -44,6 +44,21 @@ test "a copy that more samples have joined gives just those" {
   expect answers(first + flipped(second)) == times(0, 2) + report(first.size, second.size)
 }
 
+test "a copy that comes after a longer one is out of order, so its samples come again" {
+  var logger = Logger.new()
+  logger.add_all(loaded(0, 2, a))
+  logger.flush()
+  logger.add_all(loaded(3, 5, a))
+  logger.flush(:stores_and_fails)
+  logger.add_all(loaded(6, 8, a))
+  logger.flush()
+
+  [first, shorter, longer] = logger.pages else panic("three pages were stored")
+  expect answers(first + shorter + longer) == times(0, 8)
+  expect answers(first + longer + shorter)
+    == times(0, 8) + report(first.size + longer.size, 0) + times(3, 5)
+}
+
 test "a new writer's samples are kept, even if they're the same" {
   var logger = Logger.new()
   logger.add_all(loaded(0, 2, a))

@@ -3,8 +3,8 @@
 import celllog { Cutoff, Settings }
 import ./helpers/flash { flipped, without }
 import ./helpers/logger { Logger, log_of, paged }
-import ./helpers/samples { a, loaded, resting, two_cells }
-import ./helpers/surveys { five_groups, rides_in, spans }
+import ./helpers/samples { a, b, loaded, resting, two_cells }
+import ./helpers/surveys { five_groups, rides_in, spans, summary_of }
 
 fn incomplete(log: [u8]) -> List<Bool> { rides_in(log).map(ride => ride.is_incomplete) }
 
@@ -74,4 +74,19 @@ test "the log's own start and end mark nothing, but damage there does" {
   expect incomplete(flipped(pages[0]) + pages[1..].join([])) == [true, false]
   expect incomplete(pages[..2].join([]) + flipped(pages[2])) == [true]
   expect incomplete(pages[..4].join([]) + flipped(pages[4])) == [false]
+}
+
+test "rides that are in a log twice count twice, unless a page just follows itself" {
+  pages = paged([loaded(0, 4, b), loaded(1000, 1004, a), loaded(2000, 2004, b)])
+  cases: List<(List<Int>, List<Bool>, Int)> = [
+    ([0, 1, 2, 0, 1, 2], [false, false, false, false, false, false], 0),
+    ([0, 1, 2, 1, 2], [false, false, true, true, false], 1),
+    ([0, 1, 1, 2], [false, false, false], 0),
+  ]
+
+  for (order, marked, reports) in cases {
+    log = order.flat_map(at => pages[at])
+    expect incomplete(log) == marked
+    expect summary_of(log).reports == reports and summary_of(log).suspect() == 1
+  }
 }

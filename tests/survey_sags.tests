@@ -3,8 +3,8 @@
 import celllog { Sample, Settings, SurveyedRide }
 import random
 import ./helpers/logger { log_of }
-import ./helpers/reading { rows_of }
-import ./helpers/samples { loaded, resting }
+import ./helpers/reading { replay, rows_of }
+import ./helpers/samples { loaded, resting, sagging, two_cells }
 import ./helpers/surveys { loose_sensors, rides_in, spans, summary_of }
 
 // Sags are learned from the logged voltages, so exact ones let these tests expect exact sags.
@@ -74,4 +74,17 @@ test "a stray reading earlier in a ride leaves its cell a sag" {
   var samples = riding(0, [12, 24, 12])
   samples[100].voltages_mv[0] = 0
   expect rounded_sags(rides_in(log_of(three_cells, samples))[0]) == [12, 24, 12]
+}
+
+test "a logger that flushes after every sample learns no sags, but still has a suspect" {
+  samples = List.filled_by(600, time => sagging(time, 2 + time % 2 * 10, [12, 18]))
+  log = log_of(two_cells, samples, flushes: samples.map(sample => sample.time))
+  expect log.size == 32_400 and replay(log) == samples
+  summary = summary_of(log)
+  expect summary.cells.map(cell => cell.sag_micro_ohms) == [none, none] and summary.suspect() == 1
+
+  taught = summary_of(log_of(two_cells, samples))
+  for cell, real in [12, 18] {
+    expect ((try taught.cells[cell].sag_micro_ohms) - 1000 * real).abs() <= 2000
+  }
 }
