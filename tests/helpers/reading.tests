@@ -10,10 +10,10 @@ pub fn replay(log: [u8]) -> List<Sample> {
   samples
 }
 
-type Event = sample(Sample) | report(Damaged)
+pub type Event = sample(Sample) | report(Damaged)
 
 // Reads a log to its end, past any damage. The functions below each keep a part of what this sees.
-fn read_on(log: [u8], see: fn(Reader, Event)) {
+pub fn read_on(log: [u8], see: fn(Reader, Event)) {
   var reader = Reader.new(log)
   loop {
     next = reader.next() catch damage {
