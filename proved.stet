@@ -495,7 +495,7 @@ pub fn lose_readings(take model: Model, samples: [Seen], cell: Size) -> Bool {
 fn see(edit model: Model, seen: Seen) {
   if seen.starts_page {
     before = model
-    model.restart(seen.sample, cell => before.stored_sag(cell))
+    model.start_page(seen.sample, cell => before.stored_sag(cell))
   } else {
     model.learn(seen.sample.current_ma, seen.shift, seen.predicted, seen.sample.voltages_mv)
   }

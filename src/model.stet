@@ -89,8 +89,8 @@ pub fn Model.stored_sag(self, cell: Size) -> i16 {
   @cells[cell].stored_sag()
 }
 
-// Starts again from just what a page's header has, which is one sample and each cell's sag.
-pub inline fn Model.restart(edit self, first: Sample, stored_sag: fn(Size) -> i16) {
+// Forgets all but what a page's header has, which is one sample and each cell's sag.
+pub inline fn Model.start_page(edit self, first: Sample, stored_sag: fn(Size) -> i16) {
   require first.voltages_mv.size == @cells.size, @cells.size <= 255
   claim self == Model.starting(
     old @version,

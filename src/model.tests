@@ -27,7 +27,7 @@ fn Model.see(edit self, seen: Sample) -> Int {
 
 fn trained() -> Model {
   var model = Model.new(4, 3000), rng = random.new(1)
-  model.restart(sample_at(4000, 0), _ => 0)
+  model.start_page(sample_at(4000, 0), _ => 0)
   for _ in 0..500 { _ = model.see(sample_at(4000, rng.between(-3000, 20_000))) }
   model
 }
@@ -54,10 +54,10 @@ test "one wild sensor doesn't shift the pack" {
   expect trained().shared_shift(0, wild.voltages_mv).abs() <= 1
 }
 
-test "the sags survive a restart" {
+test "the sags survive the start of a page" {
   before = trained()
   var model = Model.new(4, 3000)
-  model.restart(sample_at(3800, 2000), cell => before.stored_sag(cell))
+  model.start_page(sample_at(3800, 2000), cell => before.stored_sag(cell))
   expect model.see(sample_at(3800, 18_000)) <= 3
 }
 

@@ -117,7 +117,7 @@ pub fn first_number(page: [u8], cell_count: CellCount) -> u32 {
   crc.crc32(0, page[..header_size(cell_count)])
 }
 
-// Restarts a track at a page's first sample. The writer does this too, from the bytes that it has
+// Puts a track at a page's first sample. The writer does this too, from the bytes that it has
 // just written, so that it can't know more than the reader will.
 pub fn load_header(page: [u8], edit into: Track) {
   require page.size >= mark_at(into.settings.cell_count)
@@ -128,7 +128,7 @@ pub fn load_header(page: [u8], edit into: Track) {
   claim terminates
 
   connections = page[connections_at(into.settings.cell_count)..]
-  into.restart(
+  into.start_page(
     Int.wrap(page.load_le64(time_at)),
     i32.wrap(page.load_le32(current_at)),
     cell => if (connections[cell / 8] >> (cell % 8)) & 1 == 1 {

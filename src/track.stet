@@ -80,7 +80,7 @@ pub fn Track.new(settings: Settings, version: Version = latest_version) -> Track
 }
 
 // Forgets everything, and starts again from what a page's header has.
-pub inline fn Track.restart(
+pub inline fn Track.start_page(
   edit self,
   time: Int,
   current_steps: i32,
@@ -99,7 +99,7 @@ pub inline fn Track.restart(
   @last.time = time
   @last.current_ma = from_steps(current_steps, @settings.current_step_ma)
   for cell in 0..@settings.cell_count { @last.voltages_mv[cell] = voltage(cell) }
-  @model.restart(@last, stored_sag)
+  @model.start_page(@last, stored_sag)
 }
 
 pub fn Track.write(edit self, edit to: Encoder, edit output: [u8], measured: Sample) {

@@ -5,7 +5,7 @@ data Reading { time: Int, current_ma: i32, voltages_mv: [Voltage?; 4] }
 
 fn started(chosen: Settings) -> Track {
   var track = Track.new(Settings { ..chosen, cell_count: 4 })
-  track.restart(0, 0, _ => 3000, _ => 1000)
+  track.start_page(0, 0, _ => 3000, _ => 1000)
   track
 }
 
