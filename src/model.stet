@@ -8,12 +8,15 @@
 // here is a change to the format.
 //
 // A cell is only followed from one trusted reading to the next. A missing or stray reading teaches
-// nothing, and the first trusted one after it only says where the cell now is.
+// nothing, and the first trusted one after it only says where the cell now is. The versions that
+// don't watch wires follow every cell, whatever it reads.
 
 import ./band { Band, is_near }
 import ./sample { Sample }
 import ./stray { is_stray, reads_trusted }
-import ./version { Version, latest_version }
+import ./version {
+  Version, ignores_noise, latest_version, rounds_sags, telling_current_ma, watches_wires,
+}
 
 must not panic
 
@@ -32,13 +35,6 @@ pub type Shift = Int where -0xffff <= it <= 0xffff
 const largest_lesson_mv = 64
 const largest_shared_lesson_mv = 256
 
-// A change of current that's much smaller than this says little about a sag. Version 2 learns
-// from fewer samples, so it makes more of each.
-table telling_current_ma(version: Version) -> u16 {
-  1    => 8192
-  else => 6144
-}
-
 // What's been learned about a cell.
 pub data Fit {
   // How far it rests above the average of the connected cells.
@@ -50,9 +46,7 @@ pub data Fit {
 // What a cell's sense wire gave at a sample.
 type Wire = trusted | missing | stray
 
-// Before version 3, every reading was treated alike.
-inline fn wire_of(version: Version, cutoff_mv: u16, voltage: u16?) -> Wire {
-  if version < 3 { return :trusted }
+inline fn wire_of(voltage: u16?, cutoff_mv: u16) -> Wire {
   if voltage is none { :missing } else if is_stray(voltage, cutoff_mv) { :stray } else { :trusted }
 }
 
@@ -101,10 +95,8 @@ pub inline fn Model.start_page(edit self, first: Sample, stored_sag: fn(Size) ->
   )
   claim @cells.size == old @cells.size
   claim every cell in 0..@cells.size { @stored_sag(cell) == stored_sag(cell) }
-  claim if @version > 2 {
-    every cell, voltage in first.voltages_mv {
-      @has_trusted(cell) == reads_trusted(voltage, @cutoff_mv)
-    }
+  claim every cell, voltage in first.voltages_mv {
+    @has_trusted(cell) == reads_trusted(voltage, @cutoff_mv)
   }
 
   (@level, @usual_ma, @last_ma) = (0, first.current_ma, first.current_ma)
@@ -122,13 +114,19 @@ pub inline fn Model.start_page(edit self, first: Sample, stored_sag: fn(Size) ->
       @stored_sag(done) == stored_sag(done)
         and @cells[done]
           == starting_cell(first.current_ma, first.voltages_mv[done], @stored_sag(done), @level)
-            .with_wire(wire_of(@version, @cutoff_mv, first.voltages_mv[done]))
+            .with_wire(wire_of(first.voltages_mv[done], @cutoff_mv))
     }
 
-    @cells[cell] = Cell.new(stored_sag(cell)).with_wire(wire_of(@version, @cutoff_mv, voltage))
-    at_rest = @cells[cell].at_rest(voltage else continue, first.current_ma)
-    if not has_level { (@level, has_level) = (saturate(at_rest), true) }
-    @cells[cell].offset = saturate(at_rest - @level)
+    var fresh = Cell.new(stored_sag(cell)).with_wire(wire_of(voltage, @cutoff_mv))
+    if voltage is some(mv) {
+      if not has_level {
+        (@level, has_level) = (saturate(fresh.at_rest(mv, first.current_ma)), true)
+      }
+
+      fresh.move_to(mv, first.current_ma, @level)
+    }
+
+    @cells[cell] = fresh
   }
 }
 
@@ -156,7 +154,7 @@ pub spec fn Model.starting(
 
   cells = range_list(0, sags.size).map(at => {
     starting_cell(current_ma, voltages[at], sags[at], level)
-      .with_wire(wire_of(version, cutoff_mv, voltages[at]))
+      .with_wire(wire_of(voltages[at], cutoff_mv))
   })
 
   recent = Band.at(current_ma)
@@ -220,7 +218,7 @@ pub fn Model.predict(self, current_ma: i32, shift: Shift, edit predicted: [u16])
 
 // A stray reading is expected to stay where it was, whatever the pack does.
 inline fn Model.prediction(self, cell: Cell, level: i32, current_ma: i32) -> u16 {
-  stays = cell.had(:stray)
+  stays = watches_wires(@version) and cell.had(:stray)
   cell.voltage(if stays { @level } else { level }, if stays { @last_ma } else { current_ma })
 }
 
@@ -253,13 +251,15 @@ pub fn Model.learn(edit self, current_ma: i32, shift: Shift, predicted: [u16], l
 
   // Standing still doesn't change a sag.
   claim every steady_ma: Int {
-    if @version > 1 and is_near(current_ma, steady_ma) and (old self).settling(steady_ma) == 0 {
+    if ignores_noise(@version)
+        and is_near(current_ma, steady_ma)
+        and (old self).settling(steady_ma) == 0 {
       every cell in 0..@cells.size { @cells[cell].sag() == (old @cells)[cell].sag() }
     }
   }
 
   // A sag changes only from one trusted reading to the next.
-  claim if @version > 2 {
+  claim if watches_wires(@version) {
     every cell, voltage in logged {
       @has_trusted(cell) == reads_trusted(voltage, @cutoff_mv)
         and (@cells[cell].sag() == (old @cells)[cell].sag()
@@ -268,56 +268,42 @@ pub fn Model.learn(edit self, current_ma: i32, shift: Shift, predicted: [u16], l
   }
 
   // Noise in the current moves no voltage, so to learn from it would fade the sags to nothing.
-  teaches = @recent.follow(@last_ma, current_ma) or @version == 1
-
-  // A shift that came with a change of current is partly sag that the followed cells share.
+  teaches = @recent.follow(@last_ma, current_ma) or not ignores_noise(@version)
+  shared_change = if teaches { @shared_sag_change(current_ma, shift) } else { 0 }
   @level = saturate(@level + shift * per_mv)
-  shared_lesson = shift.clamp(-largest_shared_lesson_mv, largest_shared_lesson_mv)
-  shared_change = if teaches and shift != 0 {
-    -shared_lesson * gain(@version, Int(current_ma) - @last_ma) / 2
-  } else {
-    0
-  }
 
   for cell, voltage in logged {
     edit learner = @cells[cell]
-    is_as_expected = voltage is some(mv)
-      and mv == predicted[cell]
-      and not is_stray(mv, @cutoff_mv)
-      and learner.had(:trusted)
-    if is_as_expected and shared_change == 0 { continue }  // This only saves time.
+    is_followed = learner.is_followed_to(voltage, @cutoff_mv)
 
-    wire = wire_of(@version, @cutoff_mv, voltage)
-    if wire != :trusted or not learner.had(:trusted) {
-      learner = learner.with_wire(wire)
-      if voltage is some(mv) {
-        learner.offset = saturate(learner.at_rest(mv, current_ma) - @level)
+    // Most cells have nothing to learn, and it's quicker to see that first.
+    if is_followed and voltage == predicted[cell] and shared_change == 0 { continue }
+
+    if not is_followed {
+      learner = learner.with_wire(wire_of(voltage, @cutoff_mv))
+      if watches_wires(@version) {
+        if voltage is some(mv) { learner.move_to(mv, current_ma, @level) }
+        continue
       }
-
-      continue
     }
 
-    // A cell that misses its prediction corrects its offset, and its sag too if the current is
-    // unusual. The sag turns about the usual current, where the prediction was already good.
     if voltage is some(mv) and mv != predicted[cell] {
-      miss = Int(mv) - predicted[cell]
-      lesson = miss.clamp(-largest_lesson_mv, largest_lesson_mv)
-      change = if teaches { -lesson * gain(@version, Int(current_ma) - @usual_ma) / 2 } else { 0 }
-      turn = learner.add_sag(change)
-      learner.offset = saturate(
-        learner.offset + (miss - lesson) * per_mv + lesson * per_mv / 4 + drop(turn, @usual_ma)
-      )
+      sag_gain = if teaches { gain(@version, Int(current_ma) - @usual_ma) } else { 0 }
+      learner.correct(Int(mv) - predicted[cell], sag_gain, @usual_ma)
     }
 
-    // Moving the shared part into the sag leaves the prediction for this current as it is.
-    if shared_change != 0 {
-      turn = learner.add_sag(shared_change)
-      learner.offset = saturate(learner.offset + drop(turn, current_ma))
-    }
+    if shared_change != 0 { learner.take_shared_sag(shared_change, current_ma) }
   }
 
   @usual_ma = i32((Int(@usual_ma) * 15 + current_ma) / 16)
   @last_ma = current_ma
+}
+
+// A shift that came with a change of current is partly sag that the followed cells share.
+inline fn Model.shared_sag_change(self, current_ma: i32, shift: Shift) -> Int {
+  if shift == 0 { return 0 }  // This only saves a division.
+  lesson = shift.clamp(-largest_shared_lesson_mv, largest_shared_lesson_mv)
+  -lesson * gain(@version, Int(current_ma) - @last_ma) / 2
 }
 
 // The model after `learn`. A proof only needs both ends of a log to learn the same.
@@ -350,8 +336,7 @@ pub fn Model.fit(self, cell: Int, voltages: [u16?]) -> Fit? {
     }
   }
 
-  // This leaves out what a header would round away, so that the end of a page doesn't change it.
-  sag = if @version == 1 { Int(@cells[cell].sag()) } else { Int(@stored_sag(cell)) * 256 }
+  sag = if rounds_sags(@version) { Int(@stored_sag(cell)) * 256 } else { Int(@cells[cell].sag()) }
   Fit {
     offset_mv: (@cells[cell].offset - total / count + per_mv / 2).floor_div(per_mv),
     sag_micro_ohms: (sag * 1_000_000) >> sag_bits,
@@ -373,11 +358,38 @@ inline fn Cell.sag(self) -> Sag { @sag_and_wire >> 8 }
 
 inline fn Cell.had(self, wire: Wire) -> Bool { @sag_and_wire & 0xff == i32(Int(wire)) }
 
+// Whether this reading and the cell's last one are both trusted.
+inline fn Cell.is_followed_to(self, voltage: u16?, cutoff_mv: u16) -> Bool {
+  wire_of(voltage, cutoff_mv) == :trusted and @had(:trusted)
+}
+
 inline fn Cell.with_wire(self, wire: Wire) -> Cell {
   Cell { ..self, sag_and_wire: @sag() * 256 + i32(Int(wire)) }
 }
 
 inline fn Cell.stored_sag(self) -> i16 { i16(min((@sag() + 128) >> 8, i16.max_value())) }
+
+// Takes a reading as where the cell now is, and leaves its sag alone.
+inline fn Cell.move_to(edit self, mv: u16, current_ma: i32, level: i32) {
+  @offset = saturate(@at_rest(mv, current_ma) - level)
+}
+
+// A cell that misses its prediction corrects its offset, and its sag too if the current is unusual.
+// The sag turns about the usual current, where the prediction was already good.
+inline fn Cell.correct(edit self, miss_mv: Shift, sag_gain: i32, usual_ma: i32) {
+  lesson = miss_mv.clamp(-largest_lesson_mv, largest_lesson_mv)
+  turn = @add_sag(-lesson * sag_gain / 2)
+  @offset =
+    saturate(@offset + (miss_mv - lesson) * per_mv + lesson * per_mv / 4 + drop(turn, usual_ma))
+}
+
+// Moves part of a shift into the sag, and leaves the prediction for this current as it is.
+inline fn Cell.take_shared_sag(edit self, change: Int, current_ma: i32) {
+  require -(1 << 40) <= change <= 1 << 40
+
+  turn = @add_sag(change)
+  @offset = saturate(@offset + drop(turn, current_ma))
+}
 
 // Returns how much of the change there was room for.
 inline fn Cell.add_sag(edit self, change: Int) -> i32 {

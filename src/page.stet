@@ -7,7 +7,7 @@ import ./rounding { exact_keeps_rules, keeps_rules }
 import ./sample { Sample }
 import ./settings { CellCount, CurrentStep, Settings }
 import ./track { Parser, Start, Track, parses_what_it_passes, to_steps }
-import ./version { Version, latest_version }
+import ./version { Version, has_marks, latest_version }
 
 part proofs/page
 
@@ -59,7 +59,7 @@ fn connections_at(cell_count: CellCount) -> Size { cells_at + 4 * cell_count }
 fn mark_at(cell_count: CellCount) -> Size { connections_at(cell_count) + (cell_count + 7) / 8 }
 
 pub fn header_size(cell_count: CellCount, version: Version = latest_version) -> Size {
-  mark_at(cell_count) + if version == 1 { 0 } else { mark_size }
+  mark_at(cell_count) + if has_marks(version) { mark_size } else { 0 }
 }
 
 // Returns the size of a page that has just one sample.
@@ -201,7 +201,7 @@ pub fn Page.at_start_of(log: [u8]) -> Page? {
 pub fn Page.mark(self) -> Mark? {
   claim result == mark_in(@bytes)
 
-  if @version == 1 { return none }
+  if not has_marks(@version) { return none }
   at = mark_at(@settings.cell_count)
   Mark { place: place_of(@bytes[at]), number: @bytes.load_le32(at + 1) }
 }
