@@ -55,7 +55,8 @@ pub type Track {
   gap: Int = 0,
   current_steps: i32 = 0,
   motion: Motion = :steady,
-  lowest: Size = 0,
+  // A Size here would take a Writer into the allocator's next size, which is 320 bytes larger.
+  lowest: u8 = 0,
   predicted: List<u16>,
   cell_odds: List<CellOdds>,
   odds: PackOdds = PackOdds {},
@@ -295,7 +296,7 @@ fn Track.write_lowest(edit self, edit to: Encoder, edit output: [u8], lowest: Si
     }
   }
 
-  before = replace(edit @lowest, lowest)
+  before = Size(replace(edit @lowest, u8(lowest)))
   if @is_connected(before) {
     to.answer(edit output, edit @cell_odds[before].stays_lowest, lowest == before)
     if lowest == before { return }
@@ -326,7 +327,7 @@ fn Track.read_lowest(edit self, edit from: Decoder) -> Size fails Impossible {
   claim (old self).parser(old from).parse_lowest()
     == if succeeds { some(@parser(from)) } else { none }
 
-  before = @lowest
+  before = Size(@lowest)
   if @is_connected(before) and from.answer(edit @cell_odds[before].stays_lowest) { return before }
   for cell in 0..@settings.cell_count {
     invariant @lowest == before
@@ -335,7 +336,7 @@ fn Track.read_lowest(edit self, edit from: Decoder) -> Size fails Impossible {
     if cell != before
         and @is_connected(cell)
         and from.answer(edit @cell_odds[cell].becomes_lowest) {
-      @lowest = cell
+      @lowest = u8(cell)
       return cell
     }
   }

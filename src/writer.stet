@@ -29,6 +29,7 @@ WrongCellCount is Shown {
   }
 }
 
+// This fills one of the allocator's sizes, so tests/memory.tests may fail if it or a Track grows.
 pub unique type Writer {
   track: Track,
   buffer: List<u8>,
@@ -37,11 +38,9 @@ pub unique type Writer {
   pub readonly unsaved: u16 = 0,
   // The mark that the open page will have when it's next offered.
   mark: Mark = Mark { place: :first, number: 0 },
-  // Whether a sample has found no room in this page. It may have moved the track on, so not even a
-  // smaller one may join. Between calls, this means that it was refused.
-  is_page_full: Bool = false,
-  // That sample's time, while the page is full.
-  overflow_time: Int = 0,
+  // The time of the first sample that found no room in a page, until the next page begins. It may
+  // have moved the track on, so not even a smaller one may join. Between calls, it was refused.
+  overflow_time: Int? = none,
   // The unsaved samples, as a reader will get them.
   pub readonly logged: ProofOnly<List<Sample>> = proof_only([]),
 }
@@ -56,7 +55,7 @@ pub unique type Writer {
     if @unsaved > 0 and @encoder.leads_to(body_of(@buffer, @track.settings), input) {
       reads_as(start_in(@buffer, @track.settings), input, @logged) is some(rest)
         and rest.from == @encoder.decoder(input)
-        and (@is_page_full or rest == @track.parser(rest.from))
+        and (@overflow_time is not none or rest == @track.parser(rest.from))
     }
   }
 
@@ -71,9 +70,7 @@ pub spec fn Writer.page_size(self) -> Int { @buffer.size }
 pub spec fn next_mark(of: Writer) -> Mark { of.mark }
 
 // The time of the first sample that a writer has refused since it last accepted one.
-pub spec fn first_refused(of: Writer) -> Int? {
-  if of.is_page_full { of.overflow_time } else { none }
-}
+pub spec fn first_refused(of: Writer) -> Int? { of.overflow_time }
 
 // The writer holds one page in memory. Larger pages make a smaller log, and put more samples at
 // risk if the power fails.
@@ -123,7 +120,7 @@ pub fn Writer.add<E>(edit self, sample: Sample, save: fn([u8]) fails E) fails E 
 
   // No sample joins a page after one is refused, so a hole is always between two pages. Skipping a
   // number shows it to a reader, just as if a page had been lost there.
-  if @is_page_full and sample.time != @overflow_time { @mark.number = @mark.number +% 1 }
+  if @overflow_time is some(time) and time != sample.time { @mark.number = @mark.number +% 1 }
   @begin_page(sample)
 }
 
@@ -153,9 +150,9 @@ fn Writer.append(edit self, sample: Sample) -> Bool {
     @logged == old @logged
   }
 
-  if @unsaved == 0 or @is_page_full { return false }
+  if @unsaved == 0 or @overflow_time is not none { return false }
   if @unsaved == max_samples {
-    (@is_page_full, @overflow_time) = (true, sample.time)
+    @overflow_time = sample.time
     return false
   }
 
@@ -164,7 +161,7 @@ fn Writer.append(edit self, sample: Sample) -> Bool {
   @track.write(edit encoder, edit body, sample)
   proof page.start_alike(@buffer, old @buffer, @track.settings)
   if not encoder.fits(body.size) {
-    (@is_page_full, @overflow_time) = (true, sample.time)
+    @overflow_time = sample.time
     return false
   }
 
@@ -187,7 +184,7 @@ fn Writer.begin_page(edit self, first: Sample) {
     @mark.number = page.first_number(@buffer, @track.settings.cell_count)
   }
 
-  (@encoder, @unsaved, @is_page_full) = (Encoder.new(), 1, false)
+  (@encoder, @unsaved, @overflow_time) = (Encoder.new(), 1, none)
   @logged = proof_only([@track.last])
 }
 
