@@ -41,6 +41,9 @@ type PackOdds {
   step_count: [NumberOdds; 3] = [NumberOdds {}; 3],
 }
 
+// Each page starts with these, and to copy them is quicker than to build them.
+const starting_odds = PackOdds {}
+
 // How much the current last changed.
 type Motion = steady | drifting | jumping
 
@@ -95,7 +98,7 @@ pub inline fn Track.start_page(
   }
 
   (@gap, @motion, @lowest, @current_steps) = (0, :steady, 0, current_steps)
-  @odds = PackOdds {}
+  @odds = starting_odds
   @cell_odds.fill(CellOdds {})
   @last.time = time
   @last.current_ma = from_steps(current_steps, @settings.current_step_ma)
