@@ -215,6 +215,11 @@ pub fn Page.can_follow(self, before: Page) -> Bool {
   mark.place != :later or before.mark()?.next(before.sample_count) == mark
 }
 
+// Whether this page's mark allows it to be that one, offered again. A writer's first offer isn't.
+pub fn Page.is_marked_as_copy_of(self, before: Page) -> Bool {
+  @mark() is some(mark) and mark.place != :first and before.mark()?.number == mark.number
+}
+
 table place_of(byte: u8) -> Place {
   0    => :first
   1    => :first_again

@@ -27,26 +27,40 @@ Damaged is Shown {
   }
 }
 
-type OpenPage { start: Size, track: Track, decoder: Decoder, samples_left: u16 }
+// A page whose track is at the latest sample that the reader has given.
+type OpenPage { page: Page, track: Track, decoder: Decoder, samples_left: u16 }
 
-pub type Reader {
-  log: [u8],
-  next_page_at: Size = 0,
-  // This is none after a report, until the next good page.
-  open: OpenPage? = none,
-  // The latest good page, which the next one should follow or be a copy of. It's forgotten if it
-  // turns out to have impossible contents.
-  latest: Page? = none,
-} where next_page_at <= log.size
-  claim if @open is none and @latest is some(found) { samples_of_page(found.bytes) is not none }
-  claim if @open is some(current) {
-    current.start + checksum_size < @next_page_at
-      and size_of_page(@log[current.start..]) == @next_page_at - current.start
-      and @latest is some(found)
-      and found.bytes == @log[current.start..@next_page_at]
-      and settings_in(@log[current.start..]) == current.track.settings
-      and (current.remaining() is none)
-        == (samples_of_page(@log[current.start..@next_page_at]) is none)
+// Where a reader is. It's only ever after a page in the middle of a call to `next`.
+type State =
+  | at_start
+  | in_page(OpenPage)
+  // All of this page's samples have been given, so the next page should follow it or be a copy.
+  | after_page(Page)
+  // The next good page needs no report of its own, whatever is missing before it. It may still be a
+  // copy of the latest good one, which is forgotten if it turned out to have impossible contents.
+  | after_report(Page?)
+  | at_end
+
+fn State.latest_page(self) -> Page? {
+  match self {
+    :in_page(current) => current.page
+    :after_page(latest) => latest
+    :after_report(latest) => latest
+    :at_start | :at_end => none
+  }
+}
+
+pub type Reader { log: [u8], next_page_at: Size = 0, state: State = :at_start }
+  where next_page_at <= log.size
+  claim match @state {
+    :at_start => true
+    :in_page(current) => ends_at(@log, current.page.bytes, @next_page_at)
+      and current.track.settings == current.page.settings
+      and (current.remaining() is none) == (samples_of_page(current.page.bytes) is none)
+    :after_page(latest) =>
+      ends_at(@log, latest.bytes, @next_page_at) and samples_of_page(latest.bytes) is not none
+    :after_report(latest) => if latest is some(good) { samples_of_page(good.bytes) is not none }
+    :at_end => @next_page_at == @log.size
   }
 
 pub fn Reader.new(log: [u8]) -> Reader {
@@ -81,37 +95,39 @@ pub fn Reader.next(edit self) -> Sample? fails Damaged {
       == if result is some(given) { followed_by(given, @salvageable()) } else { some([]) }
   }
 
-  loop {
+  while @state is not :at_end {
     invariant @log == old @log and @work_left() <= (old self).work_left()
     invariant @remaining() == (old self).remaining() and @salvageable() == (old self).salvageable()
     decreases @work_left()
 
-    if @step() == :onward { break }
+    if @move_on() and @state is :in_page(current) { return current.track.last }
   }
 
-  if @open is some(current) { current.track.last } else { none }
+  none
 }
 
 // Returns the settings that the latest sample was logged with, or none if `next` didn't give one.
 pub fn Reader.settings(self) -> Settings? {
-  claim result == if @open is some(current) { settings_in(@log[current.start..]) } else { none }
+  claim result
+    == if @state is :in_page(current) {
+      settings_in(@log[@next_page_at - current.page.bytes.size..])
+    } else {
+      none
+    }
 
-  @open?.track.settings
+  if @state is :in_page(current) { current.track.settings } else { none }
 }
 
 // Returns what had been learned about a cell by the latest sample, or none if it's missing there.
 pub fn Reader.fit(self, cell: Int) -> Fit? {
-  current = try @open
+  :in_page(current) = @state else return none
   current.track.model.fit(cell, current.track.last.voltages_mv)
 }
 
-// Where a step leaves a reader: at a sample that it has already given, or else at a new one or at
-// the end of the log.
-type Step = repeated | onward
-
-fn Reader.step(edit self) -> Step fails Damaged {
-  claim @log == old @log
-  claim if fails or @open is not none { @work_left() < (old self).work_left() }
+// Moves to the next sample or the next state, and returns whether it has come to a new sample.
+inline fn Reader.move_on(edit self) -> Bool fails Damaged {
+  proved require @state is not :at_end
+  claim @log == old @log and @work_left() < (old self).work_left()
   claim if fails damage { (old self).remaining() is none and @has_reported(damage) }
   claim if fails and (old self).salvageable() is some(samples) { @salvageable() == some(samples) }
   claim if succeeds { (old self).remaining() == @from_here(result, @remaining()) }
@@ -119,65 +135,139 @@ fn Reader.step(edit self) -> Step fails Damaged {
     (old self).salvageable() == @from_here(result, @salvageable())
   }
 
-  claim if succeeds and @open is none { result == :onward and @next_page_at == @log.size }
+  if edit @state is :in_page(current) {
+    if current.samples_left == 0 {
+      @state = :after_page(current.page)
+      return false
+    }
 
-  if edit @open is some(current) and current.samples_left > 0 {
-    start = current.start
     current.advance() catch _ {
-      (@open, @latest) = (none, none)
+      start = Size(@next_page_at - current.page.bytes.size)
+      @state = :after_report(none)
       fail Damaged { start, end: @next_page_at }
     }
 
-    return :onward
+    return true
   }
 
-  if @open is some(finished) and overlapping_page(@log, @next_page_at) is some(end) {
+  if @state is :after_page(latest) and overlapping_page(@log, @next_page_at) is some(end) {
     proof damage_is_noticed(@past(), @log[@next_page_at..])
-    start = finished.start
-    (@open, @next_page_at) = (none, end)
-    fail Damaged { start, end }
+    fail @report(Size(@next_page_at - latest.bytes.size), end)
   }
 
-  @open_next_page()
+  @find_next_page()
 }
 
-// Opens a page at its first sample.
-fn OpenPage.new(found: Page, start: Size) -> OpenPage {
-  claim result.start == start and result.track.settings == found.settings
-  claim samples_of_page(found.bytes) == followed_by(result.track.last, result.remaining())
+// Skips any padding, and then comes to a good page, to damage or to the end of the log.
+fn Reader.find_next_page(edit self) -> Bool fails Damaged {
+  spec ahead = samples_after((old self).past(), (old @log)[old @next_page_at..])
+  spec salvage_ahead = salvage_after((old self).past().latest, (old @log)[old @next_page_at..])
 
-  var replay = Track.new(found.settings, found.version)
-  page.load_header(found.bytes, edit replay)
-  decoder = Decoder.new(found.body())
-  OpenPage { start, track: replay, decoder, samples_left: found.sample_count - 1 }
+  proved require @state is :at_start | :after_page(_) | :after_report(_)
+
+  claim @log == old @log and @work_left() < (old self).work_left()
+  claim if fails damage {
+    ahead is none and @has_reported(damage) and @salvageable() == salvage_ahead
+  }
+
+  claim if succeeds { ahead == @from_here(result, @remaining()) }
+  claim if succeeds { salvage_ahead == @from_here(result, @salvageable()) }
+
+  start = past_erased(@log, @next_page_at)
+  proof {
+    skips_erased(@past(), @log, @next_page_at, start)
+    skips_to(@past().latest, @log, @next_page_at, start)
+  }
+
+  if start == @log.size {
+    (@state, @next_page_at) = (:at_end, start)
+    return false
+  }
+
+  found = Page.at_start_of(@log[start..]) else {
+    // A damaged page's own size can't be trusted, so every byte is tried.
+    end = first_page_in(@log, start + 1, @log.size)
+    proof skips_to(@past().latest, @log, start, end)
+    fail @report(start, end)
+  }
+
+  prove @log[start..start + found.bytes.size] == found.bytes
+  @enter_page(found, start)
 }
 
-// Opens a page at the last sample that it shares with the page before, or returns none if it isn't
-// a copy of that one. Two writers' pages can have the same number, so the samples are compared too.
-// An exact copy has nothing to give, so it's left with no samples, and its track isn't moved on.
-fn OpenPage.as_copy(before: Page, found: Page, start: Size) -> OpenPage? {
+// Goes past what a page copies from the one before, or else to its first sample, and returns
+// whether it's at a new sample. A hole is reported first, and the page is then found again.
+inline fn Reader.enter_page(edit self, found: Page, start: Size) -> Bool fails Damaged {
+  from found
+  proved require @state is not :in_page(_) and ends_at(@log, found.bytes, start + found.bytes.size)
+
+  if @state.latest_page() is some(before) and past_copied_samples(before, found) is some(resumed) {
+    (@state, @next_page_at) = (resumed, start + found.bytes.size)
+    return false
+  }
+
+  if @state is :after_page(before) and not found.can_follow(before) {
+    fail @report(@next_page_at, start)
+  }
+
+  @state = :in_page(OpenPage.new(found))
+  @next_page_at = start + found.bytes.size
+  true
+}
+
+// Returns a report of these bytes, and carries on from their end.
+inline fn Reader.report(edit self, start: Size, end: Size) -> Damaged {
+  proved require @state is not :in_page(_) and end <= @log.size
+
+  (@state, @next_page_at) = (:after_report(@state.latest_page()), end)
+  Damaged { start, end }
+}
+
+// Returns the state of a reader that has skipped what this page copies from the one before, or none
+// if it isn't a copy. Two writers' pages can have the same number, so the samples are compared too.
+fn past_copied_samples(before: Page, found: Page) -> State? {
   proved require samples_of_page(before.bytes) is not none
   claim terminates
-  claim if result is some(again) {
-    again.start == start
-      and again.track.settings == found.settings
-      and may_be_copy(before.bytes, found.bytes)
-      and samples_of_page(before.bytes) is some(earlier)
-      and samples_of_page(found.bytes) == joined(earlier, again.remaining())
-  } else {
-    not is_copy(before.bytes, found.bytes)
+  claim match result {
+    some(:after_page(same)) =>
+      same == found and found.bytes == before.bytes and may_be_copy(before.bytes, found.bytes)
+    some(:in_page(again)) =>
+      again.page == found and again.is_past(before.bytes) and may_be_copy(before.bytes, found.bytes)
+    some(_) => false
+    none => not is_copy(before.bytes, found.bytes)
   }
 
   // An exact copy costs nothing for each sample that it holds.
   claim if found.bytes == before.bytes { Track.read never called }
 
-  mark = try found.mark()
-  if mark.place == :first or mark.number != (try before.mark()).number { return none }
-  if found.bytes == before.bytes {
-    return OpenPage { ..OpenPage.new(found, start), samples_left: 0 }
+  if not found.is_marked_as_copy_of(before) { return none }
+  if found.bytes == before.bytes { return :after_page(found) }
+  :in_page(try OpenPage.past_shared_samples(before, found))
+}
+
+// Opens a page at its first sample.
+fn OpenPage.new(found: Page) -> OpenPage {
+  claim result.page == found and result.track.settings == found.settings
+  claim samples_of_page(found.bytes) == followed_by(result.track.last, result.remaining())
+
+  var replay = Track.new(found.settings, found.version)
+  page.load_header(found.bytes, edit replay)
+  decoder = Decoder.new(found.body())
+  OpenPage { page: found, track: replay, decoder, samples_left: found.sample_count - 1 }
+}
+
+// Opens a page at the last sample of the page before, or returns none unless it begins with all of
+// that one's samples.
+fn OpenPage.past_shared_samples(before: Page, found: Page) -> OpenPage? {
+  proved require samples_of_page(before.bytes) is not none
+  claim terminates
+  claim if result is some(again) {
+    again.page == found and again.is_past(before.bytes)
+  } else {
+    not is_copy(before.bytes, found.bytes)
   }
 
-  var original = OpenPage.new(before, 0), again = OpenPage.new(found, start)
+  var original = OpenPage.new(before), again = OpenPage.new(found)
   spec var shared: [Sample] = []
   while original.track.last == again.track.last {
     invariant samples_of_page(before.bytes)
@@ -197,7 +287,7 @@ fn OpenPage.as_copy(before: Page, found: Page, start: Size) -> OpenPage? {
 
 fn OpenPage.advance(edit self) fails Impossible {
   require @samples_left > 0
-  claim @start == old @start and @track.settings == old @track.settings
+  claim @page == old @page and @track.settings == old @track.settings
   claim if succeeds { @samples_left == old @samples_left - 1 }
   claim (old self).remaining()
     == if succeeds { followed_by(@track.last, @remaining()) } else { none }
@@ -207,55 +297,6 @@ fn OpenPage.advance(edit self) fails Impossible {
   if @decoder.has_run_out() or (@samples_left == 0 and not @decoder.is_at_end()) {
     fail Impossible {}
   }
-}
-
-fn Reader.open_next_page(edit self) -> Step fails Damaged {
-  spec ahead = samples_after((old self).past(), (old @log)[old @next_page_at..])
-  spec salvage_ahead = salvage_after((old self).past().latest, (old @log)[old @next_page_at..])
-
-  proved require if @open is some(finished) { finished.samples_left == 0 }
-
-  claim @log == old @log and @next_page_at >= old @next_page_at
-  claim if @open is not none or (fails and old @open is none) { @next_page_at > old @next_page_at }
-  claim if fails damage {
-    ahead is none and @has_reported(damage) and @salvageable() == salvage_ahead
-  }
-
-  claim if succeeds { ahead == @from_here(result, @remaining()) }
-  claim if succeeds { salvage_ahead == @from_here(result, @salvageable()) }
-  claim if succeeds and @open is none { result == :onward and @next_page_at == @log.size }
-
-  spec past = @past()
-  (gap_start, may_report_gap) = (@next_page_at, @open is not none)
-  @open = none
-  @next_page_at = past_erased(@log, @next_page_at)
-  start = @next_page_at
-  proof {
-    skips_erased(past, @log, gap_start, start)
-    skips_to(past.latest, @log, gap_start, start)
-  }
-
-  if start == @log.size { return :onward }
-
-  found = Page.at_start_of(@log[start..]) else {
-    // A damaged page's own size can't be trusted, so every byte is tried.
-    @next_page_at = first_page_in(@log, start + 1, @log.size)
-    proof skips_to(past.latest, @log, start, @next_page_at)
-    fail Damaged { start, end: @next_page_at }
-  }
-
-  prove @log[start..start + found.bytes.size] == found.bytes
-  if @latest is some(before) {
-    @open = OpenPage.as_copy(before, found, start)
-    if may_report_gap and @open is none and not found.can_follow(before) {
-      fail Damaged { start: gap_start, end: start }
-    }
-  }
-
-  (@latest, @next_page_at) = (found, start + found.bytes.size)
-  if @open is not none { return :repeated }
-  @open = OpenPage.new(found, start)
-  :onward
 }
 
 // A page that has lost its last few bytes still has a right checksum if the next page happens to

@@ -69,15 +69,19 @@ pub spec fn added_by(before: [u8], bytes: [u8]) -> [Sample]? {
 
 spec fn Reader.past(self) -> Past {
   Past {
-    latest: if @latest is some(found) { found.bytes } else { [] },
-    allows_break: @open is none,
+    latest: match @state {
+      :in_page(current) => current.page.bytes
+      :after_page(found) | :after_report(some(found)) => found.bytes
+      :at_start | :after_report(none) | :at_end => []
+    },
+    allows_break: @state is :at_start | :after_report(_) | :at_end,
   }
 }
 
 // The samples that a reader has yet to give, or none if there's damage or a break ahead of it.
 pub spec fn Reader.remaining(self) -> [Sample]? {
   later = try samples_after(@past(), @log[@next_page_at..])
-  current = @open else return later
+  :in_page(current) = @state else return later
   (try current.remaining()) + later
 }
 
@@ -119,27 +123,52 @@ spec fn comes_to_damage(log: [u8]) -> Bool {
 
 // The samples that a reader has yet to give, if it carries on past damage.
 pub spec fn Reader.salvageable(self) -> [Sample]? {
-  current = @open else return salvage_after(@past().latest, @log[@next_page_at..])
-  shared = shared_size(@log[@next_page_at - checksum_size..])
-  (try current.remaining()) + try salvage_after(@past().latest, @log[@next_page_at - shared..])
+  shared = if @state is :in_page(_) | :after_page(_) {
+    shared_size(@log[@next_page_at - checksum_size..])
+  } else {
+    0
+  }
+
+  later = try salvage_after(@past().latest, @log[@next_page_at - shared..])
+  :in_page(current) = @state else return later
+  (try current.remaining()) + later
 }
 
 // This falls with each sample and each report of damage, so a reader always comes to the end.
 pub spec fn Reader.work_left(self) -> Int {
-  current = @open else return (@log.size - @next_page_at) * 0x2_0000
-  (@log.size - @next_page_at + checksum_size) * 0x2_0000 + current.samples_left + 1
+  unread = @log.size - @next_page_at
+  match @state {
+    :in_page(current) => (unread + checksum_size) * 0x2_0000 + current.samples_left + 3
+    :after_page(_) => (unread + checksum_size) * 0x2_0000 + 2
+    :at_start | :after_report(_) => unread * 0x2_0000 + 1
+    :at_end => 0
+  }
 }
 
 spec fn OpenPage.remaining(self) -> [Sample]? {
   if @samples_left == 0 { [] } else { @track.parser(@decoder).parse_samples(@samples_left) }
 }
 
+// Whether a page has the samples of this earlier one, and then just those that it has yet to give.
+spec fn OpenPage.is_past(self, before: [u8]) -> Bool {
+  @track.settings == @page.settings
+    and samples_of_page(before) is some(earlier)
+    and samples_of_page(@page.bytes) == joined(earlier, @remaining())
+}
+
+// Whether a log has this good page just before `end`.
+spec fn ends_at(log: [u8], bytes: [u8], end: Int) -> Bool {
+  checksum_size < bytes.size <= end <= log.size
+    and log[end - bytes.size..end] == bytes
+    and size_of_page(log[end - bytes.size..]) == bytes.size
+}
+
 spec fn followed_by(first: Sample, rest: [Sample]?) -> [Sample]? { [first] + try rest }
 spec fn joined(first: [Sample], rest: [Sample]?) -> [Sample]? { first + try rest }
 
-// What a reader had yet to give before this step, if `rest` is what it has yet to give now.
-spec fn Reader.from_here(self, step: Step, rest: [Sample]?) -> [Sample]? {
-  if step == :onward and @open is some(current) {
+// What a reader had yet to give before it moved on, if `rest` is what it has yet to give now.
+spec fn Reader.from_here(self, is_at_new_sample: Bool, rest: [Sample]?) -> [Sample]? {
+  if is_at_new_sample and @state is :in_page(current) {
     followed_by(current.track.last, rest)
   } else {
     rest
@@ -149,7 +178,7 @@ spec fn Reader.from_here(self, step: Step, rest: [Sample]?) -> [Sample]? {
 // Whether a report has the right bounds, and the reader will carry on from its end without
 // reporting a break there.
 pub spec fn Reader.has_reported(self, damage: Damaged) -> Bool {
-  @open is none
+  @state is :after_report(_)
     and @next_page_at == damage.end
     and (spares_good_pages(@log, damage) or bounds_break(@log, @past().latest, damage))
 }
