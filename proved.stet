@@ -9,7 +9,7 @@ import ./src/page {
   Mark, count_in, holds, mark_in, min_size, samples_of_page, settings_in, size_of_page,
 }
 import ./src/reader {
-  Past, is_all_pages, is_break, no_past, page_joins, past_after, salvage_of, samples_in,
+  Past, is_all_pages, is_hole_between, no_past, page_joins, past_after, salvage_of, samples_in,
 }
 import ./src/ride { describes, has_cell_below, same_answers_same_ride }
 import ./src/rounding { all_keep_rules, keeps_rules }
@@ -81,12 +81,12 @@ pub fn log_and_replay(settings: Settings, page_size: Int, calls: [Call]) -> Outc
   // No page spills into the next one's flash, and each has the logger's own settings.
   claim if succeeds { all_suit(result.pages, settings, page_size) }
 
-  // Any two pages with samples between them show a break, unless the numbers have wrapped around.
+  // Any two pages with samples between them show a hole, unless the numbers have wrapped around.
   claim if succeeds {
     every earlier in result.pages {
       every later in result.pages {
         if earlier.end < later.first < earlier.first + (1 << 32) {
-          is_break(earlier.bytes, later.bytes)
+          is_hole_between(earlier.bytes, later.bytes)
         }
       }
     }
@@ -261,7 +261,7 @@ spec fn awaits(past: Past, mark: Mark, copied: [Sample], is_at_hole: Bool) -> Bo
       and mark_in(past.latest)?.number == mark.number
       and samples_of_page(past.latest) == some(copied)
   } else if mark.place == :later {
-    not past.allows_break
+    not past.allows_hole
       and count_in(past.latest) > 0
       and mark_in(past.latest) is some(earlier)
       and mark.number == u32.wrap(earlier.number + count_in(past.latest) + Int(is_at_hole))
@@ -390,7 +390,7 @@ fn Flash.save(edit self, page: [u8], call: Call, offer: Offer) {
     is_all_pages(@bytes)
       and salvage_of(@bytes) == some(saved + offer.samples[copied..])
       and (samples_in(@bytes) is none) == (samples_in(old @bytes) is none or offer.is_at_hole)
-      and past_after(no_past(), @bytes) == Past { latest: page, allows_break: false }
+      and past_after(no_past(), @bytes) == Past { latest: page, allows_hole: false }
   }
 
   @offered.push(offer.of(page))

@@ -26,7 +26,7 @@ test "a log may begin and end at any page, and be padded" {
   expect answers([first, middle, last].flat_map(page => page + erased(100))) == times(0, 8)
 }
 
-test "pages that are out of order are replayed as given, with a report at each break" {
+test "pages that are out of order are replayed as given, with a report at each hole" {
   [first, middle, last] = three_pages()
   expect answers(first + last + middle)
     == times(0, 2)

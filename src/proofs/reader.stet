@@ -8,12 +8,12 @@ pub spec data Past {
   latest: [u8],
   // Whether the next page needn't follow it, because there's none or damage has been reported
   // since.
-  allows_break: Bool,
+  allows_hole: Bool,
 }
 
-pub spec fn no_past() -> Past { Past { latest: [], allows_break: true } }
+pub spec fn no_past() -> Past { Past { latest: [], allows_hole: true } }
 
-// The samples in a log, or none if it has a break, or anything but undamaged pages and erased
+// The samples in a log, or none if it has a hole, or anything but undamaged pages and erased
 // bytes.
 pub spec fn samples_in(log: [u8]) -> [Sample]? { samples_after(no_past(), log) }
 
@@ -24,9 +24,9 @@ pub spec fn samples_after(past: Past, log: [u8]) -> [Sample]? {
   if log.size == 0 { return [] }
   if log[0] == erased { return samples_after(past, log[1..]) }
   size = try size_of_page(log)
-  if not past.allows_break and is_break(past.latest, log[..size]) { return none }
+  if not past.allows_hole and is_hole_between(past.latest, log[..size]) { return none }
   (try added_by(past.latest, log[..size]))
-    + try samples_after(Past { latest: log[..size], allows_break: false }, log[size..])
+    + try samples_after(Past { latest: log[..size], allows_hole: false }, log[size..])
 }
 
 // The past at the end of some undamaged pages.
@@ -36,7 +36,7 @@ pub spec fn past_after(past: Past, log: [u8]) -> Past {
   if log.size == 0 { return past }
   if log[0] == erased { return past_after(past, log[1..]) }
   size = size_of_page(log) else return past
-  past_after(Past { latest: log[..size], allows_break: false }, log[size..])
+  past_after(Past { latest: log[..size], allows_hole: false }, log[size..])
 }
 
 // Whether a page is the one before it again, perhaps with more samples.
@@ -57,7 +57,7 @@ spec fn may_be_copy(before: [u8], bytes: [u8]) -> Bool {
 }
 
 // Whether samples are missing between two pages, or the pages are out of order.
-pub spec fn is_break(before: [u8], bytes: [u8]) -> Bool {
+pub spec fn is_hole_between(before: [u8], bytes: [u8]) -> Bool {
   not is_copy(before, bytes) and not may_follow(before, bytes)
 }
 
@@ -74,11 +74,11 @@ spec fn Reader.past(self) -> Past {
       :after_page(found) | :after_report(some(found)) => found.bytes
       :at_start | :after_report(none) | :at_end => []
     },
-    allows_break: @state is :at_start | :after_report(_) | :at_end,
+    allows_hole: @state is :at_start | :after_report(_) | :at_end,
   }
 }
 
-// The samples that a reader has yet to give, or none if there's damage or a break ahead of it.
+// The samples that a reader has yet to give, or none if there's damage or a hole ahead of it.
 pub spec fn Reader.remaining(self) -> [Sample]? {
   later = try samples_after(@past(), @log[@next_page_at..])
   :in_page(current) = @state else return later
@@ -176,11 +176,11 @@ spec fn Reader.from_here(self, is_at_new_sample: Bool, rest: [Sample]?) -> [Samp
 }
 
 // Whether a report has the right bounds, and the reader will carry on from its end without
-// reporting a break there.
+// reporting a hole there.
 pub spec fn Reader.has_reported(self, damage: Damaged) -> Bool {
   @state is :after_report(_)
     and @next_page_at == damage.end
-    and (spares_good_pages(@log, damage) or bounds_break(@log, @past().latest, damage))
+    and (spares_good_pages(@log, damage) or bounds_hole(@log, @past().latest, damage))
 }
 
 // Whether damage is just one page with impossible contents, or one page whose checksum the next
@@ -199,36 +199,19 @@ spec fn spares_good_pages(log: [u8], damage: Damaged) -> Bool {
     }
 }
 
-// Whether a report is of just the bytes between two good pages with a break, and they're all
+// Whether a report is of just the bytes between two good pages with a hole, and they're all
 // erased.
-spec fn bounds_break(log: [u8], before: [u8], damage: Damaged) -> Bool {
+spec fn bounds_hole(log: [u8], before: [u8], damage: Damaged) -> Bool {
   Damaged { start, end } = damage
   before.size <= start <= end <= log.size
     and before.size > 0
     and log[start - before.size..start] == before
     and (every at in start..end { log[at] == erased })
     and size_of_page(log[end..]) is some(size)
-    and is_break(before, log[end..end + size])
+    and is_hole_between(before, log[end..end + size])
 }
 
-// What's added to an undamaged log changes none of its samples, and is read as what comes after it.
-proof fn logs_join(past: Past, first: [u8], second: [u8]) {
-  require samples_after(past, first) is not none
-  decreases first.size
-  claim samples_after(past, first + second)
-    == joined(samples_after(past, first) else never, samples_after(past_after(past, first), second))
-  claim past_after(past, first + second) == past_after(past_after(past, first), second)
-
-  if first.size == 0 { return }
-  if first[0] == erased {
-    logs_join(past, first[1..], second)
-  } else if size_of_page(first) is some(size) {
-    page.ignores_what_follows(first, second)
-    logs_join(Past { latest: first[..size], allows_break: false }, first[size..], second)
-  }
-}
-
-// Whether a log has nothing but good pages and erased bytes. It may still have breaks.
+// Whether a log has nothing but good pages and erased bytes. It may still have holes.
 pub spec fn is_all_pages(log: [u8]) -> Bool {
   decreases log.size
 
@@ -237,26 +220,39 @@ pub spec fn is_all_pages(log: [u8]) -> Bool {
   size_of_page(log) is some(size) and is_all_pages(log[size..])
 }
 
-// Two such logs make another. It has the samples of both, and any break that the first has.
-proof fn pages_join(past: Past, first: [u8], second: [u8]) {
-  require is_all_pages(first), is_all_pages(second)
+// What's added to such a log changes none of its samples, and is read as what comes after it.
+proof fn logs_join(past: Past, first: [u8], second: [u8]) {
+  spec between = past_after(past, first)
+
+  require is_all_pages(first) or samples_after(past, first) is not none
   decreases first.size
-  claim is_all_pages(first + second)
-  claim past_after(past, first + second) == past_after(past_after(past, first), second)
-  claim if samples_after(past, first) is none { samples_after(past, first + second) is none }
-  claim if salvage_after(past.latest, first) is some(samples) {
+
+  claim is_all_pages(first + second) == is_all_pages(second)
+  claim past_after(past, first + second) == past_after(between, second)
+  claim samples_after(past, first + second)
+    == if samples_after(past, first) is some(samples) {
+      joined(samples, samples_after(between, second))
+    } else {
+      none
+    }
+
+  claim if is_all_pages(first)
+      and is_all_pages(second)
+      and salvage_after(past.latest, first) is some(samples) {
     salvage_after(past.latest, first + second)
-      == joined(samples, salvage_after(past_after(past, first).latest, second))
+      == joined(samples, salvage_after(between.latest, second))
   }
 
   if first.size == 0 { return }
   if first[0] == erased {
-    pages_join(past, first[1..], second)
+    logs_join(past, first[1..], second)
   } else if size_of_page(first) is some(size) {
     page.ignores_what_follows(first, second)
-    pages_join(Past { latest: first[..size], allows_break: false }, first[size..], second)
-    shares_nothing(first, size)
-    shares_nothing(first + second, size)
+    logs_join(Past { latest: first[..size], allows_hole: false }, first[size..], second)
+    if is_all_pages(first) and is_all_pages(second) {
+      shares_nothing(first, size)
+      shares_nothing(first + second, size)
+    }
   }
 }
 
@@ -286,7 +282,7 @@ proof fn padding_is_all_pages(padding: [u8]) {
 // What one more page and its padding do to such a log.
 pub proof fn page_joins(log: [u8], bytes: [u8], padding: [u8]) {
   spec past = past_after(no_past(), log)
-  spec next = Past { latest: bytes, allows_break: false }
+  spec next = Past { latest: bytes, allows_hole: false }
 
   require is_all_pages(log), size_of_page(bytes) == bytes.size
   require every byte in padding { byte == erased }
@@ -295,7 +291,7 @@ pub proof fn page_joins(log: [u8], bytes: [u8], padding: [u8]) {
   claim past_after(no_past(), log + (bytes + padding)) == next
   claim samples_in(log + (bytes + padding))
     == if samples_in(log) is some(samples)
-        and (past.allows_break or not is_break(past.latest, bytes)) {
+        and (past.allows_hole or not is_hole_between(past.latest, bytes)) {
           joined(samples, added_by(past.latest, bytes))
         } else {
           none
@@ -307,23 +303,22 @@ pub proof fn page_joins(log: [u8], bytes: [u8], padding: [u8]) {
 
   page.ignores_what_follows(bytes, padding)
   padding_is_all_pages(padding)
-  pages_join(no_past(), log, bytes + padding)
-  if samples_in(log) is not none { logs_join(no_past(), log, bytes + padding) }
+  logs_join(no_past(), log, bytes + padding)
   skips_erased(next, padding, 0, padding.size)
   shares_nothing(bytes + padding, bytes.size)
   skips_to(bytes, padding, 0, padding.size)
 }
 
-// A log with a break is never read as whole, whatever is before and after it.
-pub proof fn break_is_reported(before: [u8], earlier: [u8], gap: [u8], later: [u8], after: [u8]) {
+// A log with a hole is never read as whole, whatever is before and after it.
+pub proof fn hole_is_reported(before: [u8], earlier: [u8], gap: [u8], later: [u8], after: [u8]) {
   require samples_in(before) is not none, every byte in gap { byte == erased }
   require size_of_page(earlier) == earlier.size, size_of_page(later) == later.size
-  require is_break(earlier, later)
+  require is_hole_between(earlier, later)
   claim samples_in(before + (earlier + (gap + (later + after)))) is none
 
   rest = gap + (later + after)
   logs_join(no_past(), before, earlier + rest)
-  skips_erased(Past { latest: earlier, allows_break: false }, rest, 0, gap.size)
+  skips_erased(Past { latest: earlier, allows_hole: false }, rest, 0, gap.size)
   page.ignores_what_follows(later, after)
 }
 
@@ -356,7 +351,7 @@ proof fn damage_is_noticed(past: Past, log: [u8]) {
 // happens to start in it, or in the checksum of a page before it. If the page after it is a copy of
 // the page before, their samples still come just once.
 pub proof fn damage_is_contained(before: [u8], damage: [u8], after: [u8]) {
-  spec resumed = Past { ..past_after(no_past(), before), allows_break: true }
+  spec resumed = Past { ..past_after(no_past(), before), allows_hole: true }
 
   require samples_in(before) is not none, samples_in(after) is not none
   require every at in 0..damage.size { size_of_page((damage + after)[at..]) is none }
@@ -374,7 +369,7 @@ pub proof fn damage_is_contained(before: [u8], damage: [u8], after: [u8]) {
 proof fn resumes_anywhere(latest: [u8], log: [u8]) {
   require samples_in(log) is not none
   decreases log.size
-  claim samples_after(Past { latest, allows_break: true }, log) is not none
+  claim samples_after(Past { latest, allows_hole: true }, log) is not none
 
   if log.size > 0 and log[0] == erased { resumes_anywhere(latest, log[1..]) }
 }
@@ -398,7 +393,7 @@ pub proof fn all_is_salvaged(past: Past, log: [u8]) {
   if log[0] == erased {
     all_is_salvaged(past, log[1..])
   } else if size_of_page(log) is some(size) {
-    next = Past { latest: log[..size], allows_break: false }
+    next = Past { latest: log[..size], allows_hole: false }
     if comes_to_damage(log[size..]) { damage_is_noticed(next, log[size..]) }
     all_is_salvaged(next, log[size..])
   }
@@ -418,10 +413,6 @@ proof fn undamaged_is_salvaged(past: Past, first: [u8], second: [u8]) {
   } else if size_of_page(first) is some(size) {
     page.ignores_what_follows(first, second)
     prove shared_size((first + second)[size - checksum_size..]) == 0
-    undamaged_is_salvaged(
-      Past { latest: first[..size], allows_break: false },
-      first[size..],
-      second,
-    )
+    undamaged_is_salvaged(Past { latest: first[..size], allows_hole: false }, first[size..], second)
   }
 }
