@@ -43,9 +43,9 @@ pub fn log_in_fixed_memory(edit writer: Writer, calls: [Call]) {
   }
 }
 
-// A page that was passed to `save`. It has the samples from `first` up to `end`, counting those
-// that were accepted, and one for each run that was dropped.
-pub data Offered { bytes: List<u8>, first: Int, end: Int }
+// A page that was passed to `save`. Its samples have the numbers from the start up to the end, if
+// they're counted from zero, and each hole takes a number too.
+pub data NumberedPage { bytes: List<u8>, start_number: Int, end_number: Int }
 
 pub data Outcome {
   accepted: List<Sample>,
@@ -54,7 +54,7 @@ pub data Outcome {
   stored: Int,
   // The first accepted sample that followed refused ones, and didn't have the time of the first.
   first_hole: Int?,
-  pages: List<Offered>,
+  pages: List<NumberedPage>,
   replayed: List<Sample>,
   has_report: Bool,
 }
@@ -85,7 +85,7 @@ pub fn log_and_replay(settings: Settings, page_size: Int, calls: [Call]) -> Outc
   claim if succeeds {
     every earlier in result.pages {
       every later in result.pages {
-        if earlier.end < later.first < earlier.first + (1 << 32) {
+        if earlier.end_number < later.start_number < earlier.start_number + (1 << 32) {
           is_hole_between(earlier.bytes, later.bytes)
         }
       }
@@ -94,7 +94,7 @@ pub fn log_and_replay(settings: Settings, page_size: Int, calls: [Call]) -> Outc
 
   // If no save fails, every sample for this pack is accepted, and a last flush leaves none unsaved.
   claim if succeeds and calls.all(call => call.save == :stores) {
-    result.accepted == calls.flat_map(call => offered(call, settings)) and not result.has_report
+    result.accepted == calls.flat_map(call => added_in(call, settings)) and not result.has_report
   }
 
   claim if succeeds
@@ -109,7 +109,7 @@ pub fn log_and_replay(settings: Settings, page_size: Int, calls: [Call]) -> Outc
     invariant logger.settings == settings and logger.page_size == page_size
     invariant if calls[..at].all(each => each.save != :stores_and_fails) { logger.copied() == 0 }
     invariant if calls[..at].all(each => each.save == :stores) {
-      logger.accepted == calls[..at].flat_map(each => offered(each, settings))
+      logger.accepted == calls[..at].flat_map(each => added_in(each, settings))
         and logger.refused is none
         and logger.first_hole is none
     }
@@ -131,13 +131,13 @@ pub fn log_and_replay(settings: Settings, page_size: Int, calls: [Call]) -> Outc
     unsaved: logger.writer.unsaved,
     stored: logger.flash.stored,
     first_hole: logger.first_hole,
-    pages: logger.flash.offered,
+    pages: logger.flash.pages,
     replayed: salvage(logger.flash.bytes),
     has_report,
   }
 }
 
-spec fn all_suit(pages: [Offered], settings: Settings, page_size: Int) -> Bool {
+spec fn all_suit(pages: [NumberedPage], settings: Settings, page_size: Int) -> Bool {
   every page in pages {
     size_of_page(page.bytes) == page.bytes.size
       and page.bytes.size <= page_size
@@ -146,17 +146,18 @@ spec fn all_suit(pages: [Offered], settings: Settings, page_size: Int) -> Bool {
 }
 
 // Whether each page is numbered as its writer's first sample was, plus the samples before it.
-spec fn all_numbered(pages: [Offered], origin: u32) -> Bool {
+spec fn all_numbered(pages: [NumberedPage], origin: u32) -> Bool {
   every page in pages {
     mark_in(page.bytes) is some(mark)
-      and mark.number == u32.wrap(origin + page.first)
-      and (page.first == 0 or mark.place == :later)
-      and 0 <= page.first < page.end
-      and count_in(page.bytes) == page.end - page.first
+      and mark.number == u32.wrap(origin + page.start_number)
+      and (page.start_number == 0 or mark.place == :later)
+      and 0 <= page.start_number < page.end_number
+      and count_in(page.bytes) == page.end_number - page.start_number
   }
 }
 
-spec fn offered(call: Call, settings: Settings) -> [Sample] {
+// The sample that a call adds, if it has one for this pack.
+spec fn added_in(call: Call, settings: Settings) -> [Sample] {
   if call.action is :add(reading) and reading.voltages_mv.size == settings.cell_count {
     [reading]
   } else {
@@ -214,9 +215,9 @@ type Logger {
   latest_hole: Int? = none,
 }
   claim @writer.chosen_settings() == @settings and @writer.page_size() == @page_size
-  claim all_suit(@flash.offered, @settings, @page_size)
-  claim all_numbered(@flash.offered, @origin())
-  claim if next_mark(@writer).place == :first { @flash.offered.size == 0 }
+  claim all_suit(@flash.pages, @settings, @page_size)
+  claim all_numbered(@flash.pages, @origin())
+  claim if next_mark(@writer).place == :first { @flash.pages.size == 0 }
   claim next_mark(@writer).place == :later or (@accepted.size == @writer.unsaved and @holes == 0)
   claim @refused == first_refused(@writer) and (@refused is none or @accepted.size > 0)
   claim 0 <= @accepted.size - @writer.unsaved <= @flash.stored <= @accepted.size
@@ -248,7 +249,8 @@ spec fn Logger.copied(self) -> Int { @flash.stored - (@accepted.size - @writer.u
 
 data Flash {
   bytes: List<u8> = [],
-  offered: List<Offered> = [],
+  // Each page that was passed to it, whether or not it was stored.
+  pages: List<NumberedPage> = [],
   // How many of the accepted samples have reached it.
   stored: Int = 0,
 }
@@ -283,8 +285,8 @@ fn Logger.add(edit self, reading: Sample, call: Call) {
 
   claim if (old self).copied() == 0 and call.save != :stores_and_fails { @copied() == 0 }
 
-  offer = @offer()
-  @writer.add(reading, bytes => @flash.save(bytes, call, offer)) catch _ {
+  unsaved = @unsaved()
+  @writer.add(reading, bytes => @flash.save(bytes, call, unsaved)) catch _ {
     if reading.voltages_mv.size == @settings.cell_count and @refused is none {
       @refused = reading.time
     }
@@ -302,7 +304,7 @@ fn Logger.add(edit self, reading: Sample, call: Call) {
     not is_hole and @flash == old @flash and next_mark(@writer) == next_mark(old @writer)
   }
 
-  prove all_numbered(@flash.offered, (old self).origin())
+  prove all_numbered(@flash.pages, (old self).origin())
 
   // The flash and the open page have what they had between them, and then this sample.
   spec before = (salvage_of(old @flash.bytes) else []) + (old @writer.logged)[(old self).copied()..]
@@ -317,7 +319,7 @@ fn Logger.add(edit self, reading: Sample, call: Call) {
   prove (@flash.bytes == old @flash.bytes and @flash.stored == old @flash.stored)
     or (@flash.stored == @accepted.size
       and (samples_in(@flash.bytes) is none)
-        == (samples_in(old @flash.bytes) is none or offer.is_at_hole))
+        == (samples_in(old @flash.bytes) is none or unsaved.is_at_hole))
 
   // Any new hole is ahead of what the flash has, so it's only an earlier one that can be reported.
   prove (samples_in(@flash.bytes) is none) == (@first_hole is some(at) and at < @flash.stored)
@@ -335,14 +337,15 @@ fn Logger.flush(edit self, call: Call) {
   claim if call.save == :stores { @writer.unsaved == 0 }
   claim if (old self).copied() == 0 and call.save != :stores_and_fails { @copied() == 0 }
 
-  offer = @offer()
-  @writer.flush(bytes => @flash.save(bytes, call, offer)) catch _ {}
+  unsaved = @unsaved()
+  @writer.flush(bytes => @flash.save(bytes, call, unsaved)) catch _ {}
 }
 
-// What the open page has. It's the accepted samples from `first` up to `end`.
-data Offer {
-  first: Size,
-  end: Size,
+// What the writer holds in memory. Its indexes are among the accepted samples, so unlike a page's
+// numbers, they don't count holes.
+data Unsaved {
+  start_index: Size,
+  end_index: Size,
   holes_before: Size,
   // Whether there's a hole between it and what the flash has.
   is_at_hole: Bool,
@@ -350,10 +353,10 @@ data Offer {
   samples: ProofOnly<List<Sample>>,
 }
 
-fn Logger.offer(self) -> Offer {
-  Offer {
-    first: @accepted.size - @writer.unsaved,
-    end: @accepted.size,
+fn Logger.unsaved(self) -> Unsaved {
+  Unsaved {
+    start_index: @accepted.size - @writer.unsaved,
+    end_index: @accepted.size,
     holes_before: @holes,
     is_at_hole: @latest_hole == @flash.stored,
     mark: proof_only(next_mark(@writer)),
@@ -361,39 +364,43 @@ fn Logger.offer(self) -> Offer {
   }
 }
 
-fn Offer.of(self, page: [u8]) -> Offered {
-  Offered { bytes: page, first: @first + @holes_before, end: @end + @holes_before }
+fn Unsaved.numbered(self, page: [u8]) -> NumberedPage {
+  NumberedPage {
+    bytes: page,
+    start_number: @start_index + @holes_before,
+    end_number: @end_index + @holes_before,
+  }
 }
 
-fn Flash.save(edit self, page: [u8], call: Call, offer: Offer) {
-  spec copied = old @stored - offer.first
+fn Flash.save(edit self, page: [u8], call: Call, unsaved: Unsaved) {
+  spec copied = old @stored - unsaved.start_index
 
-  claim @offered == old @offered + [offer.of(page)]
+  claim @pages == old @pages + [unsaved.numbered(page)]
   claim fails == (call.save != :stores)
   claim if call.save == :refuses {
     @bytes == old @bytes and @stored == old @stored
   } else {
-    @stored == offer.end
+    @stored == unsaved.end_index
   }
 
   claim if call.save != :refuses
-      and holds(page, offer.mark, offer.samples)
-      and 0 <= copied <= offer.samples.size
+      and holds(page, unsaved.mark, unsaved.samples)
+      and 0 <= copied <= unsaved.samples.size
       and awaits(
         past_after(no_past(), old @bytes),
-        offer.mark,
-        offer.samples[..copied],
-        offer.is_at_hole,
+        unsaved.mark,
+        unsaved.samples[..copied],
+        unsaved.is_at_hole,
       )
       and is_all_pages(old @bytes)
       and salvage_of(old @bytes) is some(saved) {
     is_all_pages(@bytes)
-      and salvage_of(@bytes) == some(saved + offer.samples[copied..])
-      and (samples_in(@bytes) is none) == (samples_in(old @bytes) is none or offer.is_at_hole)
+      and salvage_of(@bytes) == some(saved + unsaved.samples[copied..])
+      and (samples_in(@bytes) is none) == (samples_in(old @bytes) is none or unsaved.is_at_hole)
       and past_after(no_past(), @bytes) == Past { latest: page, allows_hole: false }
   }
 
-  @offered.push(offer.of(page))
+  @pages.push(unsaved.numbered(page))
   if call.save != :refuses {
     padding = List.filled(call.padding, u8(0xff))
     proof if size_of_page(page) == page.size and is_all_pages(@bytes) {
@@ -401,7 +408,7 @@ fn Flash.save(edit self, page: [u8], call: Call, offer: Offer) {
     }
 
     @bytes.extend(page + padding)
-    @stored = offer.end
+    @stored = unsaved.end_index
   }
 
   call.report()
@@ -441,7 +448,6 @@ pub fn stand_still(
     see(edit model, seen)
   }
 
-  connected = List<u16?>.filled(model.cells.size, 0)
   stopped = model
   for seen in parked {
     invariant model.settling(steady_ma) == 0 and model.stored_sag(cell) == stopped.stored_sag(cell)
@@ -449,7 +455,7 @@ pub fn stand_still(
     see(edit model, seen)
   }
 
-  model.fit(cell, connected)?.sag_micro_ohms == stopped.fit(cell, connected)?.sag_micro_ohms
+  sag_of(model, cell) == sag_of(stopped, cell)
 }
 
 spec fn all_steady(samples: [Seen], steady_ma: Int, cell_count: Int) -> Bool {
@@ -477,7 +483,6 @@ pub fn lose_readings(take model: Model, samples: [Seen], cell: Size) -> Bool {
 
   claim result
 
-  connected = List<u16?>.filled(model.cells.size, 0)
   before = model
   for at, seen in samples {
     invariant model.stored_sag(cell) == before.stored_sag(cell)
@@ -489,7 +494,15 @@ pub fn lose_readings(take model: Model, samples: [Seen], cell: Size) -> Bool {
     see(edit model, seen)
   }
 
-  model.fit(cell, connected)?.sag_micro_ohms == before.fit(cell, connected)?.sag_micro_ohms
+  sag_of(model, cell) == sag_of(before, cell)
+}
+
+// Returns the sag that `fit` would give for a cell, even while it's missing. `fit` gives none for a
+// missing cell, and doesn't look at the voltages otherwise, so it's told that each one reads 0.
+fn sag_of(model: Model, cell: Size) -> Int? {
+  require model.cells.size <= 255
+
+  model.fit(cell, List<u16?>.filled(model.cells.size, 0))?.sag_micro_ohms
 }
 
 fn see(edit model: Model, seen: Seen) {
