@@ -1,4 +1,4 @@
-// What a whole log's bytes mean.
+// What a whole log's bytes mean, and lemmas about that. The laws are in laws/replaying.stet.
 
 part of reader
 
@@ -90,7 +90,7 @@ pub spec fn Reader.remaining(self) -> [Sample]? {
 // contents.
 pub spec fn salvage_of(log: [u8]) -> [Sample]? { salvage_after([], log) }
 
-spec fn salvage_after(latest: [u8], log: [u8]) -> [Sample]? {
+pub spec fn salvage_after(latest: [u8], log: [u8]) -> [Sample]? {
   decreases log.size
 
   if log.size == 0 { return [] }
@@ -164,7 +164,7 @@ spec fn ends_at(log: [u8], bytes: [u8], end: Int) -> Bool {
 }
 
 spec fn followed_by(first: Sample, rest: [Sample]?) -> [Sample]? { [first] + try rest }
-spec fn joined(first: [Sample], rest: [Sample]?) -> [Sample]? { first + try rest }
+pub spec fn joined(first: [Sample], rest: [Sample]?) -> [Sample]? { first + try rest }
 
 // What a reader had yet to give before it moved on, if `rest` is what it has yet to give now.
 spec fn Reader.from_here(self, is_at_new_sample: Bool, rest: [Sample]?) -> [Sample]? {
@@ -221,7 +221,7 @@ pub spec fn is_all_pages(log: [u8]) -> Bool {
 }
 
 // What's added to such a log changes none of its samples, and is read as what comes after it.
-proof fn logs_join(past: Past, first: [u8], second: [u8]) {
+pub proof fn logs_join(past: Past, first: [u8], second: [u8]) {
   spec between = past_after(past, first)
 
   require is_all_pages(first) or samples_after(past, first) is not none
@@ -309,20 +309,7 @@ pub proof fn page_joins(log: [u8], bytes: [u8], padding: [u8]) {
   skips_to(bytes, padding, 0, padding.size)
 }
 
-// A log with a hole is never read as whole, whatever is before and after it.
-pub proof fn hole_is_reported(before: [u8], earlier: [u8], gap: [u8], later: [u8], after: [u8]) {
-  require samples_in(before) is not none, every byte in gap { byte == erased }
-  require size_of_page(earlier) == earlier.size, size_of_page(later) == later.size
-  require is_hole_between(earlier, later)
-  claim samples_in(before + (earlier + (gap + (later + after)))) is none
-
-  rest = gap + (later + after)
-  logs_join(no_past(), before, earlier + rest)
-  skips_erased(Past { latest: earlier, allows_hole: false }, rest, 0, gap.size)
-  page.ignores_what_follows(later, after)
-}
-
-proof fn skips_erased(past: Past, log: [u8], start: Int, end: Int) {
+pub proof fn skips_erased(past: Past, log: [u8], start: Int, end: Int) {
   require 0 <= start <= end <= log.size, every at in start..end { log[at] == erased }
   decreases end - start
   claim samples_after(past, log[start..]) == samples_after(past, log[end..])
@@ -331,7 +318,7 @@ proof fn skips_erased(past: Past, log: [u8], start: Int, end: Int) {
   if start < end { skips_erased(past, log, start + 1, end) }
 }
 
-proof fn skips_to(latest: [u8], log: [u8], start: Int, end: Int) {
+pub proof fn skips_to(latest: [u8], log: [u8], start: Int, end: Int) {
   require 0 <= start <= end <= log.size, every at in start..end { size_of_page(log[at..]) is none }
   decreases end - start
   claim salvage_after(latest, log[start..]) == salvage_after(latest, log[end..])
@@ -347,41 +334,22 @@ proof fn damage_is_noticed(past: Past, log: [u8]) {
   if log[0] == erased { damage_is_noticed(past, log[1..]) }
 }
 
-// Damage costs none of the samples before it or after it, and adds none, unless a right checksum
-// happens to start in it, or in the checksum of a page before it. If the page after it is a copy of
-// the page before, their samples still come just once.
-pub proof fn damage_is_contained(before: [u8], damage: [u8], after: [u8]) {
-  spec resumed = Past { ..past_after(no_past(), before), allows_hole: true }
-
-  require samples_in(before) is not none, samples_in(after) is not none
-  require every at in 0..damage.size { size_of_page((damage + after)[at..]) is none }
-  require has_no_overlap(before, damage + after)
-
-  claim samples_after(resumed, after) is some(later)
-    and salvage_of(before + damage + after) == some((samples_in(before) else never) + later)
-
-  resumes_anywhere(resumed.latest, after)
-  all_is_salvaged(resumed, after)
-  skips_to(resumed.latest, damage + after, 0, damage.size)
-  undamaged_is_salvaged(no_past(), before, damage + after)
-}
-
-proof fn resumes_anywhere(latest: [u8], log: [u8]) {
-  require samples_in(log) is not none
-  decreases log.size
-  claim samples_after(Past { latest, allows_hole: true }, log) is not none
-
-  if log.size > 0 and log[0] == erased { resumes_anywhere(latest, log[1..]) }
-}
-
 // Whether no page starts in the checksum of one of the first's, when the second follows it.
-spec fn has_no_overlap(first: [u8], second: [u8]) -> Bool {
+pub spec fn has_no_overlap(first: [u8], second: [u8]) -> Bool {
   decreases first.size
 
   if first.size == 0 { return true }
   size = size_of_page(first) else return has_no_overlap(first[1..], second)
   (every at in size - checksum_size..size { size_of_page((first + second)[at..]) is none })
     and has_no_overlap(first[size..], second)
+}
+
+pub proof fn resumes_anywhere(latest: [u8], log: [u8]) {
+  require samples_in(log) is not none
+  decreases log.size
+  claim samples_after(Past { latest, allows_hole: true }, log) is not none
+
+  if log.size > 0 and log[0] == erased { resumes_anywhere(latest, log[1..]) }
 }
 
 pub proof fn all_is_salvaged(past: Past, log: [u8]) {
@@ -399,7 +367,7 @@ pub proof fn all_is_salvaged(past: Past, log: [u8]) {
   }
 }
 
-proof fn undamaged_is_salvaged(past: Past, first: [u8], second: [u8]) {
+pub proof fn undamaged_is_salvaged(past: Past, first: [u8], second: [u8]) {
   require samples_after(past, first) is not none, has_no_overlap(first, second)
   decreases first.size
   claim salvage_after(past.latest, first + second) == joined(
