@@ -38,8 +38,8 @@
 - A page whose `save` fails is offered again, with any samples that have joined it since.
 
 ### Replaying
-- Pages are replayed in the order that they're given. A copy of a page that comes after a later page, or
-  after a longer copy, is out of order, so its samples come again.
+- A copy of a page that comes after a later page, or after a longer copy, is out of order, so its samples
+  come again.
 - It's a hole if a version 1 page is followed by a newer page that isn't its writer's first.
 - A torn page is whole again if the bytes after it happen to be just those that it lost. Its samples
   are then given. If those bytes begin the next page, the tear is reported and that page is given too.
